@@ -1,0 +1,27 @@
+# Notes
+
+## Open questions about the spec
+
+- **Does a service that doesn't fit hold up those below it?** Here it doesn't. It's passed over
+  whole, and a smaller service of lower rank may have the space, since half a service restores
+  nothing and the spec says to fill the space.
+- **Does a new ranking push out what has been sent?** Here it doesn't. Bundles in transit or abroad
+  keep their space until their batch is canceled or removed, even if a higher service then has no
+  room. The plan says how many bytes that service lacks, and people decide what to give up.
+- **What if a ministry's records change?** The spec has no editions. A bundle stands for one fixed
+  copy, so a new edition is a new bundle under a new name, and what needs it has to name it.
+- **Who confirms a deposit?** The spec doesn't say. Here it's a third role, the custodian at the
+  embassy, on their word alone. The service never sees the records.
+
+## Rules that must always hold
+
+1. A service is called recoverable only when everything it refers to, at any depth, is confirmed
+   abroad.
+2. Bundles that refer to each other in a circle travel in the same batch.
+3. The selected bundles never exceed the available bytes, with each counted exactly once.
+4. A service is selected with all that it needs or not at all, and is never passed over while it
+   fits in the space that's left at its turn.
+5. No bundle is sent twice, or ahead of something that it refers to.
+6. What's recorded about a bundle doesn't change while its copy is in transit or abroad.
+7. Only a ministry changes its bundles, only a coordinator ranks and sends, and only a custodian
+   says what's abroad.
