@@ -1,0 +1,39 @@
+// A coordinator adds accounts, and hands out their tokens.
+import error
+import json { Json }
+import server/auth
+import server/db { Tx }
+import server/http
+import server/verbs { Verbs }
+import ./access { Coordinator, Role }
+import ./names { Name }
+
+pub fn add_routes(edit router: http.Router<Text>) {
+  // A token is never stored, so a retry can't be sent the same one.
+  router.change("POST /accounts", add_account, key: :ignored)
+  router.change("POST /accounts/:name/token", replace_token, key: :ignored)
+}
+
+data NewAccount is Json { name: Name, role: Role }
+
+fn add_account(coordinator: Coordinator, edit tx: Tx, new: NewAccount) -> http.Response {
+  token = auth.new_token()
+  added = tx.execute_and_count("""
+    insert into {access.accounts(coordinator)} (name, role, token_hash)
+    values ({new.name}, {new.role}, {token.hash}) on conflict (name) do nothing
+    """)
+  if added == 0 {
+    fail error.conflict("An account has that name.", code: "name_taken")
+  }
+
+  http.json_with_token(201, "token", token)
+}
+
+// The account's last token stops working.
+fn replace_token(coordinator: Coordinator, edit tx: Tx, name: Name) -> http.Response {
+  token = auth.new_token()
+  tx.must_change(
+    "update {access.accounts(coordinator)} set token_hash = {token.hash} where name = {name}"
+  )
+  http.json_with_token(201, "token", token)
+}

@@ -1,0 +1,23 @@
+// The tables. `stet test` checks every statement in the program against them.
+import server/db
+import server/idempotency_sql
+
+pub type Migrations {}
+
+// At startup the server runs any of these that it hasn't run before. To change a table, add a step
+// at the end, and never edit one that has run.
+pub Migrations is db.Schema {
+  steps = [
+    db.app_id("827422cb7f00c81e"),
+    idempotency_sql.create_table,
+    db.step(
+      "create_account",
+      """
+        create table account (
+          name text primary key,
+          role text not null check (role in ('ministry', 'custodian', 'coordinator')),
+          token_hash bytea not null unique)
+        """,
+    ),
+  ]
+}
