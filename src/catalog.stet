@@ -1,0 +1,216 @@
+// The bundles and services as they were at one moment, and what a service needs at any depth.
+// A bundle is known here by its position, and a set of bundles is a flag for each position.
+import json { Json }
+import sql { Row }
+
+// 100 TB. The quota on bundles keeps any total of these within an Int.
+pub type BundleBytes = Int where 0 <= it <= 100_000_000_000_000
+
+// A bundle is unregistered if something refers to it, but its ministry hasn't described it yet.
+pub type Place = unregistered | at_home | in_transit | confirmed
+pub Place is Json
+pub Place is Row
+
+pub data Bundle { name: Text, bytes: BundleBytes, place: Place, refers_to: List<Size> }
+pub data Service { name: Text, needs: List<Size> }
+
+pub type Catalog {
+  pub readonly bundles: List<Bundle>,
+  pub readonly services: List<Service>,  // highest priority first
+}
+  claim every bundle in @bundles { are_below(bundle.refers_to, @bundles.size) }
+  claim every service in @services { are_below(service.needs, @bundles.size) }
+
+pub spec fn are_below(positions: [Size], count: Int) -> Bool {
+  every position in positions { position < count }
+}
+
+// ## Building a catalog
+
+pub data NamedBundle is Row { name: Text, bytes: BundleBytes, place: Place, refers_to: List<Text> }
+pub data NamedService is Row { name: Text, needs: List<Text> }
+
+// The bundles' names have to differ. They keep their positions, and the unregistered ones follow.
+pub fn Catalog.of(registered: [NamedBundle], ranked: [NamedService]) -> Catalog {
+  var positions = Map<Text, Size>(), bundles = List<Bundle>()
+  for each in registered {
+    positions[each.name] = bundles.size
+    bundles.push(Bundle { name: each.name, bytes: each.bytes, place: each.place, refers_to: [] })
+  }
+
+  for at, each in registered {
+    refers_to = look_up(each.refers_to, edit positions, edit bundles)
+    bundles[at].refers_to = refers_to
+  }
+
+  var services = List<Service>()
+  for each in ranked {
+    services.push(Service {
+      name: each.name,
+      needs: look_up(each.needs, edit positions, edit bundles),
+    })
+  }
+
+  Catalog { bundles, services }
+}
+
+// Returns the position of each name, and adds an unregistered bundle for any that's new.
+fn look_up(
+  names: [Text],
+  edit positions: Map<Text, Size>,
+  edit bundles: List<Bundle>,
+) -> List<Size> {
+  proved require are_sound(positions, bundles)
+  claim are_sound(positions, bundles) and bundles.size >= old bundles.size
+  claim are_below(result, bundles.size)
+
+  var found = List<Size>()
+  for name in names {
+    invariant are_sound(positions, bundles) and bundles.size >= old bundles.size
+    invariant are_below(found, bundles.size)
+
+    if positions.get(name) is some(position) {
+      found.push(position)
+    } else {
+      found.push(bundles.size)
+      positions[name] = bundles.size
+      bundles.push(Bundle { name, bytes: 0, place: :unregistered, refers_to: [] })
+    }
+  }
+
+  found
+}
+
+spec fn are_sound(positions: Map<Text, Size>, bundles: [Bundle]) -> Bool {
+  (every _, position in positions { position < bundles.size })
+    and (every bundle in bundles { are_below(bundle.refers_to, bundles.size) })
+}
+
+// ## Following references
+
+pub spec data Depth { references: Int }
+
+// Whether a chain of exactly this many references leads from one of `needs` to `bundle`.
+pub spec fn Catalog.leads_to(self, needs: [Size], bundle: Size, references: Int) -> Bool {
+  decreases references
+
+  if references <= 0 { return needs.has(bundle) }
+  any from in 0..@bundles.size {
+    @bundles[from].refers_to.has(bundle) and @leads_to(needs, from, references - 1)
+  }
+}
+
+// Whether `bundle` is one of `needs`, or something that they refer to at any depth.
+pub spec fn Catalog.is_needed(self, needs: [Size], bundle: Size) -> Bool {
+  any depth: Depth { @leads_to(needs, bundle, depth.references) }
+}
+
+// Whether this set has all that its bundles refer to, so that it can be used on its own.
+pub spec fn Catalog.is_self_sufficient(self, set: [Bool]) -> Bool {
+  set.size == @bundles.size and every from in 0..set.size {
+    if set[from] {
+      every to in @bundles[from].refers_to { set[to] }
+    }
+  }
+}
+
+// Returns the set of `needs` and all that they refer to.
+pub fn Catalog.gather(self, needs: [Size]) -> List<Bool> {
+  proved require are_below(needs, @bundles.size)
+  claim @is_self_sufficient(result)
+  claim every bundle in 0..@bundles.size { result[bundle] == @is_needed(needs, bundle) }
+
+  var is_found = List.filled(@bundles.size, false), unvisited = List<Size>()
+  for at, need in needs {
+    invariant @has_only_needed(needs, is_found) and @is_searching(is_found, unvisited)
+    invariant every done in needs[..at] { is_found[done] }
+
+    prove @leads_to(needs, need, 0)
+    proof needed_at(self, needs, need, Depth { references: 0 })
+    is_found[need] = true
+    unvisited.push(need)
+  }
+
+  while not unvisited.is_empty() {
+    invariant @has_only_needed(needs, is_found) and @is_searching(is_found, unvisited)
+    invariant every need in needs { is_found[need] }
+
+    from = unvisited.pop() else panic("it isn't empty")
+    for at, to in @bundles[from].refers_to {
+      invariant @has_only_needed(needs, is_found) and @is_searching(is_found, unvisited + [from])
+      invariant every need in needs { is_found[need] }
+      invariant every done in @bundles[from].refers_to[..at] { is_found[done] }
+
+      if not is_found[to] {
+        proof needed_through(self, needs, from, to)
+        is_found[to] = true
+        unvisited.push(to)
+      }
+    }
+  }
+
+  proof has_all_needed(self, needs, is_found)
+  is_found
+}
+
+// ## Proof of the search
+
+spec fn Catalog.has_only_needed(self, needs: [Size], set: [Bool]) -> Bool {
+  set.size == @bundles.size and every bundle in 0..set.size {
+    if set[bundle] { @is_needed(needs, bundle) }
+  }
+}
+
+// Whether each bundle that was found has had its references followed, or is waiting for that.
+spec fn Catalog.is_searching(self, is_found: [Bool], unvisited: [Size]) -> Bool {
+  is_found.size == @bundles.size
+    and (every from in unvisited { from < is_found.size and is_found[from] })
+    and every from in 0..is_found.size {
+      if is_found[from] and not unvisited.has(from) {
+        every to in @bundles[from].refers_to { is_found[to] }
+      }
+    }
+}
+
+proof fn needed_at(catalog: Catalog, needs: [Size], bundle: Size, depth: Depth) {
+  require catalog.leads_to(needs, bundle, depth.references)
+  claim catalog.is_needed(needs, bundle)
+}
+
+proof fn needed_through(catalog: Catalog, needs: [Size], from: Size, to: Size) {
+  require from < catalog.bundles.size and catalog.bundles[from].refers_to.has(to)
+  require catalog.is_needed(needs, from)
+  claim catalog.is_needed(needs, to)
+
+  prove every depth: Depth {
+    if catalog.leads_to(needs, from, depth.references) { catalog.is_needed(needs, to) }
+  } by {
+    needed_at(catalog, needs, to, Depth { references: max(depth.references, 0) + 1 })
+  }
+}
+
+// A self-sufficient set that has `needs` has all that they refer to at any depth.
+pub proof fn has_all_needed(catalog: Catalog, needs: [Size], set: [Bool]) {
+  require catalog.is_self_sufficient(set), every need in needs { need < set.size and set[need] }
+  claim every bundle in 0..set.size {
+    if catalog.is_needed(needs, bundle) { set[bundle] }
+  }
+
+  prove every depth: Depth {
+    every bundle in 0..set.size {
+      if catalog.leads_to(needs, bundle, depth.references) { set[bundle] }
+    }
+  } by {
+    has_all_at(catalog, needs, set, depth.references)
+  }
+}
+
+proof fn has_all_at(catalog: Catalog, needs: [Size], set: [Bool], references: Int) {
+  require catalog.is_self_sufficient(set), every need in needs { need < set.size and set[need] }
+  decreases references
+  claim every bundle in 0..set.size {
+    if catalog.leads_to(needs, bundle, references) { set[bundle] }
+  }
+
+  if references > 0 { has_all_at(catalog, needs, set, references - 1) }
+}

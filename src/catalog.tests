@@ -1,0 +1,27 @@
+import ./worlds { World, bundle, closure, names_in, service }
+
+fn gathered(bundles: [NamedBundle], needs: [Str]) -> List<Text> {
+  stock = Catalog.of(bundles, [service("s", needs)])
+  names_in(stock, stock.gather(stock.services[0].needs))
+}
+
+test "references are followed forward, through circles and to unregistered bundles" {
+  bundles = [bundle("a", 1, ["b"]), bundle("b", 1, ["c", "b"]), bundle("c", 1, ["b", "x"])]
+  expect gathered(bundles, ["a"]) == ["a", "b", "c", "x"]
+  expect gathered(bundles, ["c", "c"]) == ["b", "c", "x"]
+  expect gathered(bundles, ["y"]) == ["y"]
+  expect gathered(bundles, []).is_empty()
+}
+
+test "a long chain is followed to its end" {
+  chain = List.filled_by(5_000, at => bundle("{at}", 1, ["{at + 1}"]))
+  expect gathered(chain, ["0"]).size == 5_001
+}
+
+test "gathering agrees with a plain search by name" (world: World) {
+  stock = Catalog.of(world.bundles(), world.services())
+  for at, each in world.services() {
+    found = stock.gather(stock.services[at].needs)
+    expect names_in(stock, found) == closure(world.bundles(), each.needs)
+  }
+}

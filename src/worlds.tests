@@ -1,0 +1,56 @@
+// Small catalogs for tests, and a slow, plain way to follow their references.
+import ./catalog { Catalog, NamedBundle, NamedService, Place }
+
+pub fn bundle(
+  name: Str,
+  bytes: catalog.BundleBytes,
+  refers_to: [Str],
+  place: Place = :at_home,
+) -> NamedBundle {
+  NamedBundle { name, bytes, place, refers_to: refers_to.map(each => copy each) }
+}
+
+pub fn service(name: Str, needs: [Str]) -> NamedService {
+  NamedService { name, needs: needs.map(each => copy each) }
+}
+
+pub fn names_in(stock: Catalog, set: [Bool]) -> List<Text> {
+  var names = List<Text>()
+  for at, each in stock.bundles {
+    if set[at] { names.push(each.name) }
+  }
+
+  names.sorted()
+}
+
+// With so few names, generated references often overlap and form circles.
+pub type Letter = a | b | c | d | e | f
+pub type Letters = List<Letter> where it.size <= 3
+pub type Small = Int where 0 <= it <= 9
+pub data Sketch { bytes: Small, place: Place, refers_to: Letters }
+pub data World { sketches: [Sketch; 6], needs: List<Letters> }
+
+pub fn World.bundles(self) -> List<NamedBundle> {
+  Letter.all
+    .map(letter => {
+      sketch = @sketches[Int(letter)]
+      bundle(letter.name, sketch.bytes, sketch.refers_to.map(to => to.name), sketch.place)
+    })
+    .filter(each => each.place is not :unregistered)
+}
+
+pub fn World.services(self) -> List<NamedService> {
+  List.filled_by(@needs.size, at => service("s{at}", @needs[at].map(need => need.name)))
+}
+
+// The names in `needs` and all that they refer to, in order.
+pub fn closure(bundles: [NamedBundle], needs: [Text]) -> List<Text> {
+  var found = Set.of(needs)
+  for _ in bundles {
+    for each in bundles {
+      if found.has(each.name) { found.extend(each.refers_to) }
+    }
+  }
+
+  found.keys().sorted()
+}
