@@ -7,7 +7,13 @@ import sql { Row }
 pub type BundleBytes = Int where 0 <= it <= 100_000_000_000_000
 
 // A bundle is unregistered if something refers to it, but its ministry hasn't described it yet.
-pub type Place = unregistered | at_home | in_transit | confirmed
+pub table Place | is_sent: Bool {
+  unregistered  | false
+  at_home       | false
+  in_transit    | true
+  confirmed     | true
+}
+
 pub Place is Json
 pub Place is Row
 
