@@ -1,12 +1,14 @@
 // Who is calling, and which rows they may reach. A statement takes each table from one of these
 // functions, so a handler can only write what its caller may.
 
+import error
 import json { Json }
 import keys
 import sql { Row }
 import server/auth
-import server/http { Staff }
+import server/http { SignedIn, Staff }
 import server/tables
+import server/verbs { NoDatabase }
 
 // ## Callers
 
@@ -16,6 +18,19 @@ pub Role is Json
 pub Role is Row
 
 pub type Coordinator = Staff<Text>
+
+// The ministry that the path names, acting for itself.
+pub check Ministry { pub readonly name: Text }
+
+data InMinistry { ministry: Text }
+
+pub Ministry is verbs.Caller<Text> {
+  checks = ["ministry"]
+  fn admit(take by: SignedIn<Text>, given: InMinistry, edit _tx: NoDatabase) -> Ministry {
+    if by.role != Int(Role.ministry) or by.id != given.ministry { fail error.forbidden() }
+    Ministry { name: given.ministry }
+  }
+}
 
 // The first coordinator has no account. No account's name has a colon, so none can share this id.
 const admin_id: Str = "setting:admin"
@@ -48,3 +63,16 @@ Accounts is tables.Shared {
 }
 
 pub fn accounts(_: Coordinator) -> sql.Writable<Accounts, sql.Everyone> { Accounts.rows() }
+
+pub type Bundles {}
+
+Bundles is tables.Shared {
+  name = "bundle"
+  fixed = ["name", "ministry"]
+}
+
+pub fn bundles() -> sql.Rows<Bundles> { Bundles.rows().read_only() }
+
+pub fn own_bundles(owner: Ministry) -> sql.Writable<Bundles, sql.Everyone> {
+  Bundles.rows().restrict_to("ministry = {owner.name}")
+}

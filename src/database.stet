@@ -19,5 +19,17 @@ pub Migrations is db.Schema {
           token_hash bytea not null unique)
         """,
     ),
+    db.step(
+      "create_bundle",
+      """
+        create table bundle (
+          name text primary key,
+          ministry text not null references account,
+          bytes bigint not null check (bytes >= 0),
+          refers_to text[] not null,
+          constraint named_by_its_ministry check (split_part(name, '/', 1) = ministry));
+        create index bundle_by_ministry on bundle (ministry, name)
+        """,
+    ),
   ]
 }

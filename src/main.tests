@@ -3,7 +3,7 @@ import keys { FakeKeys }
 import server/db { Schema }
 import server/scenarios { anonymous }
 import server/test_db
-import ./scene { add_account, admin_token, coordinator, with_token }
+import ./scene { add_account, admin_token, coordinator, register, with_token }
 
 with scenarios
 
@@ -34,5 +34,52 @@ test "an account needs a name of its own and a known role" {
     expect coordinator().post("/accounts", `{"name":"health","role":"custodian"}`).status() == 409
     expect coordinator().post("/accounts", `{"name":"Lands","role":"ministry"}`).status() == 400
     expect coordinator().post("/accounts", `{"name":"lands","role":"king"}`).status() == 400
+  })
+}
+
+// ## Bundles
+
+test "a ministry registers, corrects and removes its bundles, which others can read" {
+  with_server(() => {
+    (health, lands) = (add_account("health", "ministry"), add_account("lands", "ministry"))
+    expect register(health, "births", 5, []).status() == 204
+    expect register(health, "births", 7, ["lands/maps", "people", "people"]).status() == 204
+    expect register(lands, "lands/maps", 9, []).status() == 204
+
+    births = lands.get("/bundles/health/births")
+    expect births.int_at("bytes") == 7
+    expect births.json_at("refers_to") == `["health/people","lands/maps"]`
+    expect health.get("/bundles").int_at("items.size") == 2
+    expect health.get("/bundles?ministry=lands").text_at("items.0.name") == "lands/maps"
+    expect anonymous().get("/bundles").status() == 401
+
+    expect health.delete("/bundles/health/births").status() == 204
+    expect health.delete("/bundles/health/births").status() == 404
+    expect health.get("/bundles/health/births").status() == 404
+  })
+}
+
+test "nobody else changes a ministry's bundles" {
+  with_server(() => {
+    _ = register(add_account("health", "ministry"), "births", 5, [])
+    embassy = add_account("embassy", "custodian")
+    for other in [add_account("lands", "ministry"), copy embassy, coordinator()] {
+      expect register(other, "births", 1, []).status() == 403
+      expect other.delete("/bundles/health/births").status() == 403
+    }
+
+    expect register(embassy, "embassy/own", 1, []).status() == 403
+  })
+}
+
+test "a bundle needs a size in range, and references that are names" {
+  with_server(() => {
+    health = add_account("health", "ministry")
+    expect register(health, "a", -1, []).status() == 400
+    expect register(health, "a", 100_000_000_000_001, []).status() == 400
+    expect register(health, "a", 1, ["lands/"]).status() == 400
+    expect register(health, "a", 1, List.filled(1_001, "b"[..])).status() == 400
+    expect health.put("/bundles/health/a", `{"bytes":1}`).status() == 400
+    expect health.get("/bundles").int_at("items.size") == 0
   })
 }

@@ -8,5 +8,27 @@ fn is_name(text: Str) -> Bool {
 
 pub type Name = Text where is_name(it), "must be 1 to 40 lower-case letters, digits or hyphens"
 
+// A bundle's name begins with its ministry's, so no other ministry can answer a reference to it.
+pub fn of_bundle(ministry: Str, name: Str) -> Text { "{ministry}/{name}" }
+
+fn is_bundle_name(text: Str) -> Bool {
+  (ministry, rest) = text.cut('/')
+  is_name(ministry) and rest is some(name) and is_name(name)
+}
+
+pub type BundleName = Text
+  where is_bundle_name(it), "must be a ministry and a name, as in health/births"
+
+pub type References = List<BundleName> where it.size <= 1_000, "can have 1000 names at most"
+
+// Neither the order of references nor a repeat means anything.
+pub fn as_set(references: References) -> List<Text> {
+  var sorted: List<Text> = references.map(name => Text(name)).sorted()
+  sorted.dedup()
+  sorted
+}
+
+expect is_bundle_name("health/births")
+expect not is_bundle_name(each("health", "health/", "/births", "health/births/1990"))
 expect is_name("land-titles-2027") and is_name("a".repeat(40))
 expect not is_name(each("", "Health", "a b", "a/b", "..", "a".repeat(41)))

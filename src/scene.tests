@@ -1,6 +1,6 @@
 // The people and the steps that the server's tests share.
 import json
-import server/scenarios { TestClient, as_user }
+import server/scenarios { Reply, TestClient, as_user }
 
 pub const admin_token: Str = "the admin's token for tests"
 
@@ -13,4 +13,14 @@ pub fn coordinator() -> TestClient { with_token("admin", admin_token) }
 pub fn add_account(name: Str, role: Str) -> TestClient {
   body = json.object().put("name", name).put("role", role).finish()
   with_token(name, coordinator().post("/accounts", body).text_at("token"))
+}
+
+// A name in these steps is one of the ministry of health's, unless it has a slash.
+fn full_names(bundles: [Str]) -> List<Text> {
+  bundles.map(name => if name.has('/') { copy name } else { "health/{name}" })
+}
+
+pub fn register(ministry: TestClient, name: Str, bytes: Int, refers_to: [Str]) -> Reply {
+  body = json.object().put("bytes", bytes).put("refers_to", full_names(refers_to)).finish()
+  ministry.put("/bundles/{full_names([name])[0]}", body)
 }
