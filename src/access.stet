@@ -76,3 +76,14 @@ pub fn bundles() -> sql.Rows<Bundles> { Bundles.rows().read_only() }
 pub fn own_bundles(owner: Ministry) -> sql.Writable<Bundles, sql.Everyone> {
   Bundles.rows().restrict_to("ministry = {owner.name}")
 }
+
+pub type Services {}
+
+Services is tables.Shared {
+  name = "service"
+  fixed = ["name"]
+}
+
+pub fn services() -> sql.Rows<Services> { Services.rows().read_only() }
+
+pub fn editable_services(_: Coordinator) -> sql.Writable<Services, sql.Everyone> { Services.rows() }

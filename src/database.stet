@@ -31,5 +31,14 @@ pub Migrations is db.Schema {
         create index bundle_by_ministry on bundle (ministry, name)
         """,
     ),
+    db.step(
+      "create_service",
+      """
+        create table service (
+          name text primary key,
+          rank integer not null unique deferrable,
+          needs text[] not null check (cardinality(needs) > 0))
+        """,
+    ),
   ]
 }

@@ -11,11 +11,13 @@ import server/http
 import ./access { Role }
 import ./accounts
 import ./database
+import ./services
 import ./bundles
 
 fn add_routes(edit router: http.Router<Text>) {
   accounts.add_routes(edit router)
   bundles.add_routes(edit router)
+  services.add_routes(edit router)
   router.health("/healthz", () => true)
 }
 

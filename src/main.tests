@@ -1,9 +1,12 @@
 // These tests run the real server beside an empty database, on a simulated network and clock.
 import keys { FakeKeys }
+import tasks
 import server/db { Schema }
 import server/scenarios { anonymous }
 import server/test_db
-import ./scene { add_account, admin_token, coordinator, register, with_token }
+import ./scene {
+  add_account, admin_token, column, coordinator, put_service, rank, register, with_token,
+}
 
 with scenarios
 
@@ -81,5 +84,36 @@ test "a bundle needs a size in range, and references that are names" {
     expect register(health, "a", 1, List.filled(1_001, "b"[..])).status() == 400
     expect health.put("/bundles/health/a", `{"bytes":1}`).status() == 400
     expect health.get("/bundles").int_at("items.size") == 0
+  })
+}
+
+// ## Services
+
+fn ranked(field: Str) -> Text { column(coordinator().get("/services"), "services", field) }
+
+test "a new service is ranked last, and a ranking names each service once" {
+  with_server(() => {
+    for name in ["tax", "births", "land"] { expect put_service(name, ["people"]).status() == 204 }
+    expect put_service("tax", ["returns"]).status() == 204
+    expect put_service("empty", []).status() == 400
+    expect ranked("name") == "tax births land"
+    expect ranked("needs.0") == "health/returns health/people health/people"
+
+    expect rank(["land", "births"]).status() == 409
+    expect rank(["land", "births", "births"]).status() == 409
+    expect rank(["land", "births", "tax", "fish"]).status() == 409
+    expect rank(["land", "births", "tax"]).status() == 204
+    expect ranked("name") == "land births tax"
+
+    expect coordinator().delete("/services/land").status() == 204
+    expect coordinator().delete("/services/land").status() == 404
+    expect ranked("name") == "births tax" and ranked("rank") == "1 2"
+  })
+}
+
+test "services that are added at once each get a rank" {
+  with_server(() => {
+    expect tasks.map_index(3, at => put_service("s{at}", ["a"]).status()) == [204, 204, 204]
+    expect ranked("rank") == "1 2 3"
   })
 }

@@ -6,22 +6,31 @@ import server/row
 import ./access
 
 const max_bundles = 50_000
-const max_references = 250_000
+const max_services = 500
+const max_references = 250_000  // from bundles and from services
 
-data Usage is Row { bundles: Int, links: Int }
+data Usage is Row { count: Int, links: Int }
 
 // Call this after a write. Its failure rolls that back.
 pub fn check(edit tx: Tx) {
-  used = row.required(tx.one<Usage>("""
-    select count(*) as bundles, coalesce(sum(cardinality(refers_to)), 0) as links
-    from {access.bundles()}
-    """))
+  bundles = row.required(
+    tx.one<Usage>(
+      "select count(*), coalesce(sum(cardinality(refers_to)), 0) as links from {access.bundles()}"
+    )
+  )
+  services = row.required(
+    tx.one<Usage>(
+      "select count(*), coalesce(sum(cardinality(needs)), 0) as links from {access.services()}"
+    )
+  )
 
-  if used.bundles > max_bundles {
-    fail error.conflict("There can be {max_bundles} bundles at most.", code: "over_quota")
-  }
+  check_count(bundles.count, max_bundles, "bundles")
+  check_count(services.count, max_services, "services")
+  check_count(bundles.links + services.links, max_references, "references")
+}
 
-  if used.links > max_references {
-    fail error.conflict("There can be {max_references} references at most.", code: "over_quota")
+fn check_count(count: Int, most: Int, things: Literal) {
+  if count > most {
+    fail error.conflict("There can be {most} {things} at most.", code: "over_quota")
   }
 }

@@ -24,3 +24,16 @@ pub fn register(ministry: TestClient, name: Str, bytes: Int, refers_to: [Str]) -
   body = json.object().put("bytes", bytes).put("refers_to", full_names(refers_to)).finish()
   ministry.put("/bundles/{full_names([name])[0]}", body)
 }
+
+pub fn put_service(name: Str, needs: [Str]) -> Reply {
+  coordinator().put("/services/{name}", json.object().put("needs", full_names(needs)).finish())
+}
+
+pub fn rank(services: [Str]) -> Reply {
+  coordinator().put("/ranking", json.object().put("services", services).finish())
+}
+
+// One field of each item of a list in the reply, with spaces between them.
+pub fn column(reply: Reply, list: Str, field: Str) -> Text {
+  List.filled_by(reply.int_at("{list}.size"), at => reply.text_at("{list}.{at}.{field}")).join(" ")
+}
