@@ -87,3 +87,10 @@ Services is tables.Shared {
 pub fn services() -> sql.Rows<Services> { Services.rows().read_only() }
 
 pub fn editable_services(_: Coordinator) -> sql.Writable<Services, sql.Everyone> { Services.rows() }
+
+pub type Embassy {}
+Embassy is tables.Shared { name = "embassy" }
+
+pub fn embassy() -> sql.Rows<Embassy> { Embassy.rows().read_only() }
+
+pub fn editable_embassy(_: Coordinator) -> sql.Writable<Embassy, sql.Everyone> { Embassy.rows() }

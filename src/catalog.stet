@@ -31,6 +31,20 @@ pub spec fn are_below(positions: [Size], count: Int) -> Bool {
   every position in positions { position < count }
 }
 
+pub data Listed is Json { name: Text, bytes: Int, place: Place }
+
+// The bundles of a set, as a reply shows them.
+pub fn Catalog.list(self, set: [Bool]) -> List<Listed> {
+  var listed = List<Listed>()
+  for at, bundle in @bundles {
+    if set[at] {
+      listed.push(Listed { name: bundle.name, bytes: bundle.bytes, place: bundle.place })
+    }
+  }
+
+  listed
+}
+
 // ## Building a catalog
 
 pub data NamedBundle is Row { name: Text, bytes: BundleBytes, place: Place, refers_to: List<Text> }

@@ -40,5 +40,14 @@ pub Migrations is db.Schema {
           needs text[] not null check (cardinality(needs) > 0))
         """,
     ),
+    db.step(
+      "create_embassy",
+      """
+        create table embassy (
+          id integer primary key check (id = 1),
+          capacity_bytes bigint not null check (capacity_bytes >= 0));
+        insert into embassy values (1, 0)
+        """,
+    ),
   ]
 }

@@ -5,7 +5,8 @@ import server/db { Schema }
 import server/scenarios { anonymous }
 import server/test_db
 import ./scene {
-  add_account, admin_token, column, coordinator, put_service, rank, register, with_token,
+  add_account, add_sample, set_capacity, admin_token, column, coordinator, put_service, rank,
+  register, with_token,
 }
 
 with scenarios
@@ -115,5 +116,32 @@ test "services that are added at once each get a rank" {
   with_server(() => {
     expect tasks.map_index(3, at => put_service("s{at}", ["a"]).status()) == [204, 204, 204]
     expect ranked("rank") == "1 2 3"
+  })
+}
+
+// ## Plans
+
+fn planned(field: Str) -> Text { column(coordinator().get("/plan"), "services", field) }
+
+test "the plan follows the capacity and the ranking" {
+  with_server(() => {
+    health = add_sample()
+    expect planned("outcome") == "no_room no_room"
+
+    expect set_capacity(85).status() == 204
+    expect planned("outcome") == "selected selected"
+    expect planned("needed_bytes") == "70 55" and planned("added_bytes") == "70 15"
+    expect health.get("/plan").int_at("selected_bytes") == 85
+
+    _ = set_capacity(84)
+    expect planned("outcome") == "selected no_room" and planned("free_bytes") == "84 14"
+
+    _ = rank(["pensions", "registry"])
+    expect planned("service") == "pensions registry" and planned("outcome") == "selected no_room"
+    expect column(health.get("/plan"), "bundles", "name") == "health/payments health/people"
+
+    _ = register(health, "payments", 15, ["treasury/accounts"])
+    expect planned("outcome") == "incomplete selected"
+    expect set_capacity(-1).status() == 400 and set_capacity(1_000_000_000_000_001).status() == 400
   })
 }

@@ -37,3 +37,19 @@ pub fn rank(services: [Str]) -> Reply {
 pub fn column(reply: Reply, list: Str, field: Str) -> Text {
   List.filled_by(reply.int_at("{list}.size"), at => reply.text_at("{list}.{at}.{field}")).join(" ")
 }
+
+pub fn set_capacity(bytes: Int) -> Reply {
+  coordinator().put("/capacity", json.object().put("bytes", bytes).finish())
+}
+
+// The registry needs 70 bytes, of which 30 are in a circle. Pensions need 15 more, and share 40.
+pub fn add_sample() -> TestClient {
+  health = add_account("health", "ministry")
+  _ = register(health, "births", 10, ["deaths", "people"])
+  _ = register(health, "deaths", 20, ["births"])
+  _ = register(health, "people", 40, [])
+  _ = register(health, "payments", 15, ["people"])
+  _ = put_service("registry", ["births"])
+  _ = put_service("pensions", ["payments"])
+  health
+}

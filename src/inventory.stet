@@ -1,0 +1,31 @@
+// Reads all that a plan depends on, in one transaction.
+import server/db { Tx }
+import server/http
+import server/row
+import ./access
+import ./catalog { Catalog, NamedBundle, NamedService }
+import ./selection { Capacity, Selection }
+
+// The limits of a route that reads the inventory, which are enough for a full quota.
+pub const limits = http.Options { cpu: 20s }
+
+pub data Inventory { capacity: Capacity, bundles: List<NamedBundle>, services: List<NamedService> }
+
+pub fn load(edit tx: Tx) -> Inventory {
+  Inventory {
+    capacity: row.required(tx.one<Capacity>("select capacity_bytes from {access.embassy()}")),
+    bundles: tx.all<NamedBundle>(
+      "select name, bytes, refers_to, 'at_home' as place from {access.bundles()} order by name"
+    ),
+    services: tx.all<NamedService>("select name, needs from {access.services()} order by rank"),
+  }
+}
+
+pub fn Inventory.catalog(self) -> Catalog { Catalog.of(@bundles, @services) }
+
+pub fn Inventory.plan(self) -> (Catalog, Selection) {
+  stock = @catalog()
+  chosen = selection.select(stock, @capacity)
+    else panic("the database keeps what's sent within the capacity")
+  (stock, chosen)
+}

@@ -1,0 +1,45 @@
+// The space at the embassy, and the plan for filling it. A plan is worked out afresh for each
+// request, so it's never out of date.
+import json { Json }
+import server/db { Tx }
+import server/http { SignedIn }
+import server/verbs { Verbs }
+import ./access { Coordinator }
+import ./catalog { Listed }
+import ./inventory { Inventory }
+import ./selection { Capacity, Verdict }
+
+pub fn add_routes(edit router: http.Router<Text>) {
+  router.change("PUT /capacity", set_capacity)
+  router.with(inventory.limits, group => group.read("GET /plan", show_plan))
+}
+
+data Space is Json { bytes: Capacity }
+
+fn set_capacity(coordinator: Coordinator, edit tx: Tx, space: Space) {
+  tx.must_change("update {access.editable_embassy(coordinator)} set capacity_bytes = {space.bytes}")
+}
+
+data Plan is Json {
+  capacity_bytes: Int,
+  selected_bytes: Int,
+  services: List<Verdict>,
+  bundles: List<Listed>,
+}
+
+fn show_plan(_: SignedIn<Text>, request: http.Request) -> Plan {
+  now = db.snapshot(tx => inventory.load(edit tx))
+  request.compute(() => plan_of(now))
+}
+
+fn plan_of(now: Inventory) -> Plan {
+  claim result.selected_bytes <= result.capacity_bytes == now.capacity
+
+  (stock, chosen) = now.plan()
+  Plan {
+    capacity_bytes: now.capacity,
+    selected_bytes: chosen.bytes,
+    bundles: stock.list(chosen.is_selected),
+    services: chosen.verdicts,
+  }
+}
