@@ -9,6 +9,7 @@ import server/auth
 import server/http { SignedIn, Staff }
 import server/tables
 import server/verbs { NoDatabase }
+import ./catalog { Place }
 
 // ## Callers
 
@@ -94,3 +95,55 @@ Embassy is tables.Shared { name = "embassy" }
 pub fn embassy() -> sql.Rows<Embassy> { Embassy.rows().read_only() }
 
 pub fn editable_embassy(_: Coordinator) -> sql.Writable<Embassy, sql.Everyone> { Embassy.rows() }
+
+pub type Batches {}
+
+Batches is tables.Shared {
+  name = "batch"
+  fixed = ["id", "service", "bytes"]
+}
+
+pub fn batches() -> sql.Rows<Batches> { Batches.rows().read_only() }
+
+// A coordinator can't say that anything is abroad.
+pub fn issued_batches(_: Coordinator) -> sql.Writable<Batches, sql.Everyone> {
+  Batches.rows().restrict_to("status in ('in_transit', 'canceled')")
+}
+
+// What each batch held when it was issued, which is kept even if the batch ends.
+pub type Cargo {}
+
+Cargo is tables.Shared {
+  name = "cargo"
+  fixed = ["batch_id", "name", "bytes"]
+}
+
+pub fn cargo() -> sql.Rows<Cargo> { Cargo.rows().read_only() }
+
+pub fn issued_cargo(_: Coordinator) -> sql.Writable<Cargo, sql.Everyone> { Cargo.rows() }
+
+// Points each bundle in the batches from `first_id` on at its batch.
+pub fn mark_sent(_: Coordinator, first_id: Int) -> sql.Statement {
+  """
+    update {Bundles.rows()}
+    set batch_id = (select max(cargo.batch_id) from {cargo()} where cargo.name = bundle.name)
+    where name in (select cargo.name from {cargo()} where cargo.batch_id >= {first_id})
+    """
+}
+
+// Each bundle, with where it is.
+pub fn placed_bundles() -> sql.Rows<PlacedBundle> {
+  """
+    select bundle.*, coalesce(batch.status, 'at_home') as place
+    from {bundles()} left join {batches()} on batch.id = bundle.batch_id
+    """
+}
+
+pub data PlacedBundle is Json, Row {
+  name: Text,
+  ministry: Text,
+  bytes: Int,
+  refers_to: List<Text>,
+  place: Place,
+  batch_id: Int?,
+}

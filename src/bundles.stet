@@ -1,12 +1,11 @@
 // Ministries register their bundles. Everyone who's signed in can read them, to refer to them.
 import error
 import json { Json }
-import sql { Row }
 import server/db { Page, Tx }
 import server/http { SignedIn }
 import server/owned
 import server/verbs { Verbs }
-import ./access { Ministry }
+import ./access { Ministry, PlacedBundle }
 import ./catalog { BundleBytes }
 import ./names { Name, References }
 import ./quotas
@@ -18,18 +17,23 @@ pub fn add_routes(edit router: http.Router<Text>) {
   router.change("DELETE /bundles/:ministry/:name", unregister)
 }
 
-data BundleView is Json, Row { name: Text, bytes: Int, refers_to: List<Text> }
 data Filter is http.Query { ministry: Name? = none }
 
-fn list_bundles(_: SignedIn<Text>, filter: Filter, paging: owned.Wanted<100>) -> Page<BundleView> {
-  var rows = access.bundles()
+fn list_bundles(
+  _: SignedIn<Text>,
+  filter: Filter,
+  paging: owned.Wanted<100>,
+) -> Page<PlacedBundle> {
+  var rows = access.placed_bundles()
   if filter.ministry is some(ministry) { rows = rows.where("ministry = {ministry}") }
-  db.page<BundleView>(rows, "name", paging.page())
+  db.page<PlacedBundle>(rows, "name", paging.page())
 }
 
-fn show_bundle(_: SignedIn<Text>, ministry: Name, name: Name) -> BundleView {
+fn show_bundle(_: SignedIn<Text>, ministry: Name, name: Name) -> PlacedBundle {
   full_name = names.of_bundle(ministry, name)
-  error.found(db.one<BundleView>("select * from {access.bundles()} where name = {full_name}"))
+  error.found(
+    db.one<PlacedBundle>("select * from {access.placed_bundles()} placed where name = {full_name}")
+  )
 }
 
 // `refers_to` has no default, since leaving it out by mistake would make a service look

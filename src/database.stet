@@ -1,5 +1,6 @@
 // The tables. `stet test` checks every statement in the program against them.
 import server/db
+import server/db_rules
 import server/idempotency_sql
 
 pub type Migrations {}
@@ -48,6 +49,35 @@ pub Migrations is db.Schema {
           capacity_bytes bigint not null check (capacity_bytes >= 0));
         insert into embassy values (1, 0)
         """,
+    ),
+    db.step(
+      "create_batch",
+      """
+        create table batch (
+          id bigint primary key,
+          service text not null,
+          status text not null default 'in_transit'
+            check (status in ('in_transit', 'confirmed', 'canceled', 'removed')),
+          bytes bigint not null check (bytes >= 0),
+          changed_at timestamptz not null default now());
+        create table cargo (
+          batch_id bigint not null references batch,
+          name text not null,
+          bytes bigint not null,
+          primary key (batch_id, name));
+        create index cargo_by_name on cargo (name, batch_id);
+        alter table bundle add batch_id bigint references batch;
+        create index bundle_by_batch on bundle (batch_id)
+        """,
+    ),
+    db_rules.always(
+      "embassy_has_room",
+      "embassy",
+      """
+        capacity_bytes >= (
+          select coalesce(sum(bytes), 0) from batch where status in ('in_transit', 'confirmed'))
+        """,
+      message: "More than that is in transit or abroad. Cancel or remove batches first.",
     ),
   ]
 }

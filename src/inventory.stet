@@ -15,7 +15,7 @@ pub fn load(edit tx: Tx) -> Inventory {
   Inventory {
     capacity: row.required(tx.one<Capacity>("select capacity_bytes from {access.embassy()}")),
     bundles: tx.all<NamedBundle>(
-      "select name, bytes, refers_to, 'at_home' as place from {access.bundles()} order by name"
+      "select name, bytes, refers_to, place from {access.placed_bundles()} placed order by name"
     ),
     services: tx.all<NamedService>("select name, needs from {access.services()} order by rank"),
   }

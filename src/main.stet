@@ -11,6 +11,7 @@ import server/http
 import ./access { Role }
 import ./accounts
 import ./database
+import ./batches
 import ./plans
 import ./services
 import ./bundles
@@ -20,6 +21,7 @@ fn add_routes(edit router: http.Router<Text>) {
   bundles.add_routes(edit router)
   services.add_routes(edit router)
   plans.add_routes(edit router)
+  batches.add_routes(edit router)
   router.health("/healthz", () => true)
 }
 

@@ -2,11 +2,11 @@
 import keys { FakeKeys }
 import tasks
 import server/db { Schema }
-import server/scenarios { anonymous }
+import server/scenarios { anonymous, kill, start }
 import server/test_db
 import ./scene {
-  add_account, add_sample, set_capacity, admin_token, column, coordinator, put_service, rank,
-  register, with_token,
+  add_account, issue, manifest, add_sample, set_capacity, admin_token, column, coordinator,
+  put_service, rank, register, with_token,
 }
 
 with scenarios
@@ -143,5 +143,73 @@ test "the plan follows the capacity and the ranking" {
     _ = register(health, "payments", 15, ["treasury/accounts"])
     expect planned("outcome") == "incomplete selected"
     expect set_capacity(-1).status() == 400 and set_capacity(1_000_000_000_000_001).status() == 400
+  })
+}
+
+// ## Batches
+
+fn batch_list(field: Str) -> Text { column(coordinator().get("/batches"), "items", field) }
+
+test "the plan is sent once, in order, with its circle whole" {
+  with_server(() => {
+    health = add_sample()
+    expect issue(25).json_at("batches") == "[]"
+
+    _ = set_capacity(70)
+    expect issue(0).status() == 400
+    expect issue(25).json_at("batches") == "[1,2]"
+    expect manifest(1) == "people" and manifest(2) == "births deaths"
+    expect issue(25).json_at("batches") == "[]"
+
+    kill()
+    start([])
+    _ = set_capacity(85)
+    expect issue(25).json_at("batches") == "[3]" and manifest(3) == "payments"
+    expect batch_list("service") == "registry registry pensions"
+      and batch_list("bytes") == "40 30 15"
+    expect health.get("/bundles/health/deaths").text_at("place") == "in_transit"
+    expect health.get("/batches/4").status() == 404
+  })
+}
+
+test "the capacity can't fall below what has been sent" {
+  with_server(() => {
+    _ = add_sample()
+    _ = set_capacity(100)
+    _ = issue(100)
+    expect set_capacity(84).status() == 409 and set_capacity(85).status() == 204
+  })
+}
+
+test "coordinators who send at once send each bundle once" {
+  with_server(() => {
+    _ = add_sample()
+    _ = set_capacity(100)
+    expect tasks.map_index(3, _ => issue(100).int_at("batches.size")).sorted() == [0, 0, 2]
+    expect batch_list("bytes") == "70 15"
+  })
+}
+
+test "sending while the capacity is lowered never overfills the embassy" {
+  with_server(() => {
+    _ = add_sample()
+    _ = set_capacity(100)
+    replies = simulate(only: [], () => {
+      tasks.map_index(2, at => (if at == 0 { issue(100) } else { set_capacity(70) }).status())
+    })
+
+    expect replies == [200, 204] or replies == [200, 409]
+    expect batch_list("bytes") == if replies[1] == 204 { "70" } else { "70 15" }
+  })
+}
+
+test "after a crash or a lost reply, a retry names the batches, and none was issued twice" {
+  with_server(() => {
+    _ = add_sample()
+    _ = set_capacity(100)
+    (client, order) = (coordinator().with_header("idempotency-key", "k"), `{"target_bytes":100}`)
+    _ = simulate(() => client.post("/batches", order))
+    expect client.post("/batches", order).json_at("batches") == "[1,2]"
+    expect batch_list("bytes") == "70 15" and manifest(1) == "births deaths people"
   })
 }

@@ -53,3 +53,11 @@ pub fn add_sample() -> TestClient {
   _ = put_service("pensions", ["payments"])
   health
 }
+
+pub fn issue(target_bytes: Int) -> Reply {
+  coordinator().post("/batches", json.object().put("target_bytes", target_bytes).finish())
+}
+
+pub fn manifest(batch: Int) -> Text {
+  column(coordinator().get("/batches/{batch}"), "bundles", "name").replace("health/", "")
+}

@@ -1,0 +1,79 @@
+// A coordinator turns the plan into transfer batches.
+import error
+import json { Json }
+import sql { Row }
+import server/db { Page, Tx }
+import server/http { SignedIn }
+import server/owned
+import server/row
+import server/verbs { Verbs }
+import ./access { Coordinator }
+import ./inventory
+import ./packing
+
+pub fn add_routes(edit router: http.Router<Text>) {
+  router.with(inventory.limits, group => group.change("POST /batches", issue))
+  router.read("GET /batches", list_batches)
+  router.query("GET /batches/:id", show_batch)
+}
+
+type Status = in_transit | confirmed | canceled | removed
+Status is Json
+Status is Row
+
+data Batch is Json, Row { id: Int, service: Text, status: Status, bytes: Int, changed_at: Moment }
+data Filter is http.Query { status: Status? = none }
+
+fn list_batches(_: SignedIn<Text>, filter: Filter, paging: owned.Wanted<1000>) -> Page<Batch> {
+  var rows = access.batches()
+  if filter.status is some(status) { rows = rows.where("status = {status}") }
+  db.page<Batch>(rows, "id", paging.page())
+}
+
+data Item is Json, Row { name: Text, bytes: Int }
+data Manifest is Json { batch: Batch, bundles: List<Item> }
+
+fn show_batch(_: SignedIn<Text>, edit tx: Tx, id: Int) -> Manifest {
+  Manifest {
+    batch: error.found(tx.find<Batch>(access.batches(), id)),
+    bundles: tx.all<Item>(
+      "select name, bytes from {access.cargo()} where batch_id = {id} order by name"
+    ),
+  }
+}
+
+// ## Issuing
+
+type Target = Int where 1 <= it <= 1_000_000_000_000_000
+
+data Order is Json { target_bytes: Target }
+data Issued is Json { batches: List<Int> }
+data NewBatch is Row { id: Int, service: Text, bytes: Int }
+data NewCargo is Row { batch_id: Int, name: Text, bytes: Int }
+
+// It plans in the transaction that saves, so what's sent fits the catalog as it then is.
+fn issue(coordinator: Coordinator, edit tx: Tx, order: Order) -> Issued {
+  (stock, chosen) = inventory.load(edit tx).plan()
+  shipment = packing.pack(stock, chosen, order.target_bytes)
+
+  // Numbered here and not by a sequence, since the numbers give the order of travel.
+  first_id = row.required(tx.one<Int>("select coalesce(max(id), 0) + 1 from {access.batches()}"))
+  var batches = List<NewBatch>(), cargo = List<NewCargo>()
+  for at, load in shipment.batches {
+    batches.push(NewBatch {
+      id: first_id + at,
+      service: stock.services[load.service].name,
+      bytes: load.bytes,
+    })
+  }
+
+  for at, bundle in stock.bundles {
+    batch = shipment.batch_of[at] else continue
+    cargo.push(NewCargo { batch_id: first_id + batch, name: bundle.name, bytes: bundle.bytes })
+  }
+
+  _ = tx.insert_all(access.issued_batches(coordinator), batches)
+  _ = tx.insert_all(access.issued_cargo(coordinator), cargo)
+  tx.execute(access.mark_sent(coordinator, first_id))
+  Issued { batches: batches.map(batch => batch.id) }
+}
