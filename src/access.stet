@@ -33,6 +33,17 @@ pub Ministry is verbs.Caller<Text> {
   }
 }
 
+// Someone at the embassy, whose word says what's there.
+pub check Custodian {}
+
+pub Custodian is verbs.Caller<Text> {
+  checks = ["custodian"]
+  fn admit(take by: SignedIn<Text>, _given: (), edit _tx: NoDatabase) -> Custodian {
+    if by.role != Int(Role.custodian) { fail error.forbidden() }
+    Custodian {}
+  }
+}
+
 // The first coordinator has no account. No account's name has a colon, so none can share this id.
 const admin_id: Str = "setting:admin"
 
@@ -107,8 +118,10 @@ pub fn batches() -> sql.Rows<Batches> { Batches.rows().read_only() }
 
 // A coordinator can't say that anything is abroad.
 pub fn issued_batches(_: Coordinator) -> sql.Writable<Batches, sql.Everyone> {
-  Batches.rows().restrict_to("status in ('in_transit', 'canceled')")
+  Batches.rows().restrict_to("true", after_write: "status in ('in_transit', 'canceled')")
 }
+
+pub fn received_batches(_: Custodian) -> sql.Writable<Batches, sql.Everyone> { Batches.rows() }
 
 // What each batch held when it was issued, which is kept even if the batch ends.
 pub type Cargo {}
@@ -128,6 +141,16 @@ pub fn mark_sent(_: Coordinator, first_id: Int) -> sql.Statement {
     update {Bundles.rows()}
     set batch_id = (select max(cargo.batch_id) from {cargo()} where cargo.name = bundle.name)
     where name in (select cargo.name from {cargo()} where cargo.batch_id >= {first_id})
+    """
+}
+
+// Returns a batch's bundles to home, if it has been canceled or removed.
+pub fn release_if_ended(batch_id: Int) -> sql.Statement {
+  """
+    update {Bundles.rows()} set batch_id = null
+    where batch_id in (
+      select batch.id from {batches()}
+      where batch.id = {batch_id} and batch.status in ('canceled', 'removed'))
     """
 }
 

@@ -1,4 +1,4 @@
-// A coordinator turns the plan into transfer batches.
+// A coordinator turns the plan into transfer batches, and a custodian says which are abroad.
 import error
 import json { Json }
 import sql { Row }
@@ -7,7 +7,7 @@ import server/http { SignedIn }
 import server/owned
 import server/row
 import server/verbs { Verbs }
-import ./access { Coordinator }
+import ./access { Batches, Coordinator, Custodian }
 import ./inventory
 import ./packing
 
@@ -15,6 +15,9 @@ pub fn add_routes(edit router: http.Router<Text>) {
   router.with(inventory.limits, group => group.change("POST /batches", issue))
   router.read("GET /batches", list_batches)
   router.query("GET /batches/:id", show_batch)
+  router.change("POST /batches/:id/confirm", confirm)
+  router.change("POST /batches/:id/cancel", cancel)
+  router.change("POST /batches/:id/remove", remove)
 }
 
 type Status = in_transit | confirmed | canceled | removed
@@ -76,4 +79,38 @@ fn issue(coordinator: Coordinator, edit tx: Tx, order: Order) -> Issued {
   _ = tx.insert_all(access.issued_cargo(coordinator), cargo)
   tx.execute(access.mark_sent(coordinator, first_id))
   Issued { batches: batches.map(batch => batch.id) }
+}
+
+// ## What becomes of a batch
+
+// It has arrived whole.
+fn confirm(custodian: Custodian, edit tx: Tx, id: Int) {
+  advance(edit tx, access.received_batches(custodian), id, from: :in_transit, to: :confirmed)
+}
+
+// It won't arrive.
+fn cancel(coordinator: Coordinator, edit tx: Tx, id: Int) {
+  advance(edit tx, access.issued_batches(coordinator), id, from: :in_transit, to: :canceled)
+}
+
+// Its copy abroad was erased or lost. That's a fact, so it's recorded whatever refers to it.
+fn remove(custodian: Custodian, edit tx: Tx, id: Int) {
+  advance(edit tx, access.received_batches(custodian), id, from: :confirmed, to: :removed)
+}
+
+fn advance(
+  edit tx: Tx,
+  rows: sql.Writable<Batches, sql.Everyone>,
+  id: Int,
+  from: Status,
+  to: Status,
+) {
+  status = error.found(tx.find<Batch>(rows, id)).status
+  if status == to { return }
+  if status != from {
+    fail error.conflict("That batch is {status}.", code: "wrong_status")
+  }
+
+  tx.must_change("update {rows} set status = {to}, changed_at = now() where id = {id}")
+  tx.execute(access.release_if_ended(id))
 }

@@ -2,10 +2,10 @@
 import keys { FakeKeys }
 import tasks
 import server/db { Schema }
-import server/scenarios { anonymous, kill, start }
+import server/scenarios { TestClient, anonymous, kill, start }
 import server/test_db
 import ./scene {
-  add_account, issue, manifest, add_sample, set_capacity, admin_token, column, coordinator,
+  add_account, issue, manifest, mark, add_sample, set_capacity, admin_token, column, coordinator,
   put_service, rank, register, with_token,
 }
 
@@ -211,5 +211,50 @@ test "after a crash or a lost reply, a retry names the batches, and none was iss
     _ = simulate(() => client.post("/batches", order))
     expect client.post("/batches", order).json_at("batches") == "[1,2]"
     expect batch_list("bytes") == "70 15" and manifest(1) == "births deaths people"
+  })
+}
+
+// ## Deposits
+
+// Sends people as batch 1, births and deaths as 2 and payments as 3, and returns the ministry and
+// the custodian.
+fn send_sample() -> (TestClient, TestClient) {
+  health = add_sample()
+  _ = set_capacity(85)
+  _ = issue(1)
+  (health, add_account("embassy", "custodian"))
+}
+
+test "a batch is confirmed or canceled, and a confirmed one can be removed" {
+  with_server(() => {
+    (health, embassy) = send_sample()
+    expect mark(embassy, 1, "remove") == 409 and mark(embassy, 9, "confirm") == 404
+    expect mark(embassy, 1, "confirm") == 204 and mark(embassy, 1, "confirm") == 204
+    expect mark(coordinator(), 1, "cancel") == 409
+    expect health.get("/bundles/health/people").text_at("place") == "confirmed"
+
+    expect mark(coordinator(), 2, "cancel") == 204 and mark(embassy, 2, "confirm") == 409
+    expect mark(embassy, 1, "remove") == 204 and mark(embassy, 1, "confirm") == 409
+    expect batch_list("status") == "removed canceled in_transit"
+    expect column(health.get("/batches?status=in_transit"), "items", "id") == "3"
+
+    // Their space is free, and they travel again in new batches.
+    expect set_capacity(15).status() == 204 and set_capacity(85).status() == 204
+    expect issue(100).json_at("batches") == "[4]" and manifest(4) == "births deaths people"
+    expect mark(coordinator(), 2, "cancel") == 204 and manifest(2) == "births deaths"
+    expect health.get("/bundles/health/births").int_at("batch_id") == 4
+  })
+}
+
+test "a batch that's confirmed and canceled at once is only one of those" {
+  with_server(() => {
+    (health, embassy) = send_sample()
+    replies = tasks.map_index(2, at => {
+      if at == 0 { mark(embassy, 1, "confirm") } else { mark(coordinator(), 1, "cancel") }
+    })
+
+    expect replies.sorted() == [204, 409]
+    place = health.get("/bundles/health/people").text_at("place")
+    expect place == if replies[0] == 204 { "confirmed" } else { "at_home" }
   })
 }

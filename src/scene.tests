@@ -61,3 +61,8 @@ pub fn issue(target_bytes: Int) -> Reply {
 pub fn manifest(batch: Int) -> Text {
   column(coordinator().get("/batches/{batch}"), "bundles", "name").replace("health/", "")
 }
+
+// The action is confirm, cancel or remove.
+pub fn mark(client: TestClient, batch: Int, action: Str) -> Int {
+  client.post("/batches/{batch}/{action}", "").status()
+}
