@@ -1,20 +1,24 @@
 // Ministries register their bundles. Everyone who's signed in can read them, to refer to them.
 import error
 import json { Json }
+import sql { Row }
 import server/db { Page, Tx }
 import server/http { SignedIn }
 import server/owned
 import server/verbs { Verbs }
 import ./access { Ministry, PlacedBundle }
 import ./catalog { BundleBytes }
+import ./inventory
 import ./names { Name, References }
 import ./quotas
 
 pub fn add_routes(edit router: http.Router<Text>) {
   router.read("GET /bundles", list_bundles)
   router.read("GET /bundles/:ministry/:name", show_bundle)
-  router.change("PUT /bundles/:ministry/:name", register)
-  router.change("DELETE /bundles/:ministry/:name", unregister)
+  router.with(inventory.limits, group => {
+    group.change("PUT /bundles/:ministry/:name", register)
+    group.change("DELETE /bundles/:ministry/:name", unregister)
+  })
 }
 
 data Filter is http.Query { ministry: Name? = none }
@@ -40,12 +44,23 @@ fn show_bundle(_: SignedIn<Text>, ministry: Name, name: Name) -> PlacedBundle {
 // recoverable.
 data Description is Json { bytes: BundleBytes, refers_to: References }
 
+data Stored is Row { bytes: Int, refers_to: List<Text>, batch_id: Int? }
+
 // A bundle may refer to ones that aren't registered yet, or no circle could ever be entered.
 fn register(owner: Ministry, edit tx: Tx, name: Name, new: Description) {
   full_name = names.of_bundle(owner.name, name)
   refers_to = names.as_set(new.refers_to)
+  rows = access.own_bundles(owner)
+  if tx.one<Stored>("select * from {rows} where name = {full_name}") is some(stored) {
+    if stored.bytes != new.bytes and stored.batch_id is not none {
+      fail error.conflict("Its size is fixed while it's in transit or abroad.", code: "in_use")
+    }
+
+    if stored.refers_to != refers_to { check_not_relied_on(edit tx, full_name) }
+  }
+
   tx.execute("""
-    insert into {access.own_bundles(owner)} (name, ministry, bytes, refers_to)
+    insert into {rows} (name, ministry, bytes, refers_to)
     values ({full_name}, {owner.name}, {new.bytes}, {refers_to}::text[])
     on conflict (name) do update set bytes = excluded.bytes, refers_to = excluded.refers_to
     """)
@@ -54,5 +69,16 @@ fn register(owner: Ministry, edit tx: Tx, name: Name, new: Description) {
 
 fn unregister(owner: Ministry, edit tx: Tx, name: Name) {
   full_name = names.of_bundle(owner.name, name)
+  check_not_relied_on(edit tx, full_name)
   tx.must_change("delete from {access.own_bundles(owner)} where name = {full_name}")
+}
+
+// This covers a bundle that's back at home while a sent one still leads to it, since a new
+// reference from there could close a circle that has one part abroad.
+fn check_not_relied_on(edit tx: Tx, name: Str) {
+  stock = inventory.load(edit tx).catalog()
+  is_relied_on = stock.gather(stock.sent())
+  if stock.bundles.find_where(bundle => bundle.name == name) is some(at) and is_relied_on[at] {
+    fail error.conflict("It has been sent, or a bundle that leads to it has.", code: "in_use")
+  }
 }

@@ -31,6 +31,17 @@ pub spec fn are_below(positions: [Size], count: Int) -> Bool {
   every position in positions { position < count }
 }
 
+pub fn Catalog.sent(self) -> List<Size> {
+  claim are_below(result, @bundles.size)
+
+  var sent = List<Size>()
+  for at, bundle in @bundles {
+    if bundle.place.is_sent { sent.push(at) }
+  }
+
+  sent
+}
+
 pub data Listed is Json { name: Text, bytes: Int, place: Place }
 
 // The bundles of a set, as a reply shows them.

@@ -79,5 +79,15 @@ pub Migrations is db.Schema {
         """,
       message: "More than that is in transit or abroad. Cancel or remove batches first.",
     ),
+    db_rules.on_update(
+      "sent_bundle_is_fixed",
+      "bundle",
+      """
+        old.batch_id is null or (
+          new.bytes = old.bytes and new.refers_to = old.refers_to
+          and coalesce(new.batch_id, old.batch_id) = old.batch_id)
+        """,
+    ),
+    db_rules.on_delete("sent_bundle_stays", "bundle", "old.batch_id is null"),
   ]
 }

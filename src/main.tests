@@ -258,3 +258,59 @@ test "a batch that's confirmed and canceled at once is only one of those" {
     expect place == if replies[0] == 204 { "confirmed" } else { "at_home" }
   })
 }
+
+test "a sent bundle can't be changed until its batch ends" {
+  with_server(() => {
+    (health, embassy) = send_sample()
+    if each(false, true) { _ = mark(embassy, 3, "confirm") }
+    expect register(health, "payments", 15, ["people", "people"]).status() == 204
+    expect register(health, "payments", 16, ["people"]).status() == 409
+    expect register(health, "payments", 15, []).status() == 409
+    expect health.delete("/bundles/health/payments").status() == 409
+
+    expect mark(embassy, 3, "remove") == 204 or mark(coordinator(), 3, "cancel") == 204
+    expect register(health, "payments", 16, []).status() == 204
+    expect health.delete("/bundles/health/payments").status() == 204
+    expect manifest(3) == "payments"
+  })
+}
+
+test "no circle can be closed through a bundle that has been sent" {
+  with_server(() => {
+    (health, _) = send_sample()
+    _ = mark(coordinator(), 1, "cancel")
+    expect register(health, "people", 40, ["payments"]).status() == 409
+    expect health.delete("/bundles/health/people").status() == 409
+    expect register(health, "people", 39, []).status() == 204
+    expect issue(100).json_at("batches") == "[4]" and manifest(4) == "people"
+  })
+}
+
+test "a bundle that's corrected while it's being sent travels as it's recorded" {
+  with_server(() => {
+    health = add_sample()
+    _ = set_capacity(100)
+    replies = simulate(only: [], () => tasks.map_index(2, at => {
+      (if at == 0 { issue(100) } else { register(health, "people", 41, []) }).status()
+    }))
+
+    expect replies == [200, 204] or replies == [200, 409]
+    bytes = if replies[1] == 204 { 41 } else { 40 }
+    expect health.get("/bundles/health/people").int_at("bytes") == bytes
+    expect health.get("/batches/1").int_at("batch.bytes") == bytes + 30
+  })
+}
+
+test "the database itself refuses to change or resend a sent bundle" {
+  with_server(() => {
+    _ = send_sample()
+    with db.Pool = db.new_pool(), Db = test_db.of_scene() {
+      expect db.execute("update bundle set bytes = bytes") == 4
+      expect db.execute("update bundle set bytes = 1") fails _
+      expect db.execute("update bundle set refers_to = array[name]") fails _
+      expect db.execute("update bundle set batch_id = 1") fails _
+      expect db.execute("delete from bundle") fails _
+      expect db.execute("insert into batch (id, service, bytes) values (4, 'extra', 1)") fails _
+    }
+  })
+}
