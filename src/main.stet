@@ -11,6 +11,7 @@ import server/http
 import ./access { Role }
 import ./accounts
 import ./database
+import ./recovery
 import ./batches
 import ./plans
 import ./services
@@ -22,6 +23,7 @@ fn add_routes(edit router: http.Router<Text>) {
   services.add_routes(edit router)
   plans.add_routes(edit router)
   batches.add_routes(edit router)
+  recovery.add_routes(edit router)
   router.health("/healthz", () => true)
 }
 

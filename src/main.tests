@@ -314,3 +314,33 @@ test "the database itself refuses to change or resend a sent bundle" {
     }
   })
 }
+
+// ## Recovery
+
+fn recovery_list(field: Str) -> Text { column(coordinator().get("/recovery"), "services", field) }
+
+test "a service is recoverable only while all that it refers to is confirmed" {
+  with_server(() => {
+    (health, embassy) = send_sample()
+    expect recovery_list("is_recoverable") == "false false"
+
+    // Both services' own bundles arrive before the one that they refer to.
+    _ = mark(embassy, 2, "confirm")
+    _ = mark(embassy, 3, "confirm")
+    expect recovery_list("is_recoverable") == "false false"
+    expect recovery_list("confirmed") == "2 1" and recovery_list("lacking") == "1 1"
+    expect column(health.get("/recovery/pensions"), "bundles", "place") == "confirmed in_transit"
+
+    _ = mark(embassy, 1, "confirm")
+    expect recovery_list("is_recoverable") == "true true"
+    expect health.get("/recovery/pensions").text_at("is_recoverable") == "true"
+
+    _ = put_service("pensions", ["payments", "treasury/accounts"])
+    expect recovery_list("is_recoverable") == "true false"
+    expect health.get("/recovery/pensions").text_at("bundles.2.place") == "unregistered"
+
+    _ = mark(embassy, 1, "remove")
+    expect recovery_list("is_recoverable") == "false false"
+    expect health.get("/recovery/fishing").status() == 404
+  })
+}
