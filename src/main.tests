@@ -4,6 +4,7 @@ import tasks
 import server/db { Schema }
 import server/scenarios { TestClient, anonymous, kill, start }
 import server/test_db
+import ./model { Model, Steps }
 import ./scene {
   add_account, issue, manifest, mark, add_sample, set_capacity, admin_token, column, coordinator,
   put_service, rank, register, with_token,
@@ -342,5 +343,18 @@ test "a service is recoverable only while all that it refers to is confirmed" {
     _ = mark(embassy, 1, "remove")
     expect recovery_list("is_recoverable") == "false false"
     expect health.get("/recovery/fishing").status() == 404
+  })
+}
+
+// ## The whole server
+
+test "the server agrees with a plain model" (steps: Steps) {
+  set_time_limit(5m)
+  with_server(() => {
+    var plain = Model.start()
+    for step in steps {
+      plain.take_step(step)
+      plain.compare()
+    }
   })
 }
