@@ -1,6 +1,7 @@
 // These tests run the real server beside an empty database, on a simulated network and clock.
 import keys { FakeKeys }
 import tasks
+import server/access_test { Customer }
 import server/db { Schema }
 import server/scenarios { TestClient, anonymous, kill, start }
 import server/test_db
@@ -357,4 +358,64 @@ test "the server agrees with a plain model" (steps: Steps) {
       plain.compare()
     }
   })
+}
+
+test "each write is for one role, and every read needs a token" {
+  with_server(() => {
+    (health, embassy) = send_sample()
+    roles = [("ministry", health), ("custodian", embassy), ("coordinator", coordinator())]
+    writes = [
+      ("coordinator", "POST", "/accounts", `{"name":"lands","role":"ministry"}`),
+      ("coordinator", "POST", "/accounts/lands/token", ""),
+      ("ministry", "PUT", "/bundles/health/new", `{"bytes":1,"refers_to":[]}`),
+      ("ministry", "DELETE", "/bundles/health/new", ""),
+      ("coordinator", "PUT", "/ranking", `{"services":["pensions","registry"]}`),
+      ("coordinator", "PUT", "/services/new", `{"needs":["health/people"]}`),
+      ("coordinator", "DELETE", "/services/new", ""),
+      ("coordinator", "PUT", "/capacity", `{"bytes":99}`),
+      ("coordinator", "POST", "/batches", `{"target_bytes":1}`),
+      ("coordinator", "POST", "/batches/1/cancel", ""),
+      ("custodian", "POST", "/batches/2/confirm", ""),
+      ("custodian", "POST", "/batches/2/remove", ""),
+    ]
+
+    for (allowed, method, path, body) in writes {
+      expect anonymous().call(method, path, body).status() == 401
+      for (role, client) in roles {
+        status = client.call(method, path, body).status()
+        expect if role == allowed { 200 <= status <= 204 } else { status == 403 }
+      }
+    }
+
+    reads =
+      "bundles bundles/health/people services plan batches batches/1 recovery recovery/registry"
+    for path in reads.words() {
+      expect anonymous().get("/{path}").status() == 401
+      expect roles.all(((_, client)) => client.get("/{path}").status() == 200)
+    }
+  })
+}
+
+fn set_up_ministry(name: Str) -> Customer {
+  ministry = add_account(name, "ministry")
+  for each in ["one", "two"] { _ = register(ministry, "{name}/{each}", 1, []) }
+  _ = put_service(name, ["{name}/one"])
+  _ = set_capacity(10)
+  _ = issue(1)
+  Customer {
+    people: [copy ministry],
+    never_changes: [
+      ([copy ministry], "select * from bundle where ministry <> {name}"),
+      ([copy ministry], "select * from service"),
+      ([copy ministry], "select * from batch"),
+      ([copy ministry], "select * from embassy"),
+      ([copy ministry], "select name, role, token_hash::text from account"),
+    ],
+  }
+}
+
+// This finds each route by itself, including any that's added later.
+test "no route lets a ministry change more than its own bundles" {
+  set_time_limit(5m)
+  access_test.run(with_server, set_up_ministry, [:shared("/*")], read_rows: test_db.rows)
 }
