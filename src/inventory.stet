@@ -7,7 +7,7 @@ import ./catalog { Catalog, NamedBundle, NamedService }
 import ./selection { Capacity, Selection }
 
 // The limits of a route that reads the inventory, which are enough for a full quota.
-pub const limits = http.Options { cpu: 20s }
+pub const limits = http.Options { cpu: 20s, memory: 512 << 20 }
 
 pub data Inventory { capacity: Capacity, bundles: List<NamedBundle>, services: List<NamedService> }
 

@@ -399,11 +399,17 @@ test "each write is for one role, and every read needs a token" {
 fn set_up_ministry(name: Str) -> Customer {
   ministry = add_account(name, "ministry")
   for each in ["one", "two"] { _ = register(ministry, "{name}/{each}", 1, []) }
-  _ = put_service(name, ["{name}/one"])
+  _ = register(add_account("{name}-other", "ministry"), "{name}-other/one", 1, [])
+  _ = register(ministry, "{name}/spare", 1, ["{name}/one", "{name}/two"])
+  _ = ministry.delete("/bundles/{name}/spare")
+  _ = put_service(name, ["{name}/one", "{name}-other/one"])
   _ = set_capacity(10)
   _ = issue(1)
+  _ = ministry.get("/batches?after={ministry.get("/batches?limit=1").text_at("next")}")
   Customer {
     people: [copy ministry],
+    staff: [coordinator(), add_account("{name}-embassy", "custodian")],
+    staff_only: ["/accounts/*", "/services/:name", "/capacity", "POST /batches/*"],
     never_changes: [
       ([copy ministry], "select * from bundle where ministry <> {name}"),
       ([copy ministry], "select * from service"),
@@ -417,5 +423,12 @@ fn set_up_ministry(name: Str) -> Customer {
 // This finds each route by itself, including any that's added later.
 test "no route lets a ministry change more than its own bundles" {
   set_time_limit(5m)
-  access_test.run(with_server, set_up_ministry, [:shared("/*")], read_rows: test_db.rows)
+
+  // A ranking names every ministry's services, so no set-up can repeat it. The test above tries it.
+  access_test.run(
+    with_server,
+    set_up_ministry,
+    [:shared("/*"), :untested("PUT /ranking")],
+    read_rows: test_db.rows,
+  )
 }

@@ -1,0 +1,31 @@
+# Shared by the scripts in test/. It stops the servers that it started when the script ends.
+export ADMIN_TOKEN=a-token-for-the-test-scripts
+servers=
+trap 'kill $servers; wait' EXIT
+
+# start_server PORT
+start_server() {
+  PORT=$1 "$PROGRAM" 2>> server.log &
+  servers="$servers $!"
+  curl -fs --retry 60 --retry-delay 1 --retry-all-errors -o /dev/null "http://127.0.0.1:$1/healthz"
+}
+
+# call TOKEN METHOD PATH [BODY] prints the reply, and leaves its status and time in the file last.
+call() {
+  curl -sS -m 60 -X "$2" "$URL$3" -H "Authorization: Bearer $1" ${4:+--json "$4"} \
+    -w '%{stderr}%{http_code} %{time_total}s\n' 2> last
+  echo "$2 $3 $(cat last)" >&2
+}
+
+# status TOKEN METHOD PATH [BODY]
+status() { call "$@" > /dev/null; cut -d ' ' -f 1 last; }
+
+# add_account NAME ROLE prints its token.
+add_account() {
+  call "$ADMIN_TOKEN" POST /accounts "{\"name\":\"$1\",\"role\":\"$2\"}" | jq -r .token
+}
+
+# expect ACTUAL WANTED
+expect() {
+  [ "$1" = "$2" ] || { echo "expected $2, but got $1"; tail -n 20 server.log; exit 1; }
+}
