@@ -6,9 +6,10 @@ import json { Json }
 import keys
 import sql { Row }
 import server/auth
+import server/db { Tx }
 import server/http { SignedIn, Staff }
 import server/tables
-import server/verbs { NoDatabase }
+import server/verbs
 import ./catalog { Place }
 
 // ## Callers
@@ -18,7 +19,23 @@ pub type Role = ministry | custodian | coordinator
 pub Role is Json
 pub Role is Row
 
-pub type Coordinator = Staff<Text>
+// Writes take turns, so what a handler has read is still true when it commits. Every write needs
+// one of the three callers below, and admitting one takes this lock. Nearly all writes read the
+// whole catalog, so serializable transactions would keep aborting one another.
+fn wait_for_turn(edit tx: Tx) {
+  _ = tx.one<Int>("select id from {Embassy.rows()} for update")
+    else panic("a migration adds the embassy")
+}
+
+pub check Coordinator {}
+
+pub Coordinator is verbs.Caller<Text> {
+  checks = ["coordinator"]
+  fn admit(take _by: Staff<Text>, _given: (), edit tx: Tx) -> Coordinator {
+    wait_for_turn(edit tx)
+    Coordinator {}
+  }
+}
 
 // The ministry that the path names, acting for itself.
 pub check Ministry { pub readonly name: Text }
@@ -27,8 +44,9 @@ data InMinistry { ministry: Text }
 
 pub Ministry is verbs.Caller<Text> {
   checks = ["ministry"]
-  fn admit(take by: SignedIn<Text>, given: InMinistry, edit _tx: NoDatabase) -> Ministry {
+  fn admit(take by: SignedIn<Text>, given: InMinistry, edit tx: Tx) -> Ministry {
     if by.role != Int(Role.ministry) or by.id != given.ministry { fail error.forbidden() }
+    wait_for_turn(edit tx)
     Ministry { name: given.ministry }
   }
 }
@@ -38,8 +56,9 @@ pub check Custodian {}
 
 pub Custodian is verbs.Caller<Text> {
   checks = ["custodian"]
-  fn admit(take by: SignedIn<Text>, _given: (), edit _tx: NoDatabase) -> Custodian {
+  fn admit(take by: SignedIn<Text>, _given: (), edit tx: Tx) -> Custodian {
     if by.role != Int(Role.custodian) { fail error.forbidden() }
+    wait_for_turn(edit tx)
     Custodian {}
   }
 }

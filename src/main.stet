@@ -42,9 +42,11 @@ fn main() {
   // Check the settings first, since a migration can't be undone.
   http_config.validate(host)
 
-  // Transactions behave as if they ran one at a time, across all copies of the server. So what a
-  // handler has checked is still true when it commits.
-  var opened = db.open_from_settings(db.all_serializable())
+  // Writes take turns by a lock in access.stet, across all copies of the server.
+  var opened = db.open_from_settings(db.all_read_committed())
+
+  // Issuing batches plans inside its transaction, which takes seconds at a full quota.
+  opened.idle_transaction_timeout = 20s
   opened.migrate<database.Migrations>()
 
   // Up to four cores serve requests, and share the database's connections.
