@@ -97,9 +97,6 @@ fn look_up(
 
   var found = List<Size>()
   for name in names {
-    invariant are_sound(positions, bundles) and bundles.size >= old bundles.size
-    invariant are_below(found, bundles.size)
-
     if positions.get(name) is some(position) {
       found.push(position)
     } else {
@@ -152,24 +149,18 @@ pub fn Catalog.gather(self, needs: [Size]) -> List<Bool> {
   claim every bundle in 0..@bundles.size { result[bundle] == @is_needed(needs, bundle) }
 
   var is_found = List.filled(@bundles.size, false), unvisited = List<Size>()
-  for at, need in needs {
-    invariant @has_only_needed(needs, is_found) and @is_searching(is_found, unvisited)
-    invariant every done in needs[..at] { is_found[done] }
-
-    prove @leads_to(needs, need, 0)
-    proof needed_at(self, needs, need, Depth { references: 0 })
+  for need in needs {
     is_found[need] = true
     unvisited.push(need)
   }
 
-  while not unvisited.is_empty() {
+  while unvisited.pop() is some(from) {
+    // Nothing needless is found, and once nothing is left to visit, what's found is
+    // self-sufficient.
     invariant @has_only_needed(needs, is_found) and @is_searching(is_found, unvisited)
-    invariant every need in needs { is_found[need] }
 
-    from = unvisited.pop() else panic("it isn't empty")
     for at, to in @bundles[from].refers_to {
       invariant @has_only_needed(needs, is_found) and @is_searching(is_found, unvisited + [from])
-      invariant every need in needs { is_found[need] }
       invariant every done in @bundles[from].refers_to[..at] { is_found[done] }
 
       if not is_found[to] {

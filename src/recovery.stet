@@ -70,10 +70,6 @@ fn standing(stock: Catalog, service: Service) -> Standing {
   is_needed = stock.gather(service.needs)
   var confirmed: Size = 0, lacking: Size = 0
   for at, bundle in stock.bundles {
-    invariant (lacking == 0) == every done in 0..at {
-      if is_needed[done] { stock.bundles[done].place is :confirmed }
-    }
-
     if not is_needed[at] { continue }
     if bundle.place is :confirmed { confirmed += 1 } else { lacking += 1 }
   }

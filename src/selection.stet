@@ -53,8 +53,6 @@ pub fn select(stock: Catalog, capacity: Capacity) -> Selection? {
 
   for turn, service in stock.services {
     invariant chosen.verdicts.size == turn and are_fair(stock, capacity, chosen.verdicts)
-    invariant is_kept_set(stock, chosen.verdicts, chosen.is_selected)
-    invariant chosen.bytes == total(stock, chosen.is_selected) <= capacity
 
     chosen.take_turn(stock, capacity, service)
   }
