@@ -21,7 +21,28 @@
 3. The selected bundles never exceed the available bytes, with each counted exactly once.
 4. A service is selected with all that it needs or not at all, and is never passed over while it
    fits in the space that's left at its turn.
-5. No bundle is sent twice, or ahead of something that it refers to.
+5. No bundle is sent while it's already in transit or abroad, or before all that it refers to has
+   been sent.
 6. What's recorded about a bundle doesn't change while its copy is in transit or abroad.
 7. Only a ministry changes its bundles, only a coordinator ranks and sends, and only a custodian
    says what's abroad.
+
+## Other rules that a user would notice
+
+- A bundle may refer to one that isn't registered yet. A service that leads to such a bundle is
+  incomplete: it takes no space, and isn't recoverable.
+- A service needs at least one bundle. The order of references and needs, and repeats, are dropped.
+- A batch is for one service, and higher services' batches come first. A shared bundle goes with the
+  highest selected service that needs it.
+- A bundle or a circle that's larger than `target_bytes` isn't refused. It travels by itself.
+- Batches may be confirmed in any order, and canceled or removed whatever refers to them.
+- Canceling or removing a batch is final, and frees its space. Its bundles are at home again, and are
+  sent in a new batch if the plan still selects them. Its manifest is kept.
+- Confirming, canceling or removing a batch a second time succeeds, and changes nothing.
+- The capacity can't be set below what's in transit or abroad.
+- A bundle's size is fixed while it's sent. It can't be deleted, or have its references changed, while
+  it or any bundle that leads to it is sent. If a reference was forgotten, add that bundle to the
+  service's needs.
+- Deleting a service leaves its batches as they are.
+- Every account can read every bundle's name, size and references, and every plan and batch.
+- An account can't be deleted. To shut someone out, replace its token.
