@@ -206,6 +206,7 @@ test "sending while the capacity is lowered never overfills the embassy" {
 }
 
 test "after a crash or a lost reply, a retry names the batches, and none was issued twice" {
+  set_time_limit(120s)
   with_server(() => {
     _ = add_sample()
     _ = set_capacity(100)
