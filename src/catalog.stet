@@ -61,21 +61,35 @@ pub fn Catalog.list(self, set: [Bool]) -> List<Listed> {
 pub data NamedBundle is Row { name: Text, bytes: BundleBytes, place: Place, refers_to: List<Text> }
 pub data NamedService is Row { name: Text, needs: List<Text> }
 
-// The bundles' names have to differ. They keep their positions, and the unregistered ones follow.
+// The registered bundles keep their positions, and the unregistered ones follow.
 pub fn Catalog.of(registered: [NamedBundle], ranked: [NamedService]) -> Catalog {
+  // No size, place, reference or need is lost, changed or made up.
+  claim has_bundles(result.bundles, registered)
+  claim has_services(result.bundles, result.services, ranked)
+
   var positions = Map<Text, Size>(), bundles = List<Bundle>()
-  for each in registered {
+  for at, each in registered {
+    invariant bundles.size == at and are_sound(positions, bundles)
+    invariant has_facts(bundles, registered[..at])
+
+    if positions.has(each.name) { panic("the database keeps one bundle for each name") }
     positions[each.name] = bundles.size
     bundles.push(Bundle { name: each.name, bytes: each.bytes, place: each.place, refers_to: [] })
   }
 
   for at, each in registered {
+    invariant are_sound(positions, bundles) and has_facts(bundles, registered)
+    invariant has_references(bundles, registered[..at])
+
     refers_to = look_up(each.refers_to, edit positions, edit bundles)
     bundles[at].refers_to = refers_to
   }
 
   var services = List<Service>()
-  for each in ranked {
+  for at, each in ranked {
+    invariant are_sound(positions, bundles) and has_facts(bundles, registered)
+    invariant has_references(bundles, registered) and has_services(bundles, services, ranked[..at])
+
     services.push(Service {
       name: each.name,
       needs: look_up(each.needs, edit positions, edit bundles),
@@ -92,11 +106,16 @@ fn look_up(
   edit bundles: List<Bundle>,
 ) -> List<Size> {
   proved require are_sound(positions, bundles)
-  claim are_sound(positions, bundles) and bundles.size >= old bundles.size
-  claim are_below(result, bundles.size)
+  claim are_sound(positions, bundles) and (old bundles).is_prefix_of(bundles)
+  claim every at in (old bundles.size)..bundles.size { is_blank(bundles[at]) }
+  claim stand_for(bundles, result, names)
 
   var found = List<Size>()
-  for name in names {
+  for at, name in names {
+    invariant are_sound(positions, bundles) and (old bundles).is_prefix_of(bundles)
+    invariant every added in (old bundles.size)..bundles.size { is_blank(bundles[added]) }
+    invariant stand_for(bundles, found, names[..at])
+
     if positions.get(name) is some(position) {
       found.push(position)
     } else {
@@ -109,9 +128,51 @@ fn look_up(
   found
 }
 
+// Whether `bundles` says just what `registered` does, with one position for each name.
+pub spec fn has_bundles(bundles: [Bundle], registered: [NamedBundle]) -> Bool {
+  has_facts(bundles, registered)
+    and has_references(bundles, registered)
+    and every one in 0..bundles.size {
+      every other in 0..one { bundles[one].name != bundles[other].name }
+    }
+}
+
+pub spec fn has_facts(bundles: [Bundle], registered: [NamedBundle]) -> Bool {
+  registered.size <= bundles.size and every at, bundle in bundles {
+    if registered.get(at) is some(given) {
+      bundle.name == given.name and bundle.bytes == given.bytes and bundle.place == given.place
+    } else {
+      is_blank(bundle)
+    }
+  }
+}
+
+pub spec fn is_blank(bundle: Bundle) -> Bool {
+  bundle.place is :unregistered and bundle.bytes == 0 and bundle.refers_to.is_empty()
+}
+
+pub spec fn has_references(bundles: [Bundle], registered: [NamedBundle]) -> Bool {
+  registered.size <= bundles.size
+    and every at, given in registered { stand_for(bundles, bundles[at].refers_to, given.refers_to) }
+}
+
+pub spec fn has_services(bundles: [Bundle], services: [Service], ranked: [NamedService]) -> Bool {
+  services.size == ranked.size and every at, given in ranked {
+    services[at].name == given.name and stand_for(bundles, services[at].needs, given.needs)
+  }
+}
+
+pub spec fn stand_for(bundles: [Bundle], positions: [Size], names: [Text]) -> Bool {
+  positions.size == names.size and every at, position in positions {
+    position < bundles.size and bundles[position].name == names[at]
+  }
+}
+
 spec fn are_sound(positions: Map<Text, Size>, bundles: [Bundle]) -> Bool {
-  (every _, position in positions { position < bundles.size })
-    and (every bundle in bundles { are_below(bundle.refers_to, bundles.size) })
+  (every name, at in positions { at < bundles.size and bundles[at].name == name })
+    and every at, bundle in bundles {
+      positions.get(bundle.name) == at and are_below(bundle.refers_to, bundles.size)
+    }
 }
 
 // ## Following references

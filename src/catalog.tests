@@ -5,6 +5,17 @@ fn gathered(bundles: [NamedBundle], needs: [Str]) -> List<Text> {
   names_in(stock, stock.gather(stock.services[0].needs))
 }
 
+test "an unregistered name gets one position, however many refer to it" {
+  stock = Catalog.of(
+    [bundle("a", 1, ["x", "b"], :confirmed), bundle("b", 2, ["x"])],
+    [service("s", ["y", "x"])],
+  )
+  expect stock.bundles.map(each => "{each.name} {each.bytes} {each.place}")
+    == ["a 1 confirmed", "b 2 at_home", "x 0 unregistered", "y 0 unregistered"]
+  expect stock.bundles.map(each => copy each.refers_to) == [[2, 1], [2], [], []]
+  expect stock.services[0].needs == [3, 2]
+}
+
 test "references are followed forward, through circles and to unregistered bundles" {
   bundles = [bundle("a", 1, ["b"]), bundle("b", 1, ["c", "b"]), bundle("c", 1, ["b", "x"])]
   expect gathered(bundles, ["a"]) == ["a", "b", "c", "x"]
