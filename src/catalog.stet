@@ -26,6 +26,10 @@ pub type Catalog {
 }
   claim every bundle in @bundles { are_below(bundle.refers_to, @bundles.size) }
   claim every service in @services { are_below(service.needs, @bundles.size) }
+  // No bundle has two positions, so counting each position once counts each bundle once.
+  claim every one in 0..@bundles.size {
+    every other in 0..one { @bundles[one].name != @bundles[other].name }
+  }
 
 pub spec fn are_below(positions: [Size], count: Int) -> Bool {
   every position in positions { position < count }
@@ -46,14 +50,43 @@ pub data Listed is Json { name: Text, bytes: Int, place: Place }
 
 // The bundles of a set, as a reply shows them.
 pub fn Catalog.list(self, set: [Bool]) -> List<Listed> {
+  require set.size == @bundles.size
+  claim @is_list_of(set, result)
+
   var listed = List<Listed>()
   for at, bundle in @bundles {
+    invariant @is_list_of(set[..at], listed)
+
     if set[at] {
       listed.push(Listed { name: bundle.name, bytes: bundle.bytes, place: bundle.place })
     }
   }
 
   listed
+}
+
+// Whether `listed` shows each bundle of the set once, and no other.
+pub spec fn Catalog.is_list_of(self, set: [Bool], listed: [Listed]) -> Bool {
+  set.size <= @bundles.size
+    and has_no_repeats(listed)
+    and (every item in listed {
+      any at in 0..set.size { set[at] and shows(item, @bundles[at]) }
+    })
+    and every at in 0..set.size {
+      if set[at] {
+        any item in listed { shows(item, @bundles[at]) }
+      }
+    }
+}
+
+pub spec fn shows(item: Listed, bundle: Bundle) -> Bool {
+  item.name == bundle.name and item.bytes == bundle.bytes and item.place == bundle.place
+}
+
+pub spec fn has_no_repeats(listed: [Listed]) -> Bool {
+  every one in 0..listed.size {
+    every other in 0..one { listed[one].name != listed[other].name }
+  }
 }
 
 // ## Building a catalog
@@ -128,13 +161,9 @@ fn look_up(
   found
 }
 
-// Whether `bundles` says just what `registered` does, with one position for each name.
+// Whether `bundles` says just what `registered` does.
 pub spec fn has_bundles(bundles: [Bundle], registered: [NamedBundle]) -> Bool {
-  has_facts(bundles, registered)
-    and has_references(bundles, registered)
-    and every one in 0..bundles.size {
-      every other in 0..one { bundles[one].name != bundles[other].name }
-    }
+  has_facts(bundles, registered) and has_references(bundles, registered)
 }
 
 pub spec fn has_facts(bundles: [Bundle], registered: [NamedBundle]) -> Bool {

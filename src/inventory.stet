@@ -3,7 +3,7 @@ import server/db { Tx }
 import server/http
 import server/row
 import ./access
-import ./catalog { Catalog, NamedBundle, NamedService }
+import ./catalog { Catalog, NamedBundle, NamedService, has_bundles, has_services }
 import ./selection { Capacity, Selection }
 
 // The limits of a route that reads the inventory, which are enough for a full quota.
@@ -21,7 +21,15 @@ pub fn load(edit tx: Tx) -> Inventory {
   }
 }
 
-pub fn Inventory.catalog(self) -> Catalog { Catalog.of(@bundles, @services) }
+pub fn Inventory.catalog(self) -> Catalog {
+  claim @is_held_in(result)
+
+  Catalog.of(@bundles, @services)
+}
+
+pub spec fn Inventory.is_held_in(self, stock: Catalog) -> Bool {
+  has_bundles(stock.bundles, @bundles) and has_services(stock.bundles, stock.services, @services)
+}
 
 pub fn Inventory.plan(self) -> (Catalog, Selection) {
   stock = @catalog()

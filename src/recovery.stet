@@ -4,8 +4,9 @@ import json { Json }
 import server/db
 import server/http { SignedIn }
 import server/verbs { Verbs }
-import ./catalog { Catalog, Listed, Service }
-import ./inventory
+import ./by_name
+import ./catalog { Catalog, Listed, NamedService, Service }
+import ./inventory { Inventory }
 import ./names { Name }
 
 pub fn add_routes(edit router: http.Router<Text>) {
@@ -22,39 +23,46 @@ data Detail is Json { service: Text, is_recoverable: Bool, bundles: List<Listed>
 
 fn show_report(_: SignedIn<Text>, request: http.Request) -> Report {
   now = db.snapshot(tx => inventory.load(edit tx))
-  request.compute(() => report(now.catalog()))
+  request.compute(() => report(now))
 }
 
 fn show_detail(_: SignedIn<Text>, request: http.Request, name: Name) -> Detail {
   now = db.snapshot(tx => inventory.load(edit tx))
-  request.compute(() => error.found(detail(now.catalog(), name)))
+  request.compute(() => error.found(detail(now, name)))
 }
 
 // Everything that the service refers to, at any depth, is confirmed abroad.
-spec fn can_be_restored(stock: Catalog, service: Service) -> Bool {
-  every at, bundle in stock.bundles {
-    if stock.is_needed(service.needs, at) { bundle.place is :confirmed }
+spec fn can_be_restored(now: Inventory, service: NamedService) -> Bool {
+  every name: Text {
+    if by_name.is_needed(now.bundles, service.needs, name) {
+      by_name.is_confirmed(now.bundles, name)
+    }
   }
 }
 
-fn report(stock: Catalog) -> Report {
-  claim result.services.size == stock.services.size
-  claim every at, service in stock.services {
+fn report(now: Inventory) -> Report {
+  claim result.services.size == now.services.size
+  claim every at, service in now.services {
     result.services[at].service == service.name
-      and result.services[at].is_recoverable == can_be_restored(stock, service)
+      and result.services[at].is_recoverable == can_be_restored(now, service)
   }
 
+  stock = now.catalog()
+  proof restores_by_name(now, stock)
   Report { services: stock.services.map(service => standing(stock, service)) }
 }
 
-fn detail(stock: Catalog, name: Str) -> Detail? {
+fn detail(now: Inventory, name: Str) -> Detail? {
+  claim (result is none) == every service in now.services { service.name != name }
   claim if result is some(found) {
-    any service in stock.services {
-      service.name == name and found.is_recoverable == can_be_restored(stock, service)
-    }
+    found.service == name and any service in now.services { is_true_of(now, service, found) }
   }
 
-  service = try stock.services.first_where(each => each.name == name)
+  stock = now.catalog()
+  at = try stock.services.find_where(each => each.name == name)
+  service = stock.services[at]
+  proof restores_by_name(now, stock)
+  proof by_name.needs_agree(stock, now.bundles, service.needs, now.services[at].needs)
   Detail {
     service: service.name,
     is_recoverable: standing(stock, service).is_recoverable,
@@ -62,10 +70,20 @@ fn detail(stock: Catalog, name: Str) -> Detail? {
   }
 }
 
+// The verdict is right, and the list has all that the service needs, and no more.
+spec fn is_true_of(now: Inventory, service: NamedService, found: Detail) -> Bool {
+  found.service == service.name
+    and found.is_recoverable == can_be_restored(now, service)
+    and by_name.is_true_list(now.bundles, found.bundles)
+    and every name: Text {
+      by_name.is_listed(found.bundles, name) == by_name.is_needed(now.bundles, service.needs, name)
+    }
+}
+
 fn standing(stock: Catalog, service: Service) -> Standing {
   proved require catalog.are_below(service.needs, stock.bundles.size)
   claim result.service == service.name
-  claim result.is_recoverable == can_be_restored(stock, service)
+  claim result.is_recoverable == has_all_confirmed(stock, service)
 
   is_needed = stock.gather(service.needs)
   var confirmed: Size = 0, lacking: Size = 0
@@ -75,4 +93,21 @@ fn standing(stock: Catalog, service: Service) -> Standing {
   }
 
   Standing { service: service.name, is_recoverable: lacking == 0, confirmed, lacking }
+}
+
+// ## From positions to names
+
+spec fn has_all_confirmed(stock: Catalog, service: Service) -> Bool {
+  every at, bundle in stock.bundles {
+    if stock.is_needed(service.needs, at) { bundle.place is :confirmed }
+  }
+}
+
+proof fn restores_by_name(now: Inventory, stock: Catalog) {
+  require now.is_held_in(stock)
+  claim every at, service in now.services {
+    has_all_confirmed(stock, stock.services[at]) == can_be_restored(now, service)
+  } by {
+    by_name.needs_agree(stock, now.bundles, stock.services[at].needs, service.needs)
+  }
 }

@@ -1,0 +1,99 @@
+// The claims' terms for bundles as they're registered, by name, and the proofs that a catalog's
+// positions mean the same. Nothing here is compiled.
+import ./catalog { Catalog, Depth, Listed, NamedBundle, has_bundles, stand_for }
+
+// Whether a chain of exactly this many references leads from one of `needs` to `name`.
+pub spec fn leads_to(
+  registered: [NamedBundle],
+  needs: [Text],
+  name: Text,
+  references: Int,
+) -> Bool {
+  decreases references
+
+  if references <= 0 { return needs.has(name) }
+  any from in registered {
+    from.refers_to.has(name) and leads_to(registered, needs, from.name, references - 1)
+  }
+}
+
+// Whether `name` is one of `needs`, or something that they refer to at any depth.
+pub spec fn is_needed(registered: [NamedBundle], needs: [Text], name: Text) -> Bool {
+  any depth: Depth { leads_to(registered, needs, name, depth.references) }
+}
+
+pub spec fn is_registered(registered: [NamedBundle], name: Text) -> Bool {
+  any bundle in registered { bundle.name == name }
+}
+
+pub spec fn is_confirmed(registered: [NamedBundle], name: Text) -> Bool {
+  any bundle in registered { bundle.name == name and bundle.place is :confirmed }
+}
+
+pub spec fn is_listed(listed: [Listed], name: Text) -> Bool {
+  any item in listed { item.name == name }
+}
+
+// Whether a reply's list has no name twice, and gives each its registered size and place.
+pub spec fn is_true_list(registered: [NamedBundle], listed: [Listed]) -> Bool {
+  catalog.has_no_repeats(listed) and every item in listed {
+    if is_registered(registered, item.name) {
+      any bundle in registered {
+        bundle.name == item.name and bundle.bytes == item.bytes and bundle.place == item.place
+      }
+    } else {
+      item.place is :unregistered and item.bytes == 0
+    }
+  }
+}
+
+// ## From positions to names
+
+// Following positions finds just what following names would.
+pub proof fn needs_agree(stock: Catalog, registered: [NamedBundle], needs: [Size], names: [Text]) {
+  require has_bundles(stock.bundles, registered), stand_for(stock.bundles, needs, names)
+  claim every at, bundle in stock.bundles {
+    stock.is_needed(needs, at) == is_needed(registered, names, bundle.name)
+  }
+
+  claim every name: Text {
+    if is_needed(registered, names, name) { has_position(stock, name) }
+  }
+
+  prove every depth: Depth {
+    every at, bundle in stock.bundles {
+      stock.leads_to(needs, at, depth.references)
+        == leads_to(registered, names, bundle.name, depth.references)
+    }
+  } by {
+    chains_agree(stock, registered, needs, names, depth.references)
+  }
+
+  prove every depth: Depth {
+    every name: Text {
+      if leads_to(registered, names, name, depth.references) { has_position(stock, name) }
+    }
+  }
+}
+
+pub spec fn has_position(stock: Catalog, name: Text) -> Bool {
+  any bundle in stock.bundles { bundle.name == name }
+}
+
+proof fn chains_agree(
+  stock: Catalog,
+  registered: [NamedBundle],
+  needs: [Size],
+  names: [Text],
+  references: Int,
+) {
+  require has_bundles(stock.bundles, registered), stand_for(stock.bundles, needs, names)
+  decreases references
+  claim every at, bundle in stock.bundles {
+    stock.leads_to(needs, at, references) == leads_to(registered, names, bundle.name, references)
+  }
+
+  if references > 0 {
+    chains_agree(stock, registered, needs, names, references - 1)
+  }
+}
