@@ -26,6 +26,12 @@ pub spec fn is_registered(registered: [NamedBundle], name: Text) -> Bool {
   any bundle in registered { bundle.name == name }
 }
 
+pub spec fn is_sent(registered: [NamedBundle], name: Text) -> Bool {
+  any bundle in registered {
+    bundle.name == name and bundle.place is :in_transit | :confirmed
+  }
+}
+
 pub spec fn is_confirmed(registered: [NamedBundle], name: Text) -> Bool {
   any bundle in registered { bundle.name == name and bundle.place is :confirmed }
 }
@@ -49,16 +55,24 @@ pub spec fn is_true_list(registered: [NamedBundle], listed: [Listed]) -> Bool {
 
 // ## From positions to names
 
-// Following positions finds just what following names would.
+// Whether following the positions in `needs` finds just what following `names` does.
+pub spec fn find_the_same(
+  stock: Catalog,
+  registered: [NamedBundle],
+  needs: [Size],
+  names: [Text],
+) -> Bool {
+  (every at, bundle in stock.bundles {
+    stock.is_needed(needs, at) == is_needed(registered, names, bundle.name)
+  })
+    and every name: Text {
+      if is_needed(registered, names, name) { has_position(stock, name) }
+    }
+}
+
 pub proof fn needs_agree(stock: Catalog, registered: [NamedBundle], needs: [Size], names: [Text]) {
   require has_bundles(stock.bundles, registered), stand_for(stock.bundles, needs, names)
-  claim every at, bundle in stock.bundles {
-    stock.is_needed(needs, at) == is_needed(registered, names, bundle.name)
-  }
-
-  claim every name: Text {
-    if is_needed(registered, names, name) { has_position(stock, name) }
-  }
+  claim find_the_same(stock, registered, needs, names)
 
   prove every depth: Depth {
     every at, bundle in stock.bundles {

@@ -52,10 +52,13 @@ pub data Listed is Json { name: Text, bytes: Int, place: Place }
 pub fn Catalog.list(self, set: [Bool]) -> List<Listed> {
   require set.size == @bundles.size
   claim @is_list_of(set, result)
+  claim result.sum(item => item.bytes) == total(self, set)
 
   var listed = List<Listed>()
   for at, bundle in @bundles {
     invariant @is_list_of(set[..at], listed)
+    invariant listed.sum(item => item.bytes)
+      == range_list(0, at).sum(done => if set.get(done) == true { @bundles[done].bytes } else { 0 })
 
     if set[at] {
       listed.push(Listed { name: bundle.name, bytes: bundle.bytes, place: bundle.place })
@@ -63,6 +66,12 @@ pub fn Catalog.list(self, set: [Bool]) -> List<Listed> {
   }
 
   listed
+}
+
+// The size of a set, which counts each bundle once.
+pub spec fn total(stock: Catalog, set: [Bool]) -> Int {
+  range_list(0, stock.bundles.size)
+    .sum(at => if set.get(at) == true { stock.bundles[at].bytes } else { 0 })
 }
 
 // Whether `listed` shows each bundle of the set once, and no other.

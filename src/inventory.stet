@@ -3,8 +3,9 @@ import server/db { Tx }
 import server/http
 import server/row
 import ./access
+import ./by_name
 import ./catalog { Catalog, NamedBundle, NamedService, has_bundles, has_services }
-import ./selection { Capacity, Selection }
+import ./selection { Capacity, Selection, Verdict }
 
 // The limits of a route that reads the inventory, which are enough for a full quota.
 pub const limits = http.Options { cpu: 20s, memory: 512 << 20 }
@@ -36,4 +37,28 @@ pub fn Inventory.plan(self) -> (Catalog, Selection) {
   chosen = selection.select(stock, @capacity)
     else panic("the database keeps what's sent within the capacity")
   (stock, chosen)
+}
+
+// Whether a bundle has been sent, or is needed by a service that these verdicts select.
+pub spec fn Inventory.selects(self, verdicts: [Verdict], name: Text) -> Bool {
+  by_name.is_sent(@bundles, name) or any turn in 0..min(verdicts.size, @services.size) {
+    verdicts[turn].outcome is :selected and by_name.is_needed(@bundles, @services[turn].needs, name)
+  }
+}
+
+pub proof fn selects_by_name(now: Inventory, stock: Catalog, verdicts: [Verdict]) {
+  require now.is_held_in(stock)
+  claim every at, bundle in stock.bundles {
+    selection.is_kept(stock, verdicts, at) == now.selects(verdicts, bundle.name)
+  }
+
+  claim every name: Text {
+    if now.selects(verdicts, name) { by_name.has_position(stock, name) }
+  }
+
+  prove every turn, service in now.services {
+    by_name.find_the_same(stock, now.bundles, stock.services[turn].needs, service.needs)
+  } by {
+    by_name.needs_agree(stock, now.bundles, stock.services[turn].needs, service.needs)
+  }
 }

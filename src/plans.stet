@@ -5,7 +5,8 @@ import server/db { Tx }
 import server/http { SignedIn }
 import server/verbs { Verbs }
 import ./access { Coordinator }
-import ./catalog { Listed }
+import ./by_name
+import ./catalog { Catalog, Listed }
 import ./inventory { Inventory }
 import ./selection { Capacity, Verdict }
 
@@ -35,7 +36,20 @@ fn show_plan(_: SignedIn<Text>, request: http.Request) -> Plan {
 fn plan_of(now: Inventory) -> Plan {
   claim result.selected_bytes <= result.capacity_bytes == now.capacity
 
+  // The reply lists just the selected bundles, each once and at its registered size.
+  claim every name: Text {
+    by_name.is_listed(result.bundles, name) == now.selects(result.services, name)
+  }
+
+  claim by_name.is_true_list(now.bundles, result.bundles)
+  claim result.bundles.sum(item => item.bytes) == result.selected_bytes
+
+  // Every service gets the verdict that it's due, in order of rank.
+  claim result.services.size == now.services.size
+  claim selection.are_fair(now.catalog(), now.capacity, result.services)
+
   (stock, chosen) = now.plan()
+  proof inventory.selects_by_name(now, stock, chosen.verdicts)
   Plan {
     capacity_bytes: now.capacity,
     selected_bytes: chosen.bytes,

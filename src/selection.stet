@@ -1,6 +1,6 @@
 // Fills the available space with whole services, in priority order.
 import json { Json }
-import ./catalog { Catalog, Service }
+import ./catalog { Catalog, Service, total }
 
 // 1 PB, which JavaScript's numbers hold exactly.
 pub type Capacity = Int where 0 <= it <= 1_000_000_000_000_000
@@ -34,7 +34,8 @@ pub fn select(stock: Catalog, capacity: Capacity) -> Selection? {
   // They're what was sent, and all that the selected services need at any depth, and no more.
   claim if result is some(chosen) { is_kept_set(stock, chosen.verdicts, chosen.is_selected) }
 
-  // Each service is selected if it's complete and fits beside what the higher ones took.
+  // Each service is selected if it's complete and fits beside what the higher ones took, and its
+  // verdict gives the true figures for that.
   claim if result is some(chosen) {
     chosen.verdicts.size == stock.services.size and are_fair(stock, capacity, chosen.verdicts)
   }
@@ -47,8 +48,7 @@ pub fn select(stock: Catalog, capacity: Capacity) -> Selection? {
     selected_for: List.filled(stock.bundles.size, none),
   }
 
-  proof catalog.has_all_needed(stock, [], stock.bundles.map(_ => false))
-  proof counts_with(stock, [], [], chosen.is_selected)
+  proof counts_kept(stock, [], chosen.is_selected)
   if chosen.bytes > capacity { return none }
 
   for turn, service in stock.services {
@@ -72,6 +72,7 @@ fn Selection.take_turn(edit self, stock: Catalog, capacity: Capacity, service: S
   is_needed = stock.gather(service.needs)
   together = List.filled_by(is_needed.size, at => @is_selected[at] or is_needed[at])
   bytes = bytes_in(stock, together)
+  proof counts_kept(stock, @verdicts, @is_selected)
   proof counts_with(stock, @verdicts, service.needs, together)
 
   outcome: Outcome = if has_unregistered(stock, is_needed) {
@@ -149,12 +150,6 @@ pub proof fn no_room_is_wasted(
 
 // ## The claims' terms
 
-// The size of a set, which counts each bundle once.
-pub spec fn total(stock: Catalog, set: [Bool]) -> Int {
-  range_list(0, stock.bundles.size)
-    .sum(at => if set.get(at) == true { stock.bundles[at].bytes } else { 0 })
-}
-
 // Whether a bundle has been sent, or is needed by a service that these verdicts select.
 pub spec fn is_kept(stock: Catalog, verdicts: [Verdict], bundle: Size) -> Bool {
   (stock.bundles.get(bundle)?.place is some(:in_transit | :confirmed))
@@ -190,12 +185,16 @@ pub spec fn is_fair(
     if stock.is_needed(service.needs, at) { bundle.place is not :unregistered }
   }
 
-  fits = bytes_with(stock, earlier, service.needs) <= capacity
-  verdict.service == service.name and match verdict.outcome {
-    :selected => is_complete and fits
-    :no_room => is_complete and not fits
-    :incomplete => not is_complete
-  }
+  taken = bytes_with(stock, earlier, [])
+  together = bytes_with(stock, earlier, service.needs)
+  verdict.service == service.name
+    and verdict.free_bytes == capacity - taken
+    and verdict.added_bytes == together - taken
+    and match verdict.outcome {
+      :selected => is_complete and together <= capacity
+      :no_room => is_complete and together > capacity
+      :incomplete => not is_complete
+    }
 }
 
 pub spec fn are_fair(stock: Catalog, capacity: Int, verdicts: [Verdict]) -> Bool {
@@ -211,4 +210,12 @@ proof fn counts_with(stock: Catalog, earlier: [Verdict], needs: [Size], set: [Bo
   }
 
   claim total(stock, set) == bytes_with(stock, earlier, needs)
+}
+
+proof fn counts_kept(stock: Catalog, earlier: [Verdict], set: [Bool]) {
+  require is_kept_set(stock, earlier, set)
+  claim total(stock, set) == bytes_with(stock, earlier, [])
+
+  catalog.has_all_needed(stock, [], stock.bundles.map(_ => false))
+  counts_with(stock, earlier, [], set)
 }
