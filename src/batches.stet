@@ -8,8 +8,8 @@ import server/owned
 import server/row
 import server/verbs { Verbs }
 import ./access { Batches, Coordinator, Custodian }
+import ./consignment { Consignment }
 import ./inventory
-import ./packing
 
 pub fn add_routes(edit router: http.Router<Text>) {
   router.with(inventory.limits, group => group.change("POST /batches", issue))
@@ -51,34 +51,17 @@ type Target = Int where 1 <= it <= 1_000_000_000_000_000
 
 data Order is Json { target_bytes: Target }
 data Issued is Json { batches: List<Int> }
-data NewBatch is Row { id: Int, service: Text, bytes: Int }
-data NewCargo is Row { batch_id: Int, name: Text, bytes: Int }
 
 // It plans in the transaction that saves, so what's sent fits the catalog as it then is.
 fn issue(coordinator: Coordinator, edit tx: Tx, order: Order) -> Issued {
-  (stock, chosen) = inventory.load(edit tx).plan()
-  shipment = packing.pack(stock, chosen, order.target_bytes)
-
   // Numbered here and not by a sequence, since the numbers give the order of travel.
   first_id = row.required(tx.one<Int>("select coalesce(max(id), 0) + 1 from {access.batches()}"))
-  var batches = List<NewBatch>(), cargo = List<NewCargo>()
-  for at, load in shipment.batches {
-    batches.push(NewBatch {
-      id: first_id + at,
-      service: stock.services[load.service].name,
-      bytes: load.bytes,
-    })
-  }
+  new = Consignment.of(inventory.load(edit tx), order.target_bytes, first_id)
 
-  for at, bundle in stock.bundles {
-    batch = shipment.batch_of[at] else continue
-    cargo.push(NewCargo { batch_id: first_id + batch, name: bundle.name, bytes: bundle.bytes })
-  }
-
-  _ = tx.insert_all(access.issued_batches(coordinator), batches)
-  _ = tx.insert_all(access.issued_cargo(coordinator), cargo)
+  _ = tx.insert_all(access.issued_batches(coordinator), new.batches)
+  _ = tx.insert_all(access.issued_cargo(coordinator), new.cargo)
   tx.execute(access.mark_sent(coordinator, first_id))
-  Issued { batches: batches.map(batch => batch.id) }
+  Issued { batches: new.batches.map(batch => batch.id) }
 }
 
 // ## What becomes of a batch

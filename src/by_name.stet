@@ -90,6 +90,15 @@ pub proof fn needs_agree(stock: Catalog, registered: [NamedBundle], needs: [Size
   }
 }
 
+pub proof fn references_agree(stock: Catalog, registered: [NamedBundle]) {
+  require has_bundles(stock.bundles, registered)
+  claim every at, bundle in stock.bundles {
+    find_the_same(stock, registered, [at], [bundle.name])
+  } by {
+    needs_agree(stock, registered, [at], [bundle.name])
+  }
+}
+
 pub spec fn has_position(stock: Catalog, name: Text) -> Bool {
   any bundle in stock.bundles { bundle.name == name }
 }

@@ -310,6 +310,26 @@ proof fn needed_through(catalog: Catalog, needs: [Size], from: Size, to: Size) {
   }
 }
 
+// Whatever needs a bundle needs all that it leads to.
+pub proof fn needed_beyond(catalog: Catalog, needs: [Size], from: Size) {
+  require are_below(needs, catalog.bundles.size), from < catalog.bundles.size
+  require catalog.is_needed(needs, from)
+  claim every to in 0..catalog.bundles.size {
+    if catalog.is_needed([from], to) { catalog.is_needed(needs, to) }
+  }
+
+  needed = range_list(0, catalog.bundles.size).map(at => catalog.is_needed(needs, at))
+  prove every at, bundle in catalog.bundles {
+    every to in bundle.refers_to {
+      if needed[at] { needed[to] }
+    }
+  } by {
+    needed_through(catalog, needs, at, to)
+  }
+
+  has_all_needed(catalog, [from], needed)
+}
+
 // A self-sufficient set that has `needs` has all that they refer to at any depth.
 pub proof fn has_all_needed(catalog: Catalog, needs: [Size], set: [Bool]) {
   require catalog.is_self_sufficient(set), every need in needs { need < set.size and set[need] }

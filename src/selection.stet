@@ -148,6 +148,30 @@ pub proof fn no_room_is_wasted(
   )
 }
 
+// No bundle is due to travel while something that it leads to is unregistered or left out.
+pub proof fn nothing_is_left_behind(stock: Catalog, capacity: Capacity, verdicts: [Verdict]) {
+  require are_fair(stock, capacity, verdicts)
+  claim every from, due in stock.bundles {
+    every to, needed in stock.bundles {
+      if is_kept(stock, verdicts, from) and not due.place.is_sent and stock.is_needed([from], to) {
+        is_kept(stock, verdicts, to) and needed.place is not :unregistered
+      }
+    }
+  }
+
+  prove every service in stock.services {
+    every from in 0..stock.bundles.size {
+      if stock.is_needed(service.needs, from) {
+        every to in 0..stock.bundles.size {
+          if stock.is_needed([from], to) { stock.is_needed(service.needs, to) }
+        }
+      }
+    }
+  } by {
+    catalog.needed_beyond(stock, service.needs, from)
+  }
+}
+
 // ## The claims' terms
 
 // Whether a bundle has been sent, or is needed by a service that these verdicts select.

@@ -1,0 +1,104 @@
+// The rows that issuing saves: the new batches, and the cargo of each.
+import sql { Row }
+import ./by_name { is_needed, is_registered, is_sent }
+import ./catalog { Catalog }
+import ./inventory { Inventory }
+import ./packing
+import ./selection
+
+pub data NewBatch is Row { id: Int, service: Text, bytes: Int }
+pub data NewCargo is Row { batch_id: Int, name: Text, bytes: Int }
+pub data Consignment { batches: List<NewBatch>, cargo: List<NewCargo> }
+
+// The batches are numbered from `first_id`, in order of travel.
+pub fn Consignment.of(now: Inventory, target_bytes: Int, first_id: Int) -> Consignment {
+  // A bundle travels exactly if the plan selects it and it hasn't been sent.
+  claim every name: Text {
+    travels(result.cargo, name)
+      == (now.selects(now.plan().1.verdicts, name) and not is_sent(now.bundles, name))
+  }
+
+  // It travels once, in a new batch, at its registered size.
+  claim has_no_repeats(result.cargo)
+  claim every item in result.cargo {
+    item.batch_id >= first_id
+      and any bundle in now.bundles { bundle.name == item.name and bundle.bytes == item.bytes }
+  }
+
+  // Nothing that it refers to, at any depth, is left at home or travels later.
+  claim every item in result.cargo {
+    every name: Text {
+      if is_needed(now.bundles, [item.name], name) {
+        is_registered(now.bundles, name)
+          and (is_sent(now.bundles, name) or travels(result.cargo, name))
+      }
+    }
+  }
+
+  claim every item in result.cargo {
+    every other in result.cargo {
+      if is_needed(now.bundles, [item.name], other.name) { other.batch_id <= item.batch_id }
+    }
+  }
+
+  (stock, chosen) = now.plan()
+  shipment = packing.pack(stock, chosen, target_bytes)
+  proof inventory.selects_by_name(now, stock, chosen.verdicts)
+  proof by_name.references_agree(stock, now.bundles)
+  proof selection.nothing_is_left_behind(stock, now.capacity, chosen.verdicts)
+
+  var batches = List<NewBatch>()
+  for at, load in shipment.batches {
+    batches.push(NewBatch {
+      id: first_id + at,
+      service: stock.services[load.service].name,
+      bytes: load.bytes,
+    })
+  }
+
+  Consignment { batches, cargo: list_cargo(stock, shipment.batch_of, first_id) }
+}
+
+fn list_cargo(stock: Catalog, batch_of: [Size?], first_id: Int) -> List<NewCargo> {
+  proved require batch_of.size == stock.bundles.size
+  claim is_cargo_of(stock, batch_of, first_id, result)
+
+  var cargo = List<NewCargo>()
+  for at, bundle in stock.bundles {
+    invariant is_cargo_of(stock, batch_of[..at], first_id, cargo)
+
+    batch = batch_of[at] else continue
+    cargo.push(NewCargo { batch_id: first_id + batch, name: bundle.name, bytes: bundle.bytes })
+  }
+
+  cargo
+}
+
+// ## The claims' terms
+
+pub spec fn travels(cargo: [NewCargo], name: Text) -> Bool {
+  any item in cargo { item.name == name }
+}
+
+pub spec fn has_no_repeats(cargo: [NewCargo]) -> Bool {
+  every one in 0..cargo.size {
+    every other in 0..one { cargo[one].name != cargo[other].name }
+  }
+}
+
+// Whether `cargo` has a row for each bundle that has a batch, and no other.
+spec fn is_cargo_of(stock: Catalog, batch_of: [Size?], first_id: Int, cargo: [NewCargo]) -> Bool {
+  batch_of.size <= stock.bundles.size
+    and has_no_repeats(cargo)
+    and (every at, batch in batch_of {
+      if batch is not none { travels(cargo, stock.bundles[at].name) }
+    })
+    and every item in cargo {
+      any at, batch in batch_of {
+        batch is some(number)
+          and item.batch_id == first_id + number
+          and item.name == stock.bundles[at].name
+          and item.bytes == stock.bundles[at].bytes
+      }
+    }
+}
