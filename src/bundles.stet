@@ -7,6 +7,7 @@ import server/http { SignedIn }
 import server/owned
 import server/verbs { Verbs }
 import ./access { Ministry, PlacedBundle }
+import ./by_name
 import ./catalog { BundleBytes }
 import ./inventory
 import ./names { Name, References }
@@ -48,6 +49,14 @@ data Stored is Row { bytes: Int, refers_to: List<Text>, batch_id: Int? }
 
 // A bundle may refer to ones that aren't registered yet, or no circle could ever be entered.
 fn register(owner: Ministry, edit tx: Tx, name: Name, new: Description) {
+  // It's new, or keeps its references, or nothing that was sent relies on it.
+  claim if succeeds {
+    check_not_relied_on(name: names.of_bundle(owner.name, name)) returned _
+      or any Tx.one<Stored>(_, _) returned found {
+        if found is some(stored) { stored.refers_to == names.as_set(new.refers_to) }
+      }
+  }
+
   full_name = names.of_bundle(owner.name, name)
   refers_to = names.as_set(new.refers_to)
   rows = access.own_bundles(owner)
@@ -68,17 +77,23 @@ fn register(owner: Ministry, edit tx: Tx, name: Name, new: Description) {
 }
 
 fn unregister(owner: Ministry, edit tx: Tx, name: Name) {
+  claim if succeeds {
+    check_not_relied_on(name: names.of_bundle(owner.name, name)) returned _
+  }
+
   full_name = names.of_bundle(owner.name, name)
   check_not_relied_on(edit tx, full_name)
   tx.must_change("delete from {access.own_bundles(owner)} where name = {full_name}")
 }
 
 // This covers a bundle that's back at home while a sent one still leads to it, since a new
-// reference from there could close a circle that has one part abroad.
-fn check_not_relied_on(edit tx: Tx, name: Str) {
-  stock = inventory.load(edit tx).catalog()
-  is_relied_on = stock.gather(stock.sent())
-  if stock.bundles.find_where(bundle => bundle.name == name) is some(at) and is_relied_on[at] {
+// reference from there could close a circle that has one part abroad (circles.stet).
+fn check_not_relied_on(edit tx: Tx, name: Text) {
+  claim if succeeds {
+    last inventory.load returned now and not by_name.is_relied_on(now.bundles, name)
+  }
+
+  if inventory.load(edit tx).is_relied_on(name) {
     fail error.conflict("It has been sent, or a bundle that leads to it has.", code: "in_use")
   }
 }

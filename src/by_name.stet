@@ -1,6 +1,6 @@
 // The claims' terms for bundles as they're registered, by name, and the proofs that a catalog's
 // positions mean the same. Nothing here is compiled.
-import ./catalog { Catalog, Depth, Listed, NamedBundle, has_bundles, stand_for }
+import ./catalog { Catalog, Depth, Listed, NamedBundle, has_bundles }
 
 // Whether a chain of exactly this many references leads from one of `needs` to `name`.
 pub spec fn leads_to(
@@ -32,6 +32,17 @@ pub spec fn is_sent(registered: [NamedBundle], name: Text) -> Bool {
   }
 }
 
+pub spec fn sent_names(registered: [NamedBundle]) -> [Text] {
+  claim every name: Text { result.has(name) == is_sent(registered, name) }
+
+  registered.filter(bundle => bundle.place is :in_transit | :confirmed).map(bundle => bundle.name)
+}
+
+// Whether a bundle has been sent, or one that leads to it has.
+pub spec fn is_relied_on(registered: [NamedBundle], name: Text) -> Bool {
+  is_needed(registered, sent_names(registered), name)
+}
+
 pub spec fn is_confirmed(registered: [NamedBundle], name: Text) -> Bool {
   any bundle in registered { bundle.name == name and bundle.place is :confirmed }
 }
@@ -53,7 +64,63 @@ pub spec fn is_true_list(registered: [NamedBundle], listed: [Listed]) -> Bool {
   }
 }
 
+// ## Following references
+
+pub proof fn needed_at(registered: [NamedBundle], needs: [Text], name: Text, depth: Depth) {
+  require leads_to(registered, needs, name, depth.references)
+  claim is_needed(registered, needs, name)
+}
+
+pub proof fn references_are_needed(registered: [NamedBundle], needs: [Text]) {
+  claim every from in registered {
+    every to in from.refers_to {
+      if is_needed(registered, needs, from.name) { is_needed(registered, needs, to) }
+    }
+  } by {
+    prove every depth: Depth {
+      if leads_to(registered, needs, from.name, depth.references) {
+        is_needed(registered, needs, to)
+      }
+    } by {
+      needed_at(registered, needs, to, Depth { references: max(depth.references, 0) + 1 })
+    }
+  }
+}
+
+pub proof fn is_needed_by_one(registered: [NamedBundle], needs: [Text]) {
+  claim every name: Text {
+    if is_needed(registered, needs, name) {
+      any need in needs { is_needed(registered, [need], name) }
+    }
+  }
+
+  prove every depth: Depth { has_one_start(registered, needs, depth.references) } by {
+    chain_has_one_start(registered, needs, depth.references)
+  }
+}
+
+spec fn has_one_start(registered: [NamedBundle], needs: [Text], references: Int) -> Bool {
+  every name: Text {
+    if leads_to(registered, needs, name, references) {
+      any need in needs { leads_to(registered, [need], name, references) }
+    }
+  }
+}
+
+proof fn chain_has_one_start(registered: [NamedBundle], needs: [Text], references: Int) {
+  decreases references
+  claim has_one_start(registered, needs, references)
+
+  if references > 0 { chain_has_one_start(registered, needs, references - 1) }
+}
+
 // ## From positions to names
+
+// Whether `needs` and `names` have the same bundles, in any order.
+pub spec fn are_the_same(stock: Catalog, needs: [Size], names: [Text]) -> Bool {
+  (every at, bundle in stock.bundles { needs.has(at) == names.has(bundle.name) })
+    and every name in names { has_position(stock, name) }
+}
 
 // Whether following the positions in `needs` finds just what following `names` does.
 pub spec fn find_the_same(
@@ -71,7 +138,7 @@ pub spec fn find_the_same(
 }
 
 pub proof fn needs_agree(stock: Catalog, registered: [NamedBundle], needs: [Size], names: [Text]) {
-  require has_bundles(stock.bundles, registered), stand_for(stock.bundles, needs, names)
+  require has_bundles(stock.bundles, registered), are_the_same(stock, needs, names)
   claim find_the_same(stock, registered, needs, names)
 
   prove every depth: Depth {
@@ -110,7 +177,7 @@ proof fn chains_agree(
   names: [Text],
   references: Int,
 ) {
-  require has_bundles(stock.bundles, registered), stand_for(stock.bundles, needs, names)
+  require has_bundles(stock.bundles, registered), are_the_same(stock, needs, names)
   decreases references
   claim every at, bundle in stock.bundles {
     stock.leads_to(needs, at, references) == leads_to(registered, names, bundle.name, references)

@@ -37,6 +37,9 @@ pub spec fn are_below(positions: [Size], count: Int) -> Bool {
 
 pub fn Catalog.sent(self) -> List<Size> {
   claim are_below(result, @bundles.size)
+  claim every at, bundle in @bundles {
+    result.has(at) == (bundle.place is :in_transit | :confirmed)
+  }
 
   var sent = List<Size>()
   for at, bundle in @bundles {

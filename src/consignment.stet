@@ -1,7 +1,7 @@
 // The rows that issuing saves: the new batches, and the cargo of each.
 import sql { Row }
 import ./by_name { is_needed, is_registered, is_sent }
-import ./catalog { Catalog }
+import ./catalog { Catalog, NamedBundle }
 import ./inventory { Inventory }
 import ./packing
 import ./selection
@@ -25,21 +25,7 @@ pub fn Consignment.of(now: Inventory, target_bytes: Int, first_id: Int) -> Consi
       and any bundle in now.bundles { bundle.name == item.name and bundle.bytes == item.bytes }
   }
 
-  // Nothing that it refers to, at any depth, is left at home or travels later.
-  claim every item in result.cargo {
-    every name: Text {
-      if is_needed(now.bundles, [item.name], name) {
-        is_registered(now.bundles, name)
-          and (is_sent(now.bundles, name) or travels(result.cargo, name))
-      }
-    }
-  }
-
-  claim every item in result.cargo {
-    every other in result.cargo {
-      if is_needed(now.bundles, [item.name], other.name) { other.batch_id <= item.batch_id }
-    }
-  }
+  claim is_in_order(now.bundles, result.cargo)
 
   (stock, chosen) = now.plan()
   shipment = packing.pack(stock, chosen, target_bytes)
@@ -78,6 +64,22 @@ fn list_cargo(stock: Catalog, batch_of: [Size?], first_id: Int) -> List<NewCargo
 
 pub spec fn travels(cargo: [NewCargo], name: Text) -> Bool {
   any item in cargo { item.name == name }
+}
+
+// Whether all of `cargo` is at home, and nothing that it refers to, at any depth, is left there or
+// travels later.
+pub spec fn is_in_order(registered: [NamedBundle], cargo: [NewCargo]) -> Bool {
+  every item in cargo {
+    not is_sent(registered, item.name)
+      and (every name: Text {
+        if is_needed(registered, [item.name], name) {
+          is_registered(registered, name) and (is_sent(registered, name) or travels(cargo, name))
+        }
+      })
+      and every other in cargo {
+        if is_needed(registered, [item.name], other.name) { other.batch_id <= item.batch_id }
+      }
+  }
 }
 
 pub spec fn has_no_repeats(cargo: [NewCargo]) -> Bool {

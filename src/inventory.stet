@@ -32,6 +32,15 @@ pub spec fn Inventory.is_held_in(self, stock: Catalog) -> Bool {
   has_bundles(stock.bundles, @bundles) and has_services(stock.bundles, stock.services, @services)
 }
 
+pub fn Inventory.is_relied_on(self, name: Text) -> Bool {
+  claim result == by_name.is_relied_on(@bundles, name)
+
+  stock = @catalog()
+  sent = stock.sent()
+  proof by_name.needs_agree(stock, @bundles, sent, by_name.sent_names(@bundles))
+  stock.bundles.find_where(bundle => bundle.name == name) is some(at) and stock.gather(sent)[at]
+}
+
 pub fn Inventory.plan(self) -> (Catalog, Selection) {
   stock = @catalog()
   chosen = selection.select(stock, @capacity)

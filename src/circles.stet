@@ -1,0 +1,135 @@
+// No circle is ever partly sent. That's true while nothing has been sent, and each lemma here shows
+// that one kind of write keeps it true. Services, ranks and the capacity have no part in it.
+import ./by_name { is_needed, is_registered, is_relied_on, is_sent, leads_to }
+import ./catalog { Depth, NamedBundle }
+import ./consignment { NewCargo, travels }
+
+// `batch_of` has the batch of each bundle that's in transit or abroad. All that those lead to has
+// to be registered too, or registering it could close a circle.
+pub spec fn are_whole(registered: [NamedBundle], batch_of: Map<Text, Int>) -> Bool {
+  every sent, batch in batch_of {
+    every other: Text {
+      if is_needed(registered, [sent], other) {
+        is_registered(registered, other)
+          and if is_needed(registered, [other], sent) { batch_of.get(other) == batch }
+      }
+    }
+  }
+}
+
+pub spec fn lists_the_sent(registered: [NamedBundle], batch_of: Map<Text, Int>) -> Bool {
+  every name: Text { batch_of.has(name) == is_sent(registered, name) }
+}
+
+// ## Issuing batches
+
+pub proof fn issuing_keeps_them_whole(
+  registered: [NamedBundle],
+  cargo: [NewCargo],
+  before: Map<Text, Int>,
+  after: Map<Text, Int>,
+) {
+  require lists_the_sent(registered, before), are_whole(registered, before)
+  require every item in cargo { after.get(item.name) == item.batch_id }
+  require every name: Text {
+    if not travels(cargo, name) { after.get(name) == before.get(name) }
+  }
+
+  // `Consignment.of` claims this.
+  require consignment.is_in_order(registered, cargo)
+
+  claim are_whole(registered, after)
+}
+
+// ## Canceling or removing a batch
+
+pub proof fn ending_keeps_them_whole(
+  registered: [NamedBundle],
+  ended: Int,
+  before: Map<Text, Int>,
+  after: Map<Text, Int>,
+) {
+  require are_whole(registered, before)
+  require every name: Text {
+    after.get(name) == if before.get(name) == ended { none } else { before.get(name) }
+  }
+
+  claim are_whole(registered, after)
+}
+
+// ## Registering, correcting or deleting a bundle
+
+pub proof fn editing_keeps_them_whole(
+  before: [NamedBundle],
+  after: [NamedBundle],
+  edited: Text,
+  batch_of: Map<Text, Int>,
+) {
+  require lists_the_sent(before, batch_of), are_whole(before, batch_of)
+  require every name: Text {
+    if name != edited { keeps_references(before, after, name) }
+  }
+
+  // The handlers in bundles.stet claim that they only succeed in these cases.
+  require not is_registered(before, edited)
+    or keeps_references(before, after, edited)
+    or not is_relied_on(before, edited)
+
+  claim are_whole(after, batch_of)
+
+  by_name.is_needed_by_one(before, by_name.sent_names(before))
+  prove every name: Text {
+    if is_relied_on(before, name) { keeps_references(before, after, name) }
+  }
+
+  prove every from: Text {
+    every depth: Depth {
+      if is_relied_on(before, from) { has_same_chains(before, after, from, depth.references) }
+    }
+  } by {
+    chains_are_kept(before, after, from, depth.references)
+  }
+
+  prove every sent, _ in batch_of { is_relied_on(before, sent) } by {
+    by_name.needed_at(before, [sent], sent, Depth { references: 0 })
+  }
+}
+
+// Whether a name is registered in both with the same references, or in neither.
+pub spec fn keeps_references(before: [NamedBundle], after: [NamedBundle], name: Text) -> Bool {
+  is_registered(before, name) == is_registered(after, name)
+    and every to: Text { refers_to(before, name, to) == refers_to(after, name, to) }
+}
+
+pub spec fn refers_to(registered: [NamedBundle], from: Text, to: Text) -> Bool {
+  any bundle in registered { bundle.name == from and bundle.refers_to.has(to) }
+}
+
+// Whether the chains of this length from a bundle are the same in both, and end in what's relied
+// on.
+spec fn has_same_chains(
+  before: [NamedBundle],
+  after: [NamedBundle],
+  from: Text,
+  references: Int,
+) -> Bool {
+  every to: Text {
+    leads_to(after, [from], to, references) == leads_to(before, [from], to, references)
+      and if leads_to(before, [from], to, references) { is_relied_on(before, to) }
+  }
+}
+
+proof fn chains_are_kept(before: [NamedBundle], after: [NamedBundle], from: Text, references: Int) {
+  require every name: Text {
+    if is_relied_on(before, name) { keeps_references(before, after, name) }
+  }
+
+  require is_relied_on(before, from)
+  decreases references
+  claim has_same_chains(before, after, from, references)
+
+  if references > 0 {
+    chains_are_kept(before, after, from, references - 1)
+    by_name.references_are_needed(before, by_name.sent_names(before))
+  }
+}
