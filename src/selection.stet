@@ -40,6 +40,9 @@ pub fn select(stock: Catalog, capacity: Capacity) -> Selection? {
     chosen.verdicts.size == stock.services.size and are_fair(stock, capacity, chosen.verdicts)
   }
 
+  // A bundle at home is selected for the highest selected service that needs it.
+  claim if result is some(chosen) { are_credited(stock, chosen.verdicts, chosen.selected_for) }
+
   is_sent = stock.bundles.map(bundle => bundle.place.is_sent)
   var chosen = Selection {
     verdicts: [],
@@ -63,10 +66,12 @@ pub fn select(stock: Catalog, capacity: Capacity) -> Selection? {
 fn Selection.take_turn(edit self, stock: Catalog, capacity: Capacity, service: Service) {
   proved require @verdicts.size < stock.services.size and service == stock.services[@verdicts.size]
   proved require is_kept_set(stock, @verdicts, @is_selected)
+  proved require are_credited(stock, @verdicts, @selected_for)
   proved require @bytes == total(stock, @is_selected) <= capacity
   claim @verdicts.size == old @verdicts.size + 1 and (old @verdicts).is_prefix_of(@verdicts)
   claim is_fair(stock, capacity, old @verdicts, service, @verdicts[@verdicts.size - 1])
   claim is_kept_set(stock, @verdicts, @is_selected)
+  claim are_credited(stock, @verdicts, @selected_for)
   claim @bytes == total(stock, @is_selected) <= capacity
 
   is_needed = stock.gather(service.needs)
@@ -172,6 +177,22 @@ pub proof fn nothing_is_left_behind(stock: Catalog, capacity: Capacity, verdicts
   }
 }
 
+// Unless it's partly sent, a circle is never divided among services, which packing would panic at.
+pub proof fn circle_is_selected_whole(stock: Catalog, chosen: Selection, one: Size, other: Size) {
+  require are_credited(stock, chosen.verdicts, chosen.selected_for)
+  require one < stock.bundles.size, other < stock.bundles.size
+  require stock.is_needed([one], other), stock.is_needed([other], one)
+  require stock.bundles[one].place.is_sent == stock.bundles[other].place.is_sent
+  claim chosen.selected_for[one] == chosen.selected_for[other]
+
+  prove every service in stock.services {
+    stock.is_needed(service.needs, one) == stock.is_needed(service.needs, other)
+  } by {
+    if stock.is_needed(service.needs, one) { catalog.needed_beyond(stock, service.needs, one) }
+    if stock.is_needed(service.needs, other) { catalog.needed_beyond(stock, service.needs, other) }
+  }
+}
+
 // ## The claims' terms
 
 // Whether a bundle has been sent, or is needed by a service that these verdicts select.
@@ -185,6 +206,20 @@ pub spec fn is_kept(stock: Catalog, verdicts: [Verdict], bundle: Size) -> Bool {
 pub spec fn is_kept_set(stock: Catalog, verdicts: [Verdict], set: [Bool]) -> Bool {
   set.size == stock.bundles.size
     and every at in 0..set.size { set[at] == is_kept(stock, verdicts, at) }
+}
+
+// Whether each bundle that's due to travel is credited to the service that first selected it.
+pub spec fn are_credited(stock: Catalog, verdicts: [Verdict], selected_for: [Size?]) -> Bool {
+  selected_for.size == stock.bundles.size and every at, credit in selected_for {
+    if credit is some(turn) {
+      turn < min(verdicts.size, stock.services.size)
+        and verdicts[turn].outcome is :selected
+        and stock.is_needed(stock.services[turn].needs, at)
+        and not is_kept(stock, verdicts[..turn], at)
+    } else {
+      stock.bundles[at].place.is_sent or not is_kept(stock, verdicts, at)
+    }
+  }
 }
 
 // The size of what's kept after the earlier verdicts, together with all that `needs` leads to.
