@@ -89,5 +89,19 @@ pub Migrations is db.Schema {
         """,
     ),
     db_rules.on_delete("sent_bundle_stays", "bundle", "old.batch_id is null"),
+
+    // Earlier builds keep the rules from here on too, so it's safe to go back to one.
+    db_rules.on_insert("batch_starts_in_transit", "batch", "new.status = 'in_transit'").ignorable(),
+    db_rules.on_update(
+      "batch_only_advances",
+      "batch",
+      """
+        (new.id, new.service, new.bytes) = (old.id, old.service, old.bytes)
+        and (old.status, new.status) in (
+          ('in_transit', 'confirmed'), ('in_transit', 'canceled'), ('confirmed', 'removed'))
+        """,
+    ).ignorable(),
+    db_rules.on_update("cargo_is_fixed", "cargo", "false").ignorable(),
+    db_rules.on_delete("cargo_is_kept", "cargo", "false").ignorable(),
   ]
 }

@@ -1,5 +1,6 @@
 // These tests run the real server beside an empty database, on a simulated network and clock.
 import keys { FakeKeys }
+import sql
 import tasks
 import server/access_test { Customer }
 import server/db { Schema }
@@ -304,6 +305,20 @@ test "a bundle that's corrected while it's being sent travels as it's recorded" 
   })
 }
 
+// ## The database's own rules
+
+// Sends one transaction straight to the database, as a faulty route might. It returns the name of
+// the rule that refuses it, or "saved".
+fn try_sql(statements: [sql.Statement]) -> Text {
+  with db.Pool = db.new_pool(), Db = test_db.of_scene() {
+    db.transaction(tx => for statement in statements { tx.execute(statement) }) catch e {
+      return copy "{e.detail()}".trim_prefix("it broke the rule ")
+    }
+  }
+
+  "saved"
+}
+
 test "the database itself refuses to change or resend a sent bundle" {
   with_server(() => {
     _ = send_sample()
@@ -315,6 +330,50 @@ test "the database itself refuses to change or resend a sent bundle" {
       expect db.execute("delete from bundle") fails _
       expect db.execute("insert into batch (id, service, bytes) values (4, 'extra', 1)") fails _
     }
+  })
+}
+
+fn try_status(batch: Int, status: Str) -> Text {
+  try_sql([
+    "update batch set status = {status} where id = {batch}",
+    "update bundle set batch_id = null where batch_id = {batch} and {status} in ('canceled', 'removed')",
+  ])
+}
+
+test "the database lets a batch's status only advance, so an ended batch is final" {
+  with_server(() => {
+    _ = send_sample()
+    expect try_status(1, "removed") == "batch_only_advances"
+    expect try_status(1, "confirmed") == "saved"
+    for status in ["in_transit", "canceled"] {
+      expect try_status(1, status) == "batch_only_advances"
+    }
+
+    expect try_status(1, "removed") == "saved" and try_status(2, "canceled") == "saved"
+    for status in ["in_transit", "confirmed", "canceled", "removed"] {
+      for ended in [1, 2] { expect try_status(ended, status) == "batch_only_advances" }
+    }
+  })
+}
+
+test "the database keeps each batch and its manifest as they were issued" {
+  with_server(() => {
+    _ = send_sample()
+    expect try_sql(["update batch set status = 'confirmed', service = 'other'"])
+      == "batch_only_advances"
+
+    _ = mark(coordinator(), 3, "cancel")
+    expect try_sql(["update cargo set name = 'health/other' where batch_id = 3"])
+      == "cargo_is_fixed"
+    expect try_sql([
+      "delete from cargo where batch_id = 3",
+      "insert into cargo values (3, 'health/other', 15)",
+    ]) == "cargo_is_kept"
+    expect try_sql([
+      "insert into batch (id, service, status, bytes) values (4, 'pensions', 'confirmed', 15)",
+      "insert into cargo values (4, 'health/payments', 15)",
+      "update bundle set batch_id = 4 where name = 'health/payments'",
+    ]) == "batch_starts_in_transit"
   })
 }
 

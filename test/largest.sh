@@ -42,8 +42,7 @@ expect "$(call "$admin" GET /batches | jq '.items | length')" 1000
 # The same bundles as one circle, which is one batch.
 sql "
   update bundle set batch_id = null;
-  truncate cargo;
-  update batch set status = 'canceled';
+  update batch set status = case status when 'confirmed' then 'removed' else 'canceled' end;
   update bundle set refers_to = array[named(50000)] where name = named(1);
   update bundle set refers_to = array[named(1)] where name = named(2)"
 expect "$(call "$admin" POST /batches '{"target_bytes":1}' | jq -c .batches)" "[50001]"
