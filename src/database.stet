@@ -103,5 +103,32 @@ pub Migrations is db.Schema {
     ).ignorable(),
     db_rules.on_update("cargo_is_fixed", "cargo", "false").ignorable(),
     db_rules.on_delete("cargo_is_kept", "cargo", "false").ignorable(),
+
+    // With the next step, this ties what `embassy_has_room` adds up to the bundles' own sizes. It
+    // implies the key that it replaces, since cargo refers to its batch.
+    db.step(
+      "sent_bundle_is_cargo",
+      """
+        alter table cargo add constraint cargo_by_bundle unique (name, batch_id, bytes);
+        drop index cargo_by_name;
+        alter table bundle
+          drop constraint bundle_batch_id_fkey,
+          add constraint bundle_batch_id_fkey
+            foreign key (name, batch_id, bytes) references cargo (name, batch_id, bytes)
+        """,
+    ).ignorable(),
+
+    // A batch is the size of its cargo, all of which points at it until it ends, and none after.
+    // One subquery does both jobs for cargo, since this runs for each batch that's issued.
+    db_rules.always(
+      "batch_holds_its_cargo",
+      "batch",
+      """
+        (select sum(cargo.bytes) = batch.bytes
+           and (select count(*) from bundle where bundle.batch_id = batch.id)
+             = case when batch.status in ('in_transit', 'confirmed') then count(*) else 0 end
+         from cargo where cargo.batch_id = batch.id)
+        """,
+    ).ignorable(),
   ]
 }

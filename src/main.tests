@@ -333,6 +333,67 @@ test "the database itself refuses to change or resend a sent bundle" {
   })
 }
 
+// Sends payments, which is 15 bytes, as batch 4.
+fn try_resending(batch_bytes: Int, cargo_bytes: Int) -> Text {
+  try_sql([
+    "insert into batch (id, service, bytes) values (4, 'pensions', {batch_bytes})",
+    "insert into cargo values (4, 'health/payments', {cargo_bytes})",
+    "update bundle set batch_id = 4 where name = 'health/payments'",
+  ])
+}
+
+test "the database counts a batch against the capacity at its bundles' own sizes" {
+  with_server(() => {
+    _ = send_sample()
+    _ = mark(coordinator(), 3, "cancel")
+    _ = set_capacity(84)
+    expect try_resending(batch_bytes: 15, cargo_bytes: 15).contains("More than that")
+    expect try_resending(batch_bytes: 14, cargo_bytes: 15) == "batch_holds_its_cargo"
+    expect try_resending(batch_bytes: 14, cargo_bytes: 14).contains("bundle_batch_id_fkey")
+
+    _ = set_capacity(86)
+    expect try_resending(batch_bytes: 16, cargo_bytes: 15) == "batch_holds_its_cargo"
+    expect try_sql(["insert into batch (id, service, bytes) values (4, 'empty', 0)"])
+      == "batch_holds_its_cargo"
+    expect try_resending(batch_bytes: 15, cargo_bytes: 15) == "saved"
+  })
+}
+
+fn try_pointing_payments_at(batch: Int?) -> Text {
+  try_sql(["update bundle set batch_id = {batch} where name = 'health/payments'"])
+}
+
+test "the database has a bundle point at its batch until that ends, and at no other" {
+  with_server(() => {
+    _ = send_sample()
+    expect try_pointing_payments_at(none) == "batch_holds_its_cargo"
+    expect try_sql(["update batch set status = 'canceled' where id = 3"]) == "batch_holds_its_cargo"
+
+    _ = mark(coordinator(), 3, "cancel")
+    expect try_pointing_payments_at(3) == "batch_holds_its_cargo"
+    expect try_pointing_payments_at(1).contains("bundle_batch_id_fkey")
+    expect try_sql(["delete from batch where id = 3"]).contains("cargo_batch_id_fkey")
+  })
+}
+
+test "the rules on batches are added to a database that's already in use" {
+  rows: List<Sql> = [
+    "insert into account values ('health', 'ministry', 'hash')",
+    "update embassy set capacity_bytes = 5",
+    "insert into service values ('registry', 1, array['health/people'])",
+    "insert into batch values (1, 'registry', 'canceled', 4), (2, 'registry', 'confirmed', 5)",
+    "insert into cargo values (1, 'health/gone', 1), (1, 'health/people', 3), (2, 'health/people', 5)",
+    "insert into bundle values ('health/people', 'health', 5, array[]::text[], 2)",
+  ]
+
+  test_db.run(main, database.Migrations.steps[..10], inserts: rows, () => {
+    expect recovery_list("is_recoverable") == "true"
+    expect try_status(1, "removed") == "batch_only_advances"
+    expect mark(add_account("embassy", "custodian"), 2, "remove") == 204
+    expect issue(1).json_at("batches") == "[3]"
+  })
+}
+
 fn try_status(batch: Int, status: Str) -> Text {
   try_sql([
     "update batch set status = {status} where id = {batch}",

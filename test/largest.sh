@@ -9,7 +9,6 @@ ministry=$(printf 'm%039d' 0)
 owner=$(add_account "$ministry" ministry)
 embassy=$(add_account embassy custodian)
 bundle() { printf '%s/%040d' "$ministry" "$1"; }
-sql() { psql -q -v ON_ERROR_STOP=1 "$DATABASE_URL" -c "$1"; }
 
 # 50,000 bundles in a chain, each referring to the five before it, and 500 services that each need
 # nearly all of them. With 485 references taken from the first few, that's 250,000 in all.

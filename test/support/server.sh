@@ -25,6 +25,9 @@ add_account() {
   call "$ADMIN_TOKEN" POST /accounts "{\"name\":\"$1\",\"role\":\"$2\"}" | jq -r .token
 }
 
+# sql STATEMENTS runs them in one transaction.
+sql() { psql -q -v ON_ERROR_STOP=1 "$DATABASE_URL" -c "$1"; }
+
 # expect ACTUAL WANTED
 expect() {
   [ "$1" = "$2" ] || { echo "expected $2, but got $1"; tail -n 20 server.log; exit 1; }
