@@ -32,6 +32,8 @@ pub check Coordinator {}
 pub Coordinator is verbs.Caller<Text> {
   checks = ["coordinator"]
   fn admit(take _by: Staff<Text>, _given: (), edit tx: Tx) -> Coordinator {
+    claim if succeeds { wait_for_turn returned _ }
+
     wait_for_turn(edit tx)
     Coordinator {}
   }
@@ -45,6 +47,9 @@ data InMinistry { ministry: Text }
 pub Ministry is verbs.Caller<Text> {
   checks = ["ministry"]
   fn admit(take by: SignedIn<Text>, given: InMinistry, edit tx: Tx) -> Ministry {
+    claim if succeeds { by.role == Int(Role.ministry) and result.name == by.id }
+    claim if succeeds { wait_for_turn returned _ }
+
     if by.role != Int(Role.ministry) or by.id != given.ministry { fail error.forbidden() }
     wait_for_turn(edit tx)
     Ministry { name: given.ministry }
@@ -57,6 +62,9 @@ pub check Custodian {}
 pub Custodian is verbs.Caller<Text> {
   checks = ["custodian"]
   fn admit(take by: SignedIn<Text>, _given: (), edit tx: Tx) -> Custodian {
+    claim if succeeds { by.role == Int(Role.custodian) }
+    claim if succeeds { wait_for_turn returned _ }
+
     if by.role != Int(Role.custodian) { fail error.forbidden() }
     wait_for_turn(edit tx)
     Custodian {}

@@ -6,7 +6,7 @@ import keys
 import settings
 import system
 import server/config
-import server/db { Db }
+import server/db { Db, Tx }
 import server/http
 import ./access { Role }
 import ./accounts
@@ -16,6 +16,22 @@ import ./batches
 import ./plans
 import ./services
 import ./bundles
+
+// Every write follows the lock in its own transaction, on any route, and there's no other way to
+// write.
+claim before Tx.execute(_, _) inside db.change { access.wait_for_turn returned _ }
+claim before Tx.execute_and_count(_, _) inside db.change { access.wait_for_turn returned _ }
+claim before Tx.execute_one(_, _) inside db.change { access.wait_for_turn returned _ }
+claim before Tx.insert_all(_, _, _, _) inside db.change { access.wait_for_turn returned _ }
+claim before Tx.must_change(_, _) inside db.change { access.wait_for_turn returned _ }
+
+claim never uses Db.write except [
+  Tx.execute,
+  Tx.execute_and_count,
+  Tx.execute_one,
+  Tx.insert_all,
+  Tx.must_change,
+]
 
 fn add_routes(edit router: http.Router<Text>) {
   accounts.add_routes(edit router)

@@ -305,6 +305,22 @@ test "a bundle that's corrected while it's being sent travels as it's recorded" 
   })
 }
 
+test "a circle that's closed while part of it is being sent is refused, or travels whole" {
+  with_server(() => {
+    health = add_sample()
+    _ = set_capacity(70)
+    replies = simulate(only: [], () => tasks.map_index(2, at => {
+      (if at == 0 { issue(100) } else { register(health, "people", 40, ["payments"]) }).status()
+    }))
+
+    expect replies == [200, 204] or replies == [200, 409]
+
+    // With the circle, the registry no longer fits, and pensions get the space.
+    expect batch_list("id") == "1"
+    expect manifest(1) == if replies[1] == 204 { "payments people" } else { "births deaths people" }
+  })
+}
+
 // ## The database's own rules
 
 // Sends one transaction straight to the database, as a faulty route might. It returns the name of
@@ -481,25 +497,26 @@ test "the server agrees with a plain model" (steps: Steps) {
   })
 }
 
+// A request to each route that writes, with the role that may make it. They succeed in this order.
+const writes: List<(Str, Str, Str, Str)> = [
+  ("coordinator", "POST", "/accounts", `{"name":"lands","role":"ministry"}`),
+  ("coordinator", "POST", "/accounts/lands/token", ""),
+  ("ministry", "PUT", "/bundles/health/new", `{"bytes":1,"refers_to":[]}`),
+  ("ministry", "DELETE", "/bundles/health/new", ""),
+  ("coordinator", "PUT", "/ranking", `{"services":["pensions","registry"]}`),
+  ("coordinator", "PUT", "/services/new", `{"needs":["health/people"]}`),
+  ("coordinator", "DELETE", "/services/new", ""),
+  ("coordinator", "PUT", "/capacity", `{"bytes":99}`),
+  ("coordinator", "POST", "/batches", `{"target_bytes":1}`),
+  ("coordinator", "POST", "/batches/1/cancel", ""),
+  ("custodian", "POST", "/batches/2/confirm", ""),
+  ("custodian", "POST", "/batches/2/remove", ""),
+]
+
 test "each write is for one role, and every read needs a token" {
   with_server(() => {
     (health, embassy) = send_sample()
     roles = [("ministry", health), ("custodian", embassy), ("coordinator", coordinator())]
-    writes = [
-      ("coordinator", "POST", "/accounts", `{"name":"lands","role":"ministry"}`),
-      ("coordinator", "POST", "/accounts/lands/token", ""),
-      ("ministry", "PUT", "/bundles/health/new", `{"bytes":1,"refers_to":[]}`),
-      ("ministry", "DELETE", "/bundles/health/new", ""),
-      ("coordinator", "PUT", "/ranking", `{"services":["pensions","registry"]}`),
-      ("coordinator", "PUT", "/services/new", `{"needs":["health/people"]}`),
-      ("coordinator", "DELETE", "/services/new", ""),
-      ("coordinator", "PUT", "/capacity", `{"bytes":99}`),
-      ("coordinator", "POST", "/batches", `{"target_bytes":1}`),
-      ("coordinator", "POST", "/batches/1/cancel", ""),
-      ("custodian", "POST", "/batches/2/confirm", ""),
-      ("custodian", "POST", "/batches/2/remove", ""),
-    ]
-
     for (allowed, method, path, body) in writes {
       expect anonymous().call(method, path, body).status() == 401
       for (role, client) in roles {
@@ -513,6 +530,40 @@ test "each write is for one role, and every read needs a token" {
     for path in reads.words() {
       expect anonymous().get("/{path}").status() == 401
       expect roles.all(((_, client)) => client.get("/{path}").status() == 200)
+    }
+  })
+}
+
+// It's only a shared lock, so a write that took one like it, and shut nobody out, wouldn't wait.
+fn hold_the_turn(time: Duration) {
+  with db.Pool = db.new_pool(), Db = test_db.of_scene() {
+    db.transaction_no_retry(tx => {
+      _ = tx.one<Int>("select id from embassy for share")
+      _ = tasks.sleep(time)
+    })
+  }
+}
+
+test "every write waits for its turn, whoever makes it" {
+  with_server(() => {
+    (health, embassy) = send_sample()
+    for (role, method, path, body) in writes {
+      client = match role {
+        "ministry" => copy health
+        "custodian" => copy embassy
+        else => coordinator()
+      }
+
+      began = Clock.monotonic()
+      _ = tasks.all(
+        () => hold_the_turn(2s),
+        () => {
+          _ = tasks.sleep(500ms)
+          expect client.get("/plan").status() == 200 and Clock.monotonic() - began < 1s
+          expect 200 <= client.call(method, path, body).status() <= 204
+          expect Clock.monotonic() - began >= 2s
+        },
+      )
     }
   })
 }
