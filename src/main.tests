@@ -6,7 +6,7 @@ import server/access_test { Customer }
 import server/db { Schema }
 import server/scenarios { TestClient, anonymous, kill, start }
 import server/test_db
-import ./model { Model, Steps }
+import ./model { Model, Step, Steps }
 import ./scene {
   add_account, issue, manifest, mark, add_sample, set_capacity, admin_token, column, coordinator,
   put_service, rank, register, with_token,
@@ -486,8 +486,7 @@ test "a service is recoverable only while all that it refers to is confirmed" {
 
 // ## The whole server
 
-test "the server agrees with a plain model" (steps: Steps) {
-  set_time_limit(5m)
+fn compare_with_model(steps: [Step]) {
   with_server(() => {
     var plain = Model.start()
     for step in steps {
@@ -495,6 +494,42 @@ test "the server agrees with a plain model" (steps: Steps) {
       plain.compare()
     }
   })
+}
+
+test "the server agrees with a plain model" (steps: Steps) {
+  set_time_limit(5m)
+
+  // Whatever the steps did, all that's complete can still be sent.
+  compare_with_model(steps + [:resize(9), :send(3)])
+}
+
+test "the model agrees when services compete, change ranks and are deleted" {
+  compare_with_model([
+    :put_bundle(:f, 4, [:c]),
+    :put_service(:land, [:f, :a]),
+    :resize(5),
+    :move_service(:land, 0),
+    :send(9),
+    :move_service(:births, 0),
+    :delete_service(:land),
+    :mark(0, :cancel),
+    :put_service(:land, [:e, :f]),
+    :move_service(:births, 2),
+    :resize(9),
+    :send(9),
+  ])
+}
+
+test "the model agrees when a sent bundle leads through several that are back at home" {
+  compare_with_model([
+    :mark(1, :cancel),
+    :mark(2, :remove),
+    :put_bundle(:c, 4, [:a]),
+    :delete_bundle(:c),
+    :put_bundle(:c, 0, []),
+    :delete_service(:tax),
+    :send(0),
+  ])
 }
 
 // A request to each route that writes, with the role that may make it. They succeed in this order.

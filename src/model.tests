@@ -1,66 +1,99 @@
 // Takes generated steps on the server and on a plain model of it, and compares the two.
-import server/scenarios { TestClient }
-import ./catalog { NamedBundle, Place }
+import server/scenarios { Reply, TestClient }
+import ./catalog { NamedBundle, NamedService, Place }
 import ./scene {
-  add_account, column, coordinator, issue, manifest, mark, put_service, register, set_capacity,
+  add_account, column, coordinator, issue, mark, put_service, rank, register, set_capacity,
 }
-import ./worlds { Letter, Letters, Small, bundle, closure }
+import ./worlds { Letter, Letters, Small, closure }
 
 pub type Pick = Int where 0 <= it <= 3
+pub type ServiceName = tax | births | land
+pub type Action = confirm | cancel | remove
 
 pub type Step =
   | put_bundle(Letter, Small, Letters)
   | delete_bundle(Letter)
-  | put_needs(Bool, Letter)
+  | put_service(ServiceName, Letters)
+  | delete_service(ServiceName)
+  | move_service(ServiceName, Pick)
   | resize(Small)
   | send(Small)
-  | confirm(Pick)
-  | end(Pick)
+  | mark(Pick, Action)
 
 pub type Steps = List<Step> where it.size <= 14
 
-data Batch { names: List<Text>, place: Place }
+// The two ministries give their bundles the same names.
+table full_name(letter: Letter) -> Str {
+  :a => "health/x"
+  :b => "health/y"
+  :c => "health/z"
+  :d => "lands/x"
+  :e => "lands/y"
+  :f => "lands/z"
+}
+
+fn full_names(letters: Letters) -> List<Str> {
+  Letter.all.filter(each => letters.has(each)).map(each => full_name(each))
+}
+
+type Status = in_transit | confirmed | canceled | removed
+
+data Batch { service: Text, names: List<Text>, bytes: Int, status: Status }
+
+// A service's turn at the space.
+data Turn { service: Text, outcome: Text, needed: List<Text>, added: List<Text>, free_bytes: Int }
 
 pub type Model {
   health: TestClient,
+  lands: TestClient,
   embassy: TestClient,
   capacity: Int = 0,
-  bundles: List<NamedBundle> = [],
-  services: Map<Text, Text> = Map(),  // Each needs one bundle, and they're in order of rank.
+  bundles: List<NamedBundle> = [],    // in order of name
+  services: List<NamedService> = [],  // in order of rank
   batches: List<Batch> = [],
 }
 
-// It begins with batches under way, which few random steps would reach.
+// It begins with batches under way, a circle across both ministries and a service that has no room,
+// which few random steps would reach.
 pub fn Model.start() -> Model {
   var model = Model {
     health: add_account("health", "ministry"),
+    lands: add_account("lands", "ministry"),
     embassy: add_account("embassy", "custodian"),
   }
 
   first: List<Step> = [
     :put_bundle(:a, 2, [:b]),
-    :put_bundle(:b, 3, [:c]),
-    :put_bundle(:c, 1, [:b, :d]),
-    :put_bundle(:d, 4, []),
-    :put_bundle(:e, 5, [:d]),
-    :put_needs(true, :a),
-    :put_needs(false, :e),
+    :put_bundle(:b, 3, [:d]),
+    :put_bundle(:d, 1, [:b, :c]),
+    :put_bundle(:c, 4, []),
+    :put_bundle(:e, 5, [:c]),
+    :put_service(:tax, [:a]),
+    :put_service(:births, [:e, :b]),
     :resize(4),
     :send(3),
-    :confirm(0),
-    :confirm(2),
+    :mark(0, :confirm),
+    :mark(2, :confirm),
   ]
 
   for step in first { model.take_step(step) }
   model
 }
 
+// ## The rules
+
+fn Model.batch_of(self, name: Str) -> Size? {
+  @batches.find_where(batch => batch.names.has(name) and batch.status is :in_transit | :confirmed)
+}
+
 fn Model.place(self, name: Str) -> Place {
-  @batches.last_where(batch => batch.names.has(name))?.place else :at_home
+  if not @bundles.any(each => each.name == name) { return :unregistered }
+  at = @batch_of(name) else return :at_home
+  if @batches[at].status is :confirmed { :confirmed } else { :in_transit }
 }
 
 fn Model.sent(self) -> List<Text> {
-  @bundles.map(each => copy each.name).filter(name => @place(name) is not :at_home)
+  @bundles.map(each => copy each.name).filter(name => @batch_of(name) is not none)
 }
 
 fn Model.size_of(self, names: [Text]) -> Int {
@@ -69,88 +102,212 @@ fn Model.size_of(self, names: [Text]) -> Int {
 
 fn Model.reach(self, name: Text) -> List<Text> { closure(@bundles, [copy name]) }
 
-fn Model.selected(self) -> List<Text> {
-  var kept = @sent()
-  for _, need in @services {
-    wider = kept + @reach(need).filter(name => not kept.has(name))
-    is_known = wider.all(name => @bundles.any(each => each.name == name))
-    if is_known and @size_of(wider) <= @capacity { kept = wider }
+fn Model.circle_of(self, name: Text) -> List<Text> {
+  @reach(name).filter(other => @reach(other).has(name))
+}
+
+// Returns each service's turn, and the selected bundles.
+fn Model.plan(self) -> (List<Turn>, List<Text>) {
+  var turns = List<Turn>(), kept = @sent()
+  for each in @services {
+    needed = closure(@bundles, each.needs)
+    added = needed.filter(name => not kept.has(name))
+    free_bytes = @capacity - @size_of(kept)
+    outcome = if needed.any(name => @place(name) is :unregistered) {
+      "incomplete"
+    } else if @size_of(added) > free_bytes {
+      "no_room"
+    } else {
+      "selected"
+    }
+
+    if outcome == "selected" { kept.extend(added) }
+    turns.push(Turn { service: each.name, outcome, needed, added, free_bytes })
   }
 
-  kept.sorted()
+  (turns, kept.sorted())
 }
+
+// ## Steps
 
 pub fn Model.take_step(edit self, step: Step) {
   match step {
-    :put_bundle(letter, bytes, letters) => {
-      refers_to = Letter.all.filter(each => letters.has(each)).map(each => each.name)
-      new = bundle(letter.name, bytes, refers_to)
-      is_refused = @bundles.any(
-        was => was.name == new.name
-          and ((was.bytes != bytes and @sent().has(new.name))
-            or (was.refers_to != new.refers_to and closure(@bundles, @sent()).has(new.name)))
-      )
-
-      expect register(@health, new.name, bytes, refers_to).status()
-        == if is_refused { 409 } else { 204 }
-      if not is_refused {
-        @bundles = @bundles.filter(each => each.name != new.name) + [new]
-      }
-    }
-    :delete_bundle(letter) => {
-      is_known = @bundles.any(each => each.name == letter.name)
-      is_refused = closure(@bundles, @sent()).has(letter.name)
-      status = @health.delete("/bundles/health/{letter.name}").status()
-      expect status == if is_refused { 409 } else if is_known { 204 } else { 404 }
-      if not is_refused { @bundles.retain(each => each.name != letter.name) }
-    }
-    :put_needs(is_first, letter) => {
-      name = if is_first { "first" } else { "second" }
-      expect put_service(name, [letter.name]).status() == 204
-      @services[name] = letter.name
-    }
-    :resize(third) => {
-      fits = @size_of(@sent()) <= third * 3
-      expect set_capacity(third * 3).status() == if fits { 204 } else { 409 }
-      if fits { @capacity = third * 3 }
-    }
+    :put_bundle(letter, bytes, letters) =>
+      @put_bundle(full_name(letter), bytes, full_names(letters))
+    :delete_bundle(letter) => @delete_bundle(full_name(letter))
+    :put_service(service, letters) => @put_service(service.name, full_names(letters))
+    :delete_service(service) => @delete_service(service.name)
+    :move_service(service, to) => @move_service(service.name, to)
+    :resize(third) => @resize(third * 3)
     :send(target) => @send(target + 1)
-    :confirm(back) => {
-      at = max(@batches.size - 1 - back, 0)
-      is_live = @batches[at].place is not :at_home
-      expect mark(@embassy, at + 1, "confirm") == if is_live { 204 } else { 409 }
-      if is_live { @batches[at].place = :confirmed }
-    }
-    :end(back) => {
-      at = max(@batches.size - 1 - back, 0)
-      if @batches[at].place is :in_transit { expect mark(coordinator(), at + 1, "cancel") == 204 }
-      if @batches[at].place is :confirmed { expect mark(@embassy, at + 1, "remove") == 204 }
-      @batches[at].place = :at_home
-    }
+    :mark(back, action) => @mark(max(@batches.size - back, 1), action)
   }
 }
 
+fn Model.owner_of(self, name: Str) -> TestClient {
+  if name.starts_with("health/") { @health } else { @lands }
+}
+
+fn Model.put_bundle(edit self, name: Str, bytes: Small, refers_to: [Str]) {
+  new = worlds.bundle(name, bytes, refers_to)
+  is_refused = @bundles.any(
+    was => was.name == name
+      and ((was.bytes != bytes and @sent().has(name))
+        or (was.refers_to != new.refers_to and closure(@bundles, @sent()).has(name)))
+  )
+
+  status = register(@owner_of(name), name, bytes, refers_to).status()
+  expect status == if is_refused { 409 } else { 204 }
+  if not is_refused {
+    @bundles = (@bundles.filter(each => each.name != name) + [new]).sorted_by(each => each.name[..])
+  }
+}
+
+fn Model.delete_bundle(edit self, name: Str) {
+  is_known = @place(name) is not :unregistered
+  is_refused = closure(@bundles, @sent()).has(name)
+  status = @owner_of(name).delete("/bundles/{name}").status()
+  expect status == if is_refused { 409 } else if is_known { 204 } else { 404 }
+  if not is_refused { @bundles.retain(each => each.name != name) }
+}
+
+fn Model.put_service(edit self, name: Str, needs: [Str]) {
+  expect put_service(name, needs).status() == if needs.is_empty() { 400 } else { 204 }
+  if needs.is_empty() { return }
+
+  new = worlds.service(name, needs)
+  if @services.find_where(each => each.name == name) is some(at) {
+    @services[at] = new
+  } else {
+    @services.push(new)
+  }
+}
+
+fn Model.delete_service(edit self, name: Str) {
+  is_known = @services.any(each => each.name == name)
+  expect coordinator().delete("/services/{name}").status() == if is_known { 204 } else { 404 }
+  @services.retain(each => each.name != name)
+}
+
+fn Model.move_service(edit self, name: Str, to: Pick) {
+  var order = @services.map(each => copy each.name).filter(other => other != name)
+  order.insert(min(to, order.size), name)
+  is_known = order.size == @services.size
+  expect rank(order.map(each => each[..])).status() == if is_known { 204 } else { 409 }
+  if is_known {
+    @services.sort_by(each => order.find(each.name) else panic("it names them all"))
+  }
+}
+
+fn Model.resize(edit self, bytes: Int) {
+  fits = @size_of(@sent()) <= bytes
+  expect set_capacity(bytes).status() == if fits { 204 } else { 409 }
+  if fits { @capacity = bytes }
+}
+
+// The server may divide the bundles as it likes, within the rules.
 fn Model.send(edit self, target_bytes: Int) {
-  selected = @selected()
-  for _ in 0..issue(target_bytes).int_at("batches.size") {
-    names = manifest(@batches.size + 1).words().map(name => copy name)
-    expect names.all(name => @place(name) is :at_home)
-    @batches.push(Batch { names: copy names, place: :in_transit })
+  (turns, selected) = @plan()
+  issued = issue(target_bytes)
+  var ranks = List<Int>()
+  for at in 0..issued.int_at("batches.size") {
+    id = @batches.size + 1
+    expect issued.int_at("batches.{at}") == id
 
-    for name in names {
-      expect @reach(name).all(other => @place(other) is not :at_home)
-      expect @reach(name).all(other => names.has(other) or not @reach(other).has(name))
-    }
+    names = column(@embassy.get("/batches/{id}"), "bundles", "name").words().map(name => copy name)
+    bytes = @size_of(names)
+    expect names.all(name => @place(name) is :at_home)
+    expect bytes <= target_bytes or names == @circle_of(names[0])
+
+    turn = turns.find_where(
+      each => each.outcome == "selected" and names.all(name => each.added.has(name))
+    ) else panic("a batch isn't for one selected service")
+    ranks.push(turn)
+    @batches.push(Batch {
+      service: turns[turn].service,
+      names: copy names,
+      bytes,
+      status: :in_transit,
+    })
+
+    expect closure(@bundles, names).all(name => @batch_of(name) is not none)
   }
 
-  expect @sent().sorted() == selected
+  expect ranks.is_sorted() and @sent() == selected
 }
+
+table status_after(status: Status, action: Action) -> Status? {
+  :in_transit or :confirmed | :confirm => :confirmed
+  :in_transit or :canceled  | :cancel  => :canceled
+  :confirmed or :removed    | :remove  => :removed
+  _                         | _        => none
+}
+
+fn Model.mark(edit self, id: Int, action: Action) {
+  client = if action is :cancel { coordinator() } else { copy @embassy }
+  next = status_after(@batches[id - 1].status, action)
+  expect mark(client, id, action.name) == if next is none { 409 } else { 204 }
+  if next is some(status) { @batches[id - 1].status = status }
+}
+
+// ## Comparing
 
 pub fn Model.compare(self) {
-  plan = @health.get("/plan")
-  expect column(plan, "bundles", "name").replace("health/", "") == @selected().join(" ")
-  expect plan.int_at("selected_bytes") == @size_of(@selected()) <= @capacity
+  @compare_lists()
+  @compare_plan()
+  @compare_recovery()
 
-  verdicts = @services.map((_, need) => "{@reach(need).all(name => @place(name) is :confirmed)}")
-  expect column(@health.get("/recovery"), "services", "is_recoverable") == verdicts.join(" ")
+  // No circle is ever partly sent.
+  for name in @sent() {
+    expect @circle_of(name).all(other => @batch_of(other) == @batch_of(name))
+  }
+}
+
+// Each item of a list in the reply, as these fields with spaces between them.
+fn lines(reply: Reply, list: Str, fields: Str) -> List<Text> {
+  List.filled_by(reply.int_at("{list}.size"), at => {
+    fields.words().map(field => reply.text_at("{list}.{at}.{field}")).join(" ")
+  })
+}
+
+fn Model.describe(self, names: [Text]) -> List<Text> {
+  names.map(name => "{name} {@size_of([copy name])} {@place(name)}")
+}
+
+fn Model.compare_lists(self) {
+  expect lines(@lands.get("/bundles"), "items", "name bytes place")
+    == @describe(@bundles.map(each => copy each.name))
+  expect lines(@lands.get("/services"), "services", "rank name")
+    == List.filled_by(@services.size, at => "{at + 1} {@services[at].name}")
+  expect lines(@lands.get("/batches"), "items", "service status bytes")
+    == @batches.map(batch => "{batch.service} {batch.status} {batch.bytes}")
+}
+
+fn Model.compare_plan(self) {
+  (turns, selected) = @plan()
+  plan = @health.get("/plan")
+  expect lines(plan, "bundles", "name bytes place") == @describe(selected)
+  expect plan.int_at("selected_bytes") == @size_of(selected) <= @capacity
+  expect plan.int_at("capacity_bytes") == @capacity
+  expect lines(plan, "services", "service outcome needed_bytes added_bytes free_bytes")
+    == turns.map(turn => {
+      (needed, added) = (@size_of(turn.needed), @size_of(turn.added))
+      "{turn.service} {turn.outcome} {needed} {added} {turn.free_bytes}"
+    })
+}
+
+fn Model.compare_recovery(self) {
+  var standings = List<Text>()
+  for each in @services {
+    needed = closure(@bundles, each.needs)
+    lacking = needed.count(name => @place(name) is not :confirmed)
+    standings.push("{each.name} {lacking == 0} {needed.size - lacking} {lacking}")
+
+    detail = @embassy.get("/recovery/{each.name}")
+    expect detail.text_at("is_recoverable") == "{lacking == 0}"
+    expect lines(detail, "bundles", "name bytes place").sorted() == @describe(needed)
+  }
+
+  report = @embassy.get("/recovery")
+  expect lines(report, "services", "service is_recoverable confirmed lacking") == standings
 }
