@@ -4,7 +4,7 @@ import sql
 import tasks
 import server/access_test { Customer }
 import server/db { Schema }
-import server/scenarios { TestClient, anonymous, kill, start }
+import server/scenarios { TestClient, anonymous, kill, start, wait }
 import server/test_db
 import ./model { Model, Step, Steps }
 import ./scene {
@@ -247,6 +247,18 @@ test "a batch is confirmed or canceled, and a confirmed one can be removed" {
     expect issue(100).json_at("batches") == "[4]" and manifest(4) == "births deaths people"
     expect mark(coordinator(), 2, "cancel") == 204 and manifest(2) == "births deaths"
     expect health.get("/bundles/health/births").int_at("batch_id") == 4
+  })
+}
+
+test "a batch shows when its status changed, and a repeat leaves that alone" {
+  with_server(() => {
+    (_, embassy) = send_sample()
+    expect embassy.get("/batches/1").text_at("batch.changed_at").starts_with("2027-03-01T09")
+    for _ in 0..2 {
+      wait(1h)
+      expect mark(embassy, 1, "confirm") == 204
+      expect embassy.get("/batches/1").text_at("batch.changed_at").starts_with("2027-03-01T10")
+    }
   })
 }
 
@@ -515,8 +527,10 @@ test "the model agrees when services compete, change ranks and are deleted" {
     :mark(0, :cancel),
     :put_service(:land, [:e, :f]),
     :move_service(:births, 2),
+    :put_service(:tax, [:a, :e, :f]),
     :resize(9),
     :send(9),
+    :delete_service(:tax),
   ])
 }
 
