@@ -23,6 +23,17 @@ pub spec fn lists_the_sent(registered: [NamedBundle], batch_of: Map<Text, Int>) 
 
 // ## Issuing batches
 
+// Whether each bundle that's in a circle with some of `cargo` travels too, in the same batch.
+pub spec fn travel_whole(registered: [NamedBundle], cargo: [NewCargo]) -> Bool {
+  every item in cargo {
+    every name: Text {
+      if is_needed(registered, [item.name], name) and is_needed(registered, [name], item.name) {
+        any other in cargo { other.name == name and other.batch_id == item.batch_id }
+      }
+    }
+  }
+}
+
 pub proof fn issuing_keeps_them_whole(
   registered: [NamedBundle],
   cargo: [NewCargo],
@@ -105,8 +116,7 @@ pub spec fn refers_to(registered: [NamedBundle], from: Text, to: Text) -> Bool {
   any bundle in registered { bundle.name == from and bundle.refers_to.has(to) }
 }
 
-// Whether the chains of this length from a bundle are the same in both, and end in what's relied
-// on.
+// Whether a bundle's chains of this length are the same in both, and end in what's relied on.
 spec fn has_same_chains(
   before: [NamedBundle],
   after: [NamedBundle],

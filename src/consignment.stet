@@ -2,6 +2,7 @@
 import sql { Row }
 import ./by_name { is_needed, is_registered, is_sent }
 import ./catalog { Catalog, NamedBundle }
+import ./circles
 import ./inventory { Inventory }
 import ./packing
 import ./selection
@@ -25,7 +26,13 @@ pub fn Consignment.of(now: Inventory, target_bytes: Int, first_id: Int) -> Consi
       and any bundle in now.bundles { bundle.name == item.name and bundle.bytes == item.bytes }
   }
 
+  // It follows all that it refers to, and shares its batch with its whole circle.
   claim is_in_order(now.bundles, result.cargo)
+  claim every batch_of: Map<Text, Int> {
+    if circles.lists_the_sent(now.bundles, batch_of) and circles.are_whole(now.bundles, batch_of) {
+      circles.travel_whole(now.bundles, result.cargo)
+    }
+  }
 
   (stock, chosen) = now.plan()
   shipment = packing.pack(stock, chosen, target_bytes)

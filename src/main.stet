@@ -17,8 +17,8 @@ import ./plans
 import ./services
 import ./bundles
 
-// Every write follows the lock in its own transaction, on any route, and there's no other way to
-// write.
+// Every write follows the lock in its own transaction, on any route. To write by another method of
+// Tx, give it a claim like these, and add it to the list below.
 claim before Tx.execute(_, _) inside db.change { access.wait_for_turn returned _ }
 claim before Tx.execute_and_count(_, _) inside db.change { access.wait_for_turn returned _ }
 claim before Tx.execute_one(_, _) inside db.change { access.wait_for_turn returned _ }
