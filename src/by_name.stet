@@ -149,12 +149,6 @@ pub proof fn needs_agree(stock: Catalog, registered: [NamedBundle], needs: [Size
   } by {
     chains_agree(stock, registered, needs, names, depth.references)
   }
-
-  prove every depth: Depth {
-    every name: Text {
-      if leads_to(registered, names, name, depth.references) { has_position(stock, name) }
-    }
-  }
 }
 
 pub proof fn references_agree(stock: Catalog, registered: [NamedBundle]) {

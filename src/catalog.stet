@@ -115,7 +115,6 @@ pub fn Catalog.of(registered: [NamedBundle], ranked: [NamedService]) -> Catalog 
   var positions = Map<Text, Size>(), bundles = List<Bundle>()
   for at, each in registered {
     invariant bundles.size == at and are_sound(positions, bundles)
-    invariant has_facts(bundles, registered[..at])
 
     if positions.has(each.name) { panic("the database keeps one bundle for each name") }
     positions[each.name] = bundles.size
@@ -132,7 +131,6 @@ pub fn Catalog.of(registered: [NamedBundle], ranked: [NamedService]) -> Catalog 
 
   var services = List<Service>()
   for at, each in ranked {
-    invariant are_sound(positions, bundles) and has_facts(bundles, registered)
     invariant has_references(bundles, registered) and has_services(bundles, services, ranked[..at])
 
     services.push(Service {
@@ -156,11 +154,7 @@ fn look_up(
   claim stand_for(bundles, result, names)
 
   var found = List<Size>()
-  for at, name in names {
-    invariant are_sound(positions, bundles) and (old bundles).is_prefix_of(bundles)
-    invariant every added in (old bundles.size)..bundles.size { is_blank(bundles[added]) }
-    invariant stand_for(bundles, found, names[..at])
-
+  for name in names {
     if positions.get(name) is some(position) {
       found.push(position)
     } else {

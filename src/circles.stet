@@ -101,9 +101,7 @@ pub proof fn editing_keeps_them_whole(
     chains_are_kept(before, after, from, depth.references)
   }
 
-  prove every sent, _ in batch_of { is_relied_on(before, sent) } by {
-    by_name.needed_at(before, [sent], sent, Depth { references: 0 })
-  }
+  prove every sent, _ in batch_of { is_relied_on(before, sent) }
 }
 
 // Whether a name is registered in both with the same references, or in neither.

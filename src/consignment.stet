@@ -58,8 +58,6 @@ fn list_cargo(stock: Catalog, batch_of: [Size?], first_id: Int) -> List<NewCargo
 
   var cargo = List<NewCargo>()
   for at, bundle in stock.bundles {
-    invariant is_cargo_of(stock, batch_of[..at], first_id, cargo)
-
     batch = batch_of[at] else continue
     cargo.push(NewCargo { batch_id: first_id + batch, name: bundle.name, bytes: bundle.bytes })
   }

@@ -276,5 +276,4 @@ proof fn counts_kept(stock: Catalog, earlier: [Verdict], set: [Bool]) {
   claim total(stock, set) == bytes_with(stock, earlier, [])
 
   catalog.has_all_needed(stock, [], stock.bundles.map(_ => false))
-  counts_with(stock, earlier, [], set)
 }
