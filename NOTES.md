@@ -17,7 +17,8 @@
 
 1. A service is called recoverable only when everything it refers to, at any depth, is confirmed
    abroad.
-2. Bundles that refer to each other in a circle travel in the same batch.
+2. Bundles that refer to each other in a circle travel in the same batch, so no circle is ever partly
+   sent.
 3. The selected bundles never exceed the available bytes, with each counted exactly once.
 4. A service is selected with all that it needs or not at all, and is never passed over while it
    fits in the space that's left at its turn.
@@ -26,6 +27,8 @@
 6. What's recorded about a bundle doesn't change while its copy is in transit or abroad.
 7. Only a ministry changes its bundles, only a coordinator ranks and sends, and only a custodian
    says what's abroad.
+8. A canceled or removed batch is final, and no bundle is recorded as in it. Any other batch counts
+   against the capacity as exactly the bundles that it holds.
 
 ## Other rules that a user would notice
 

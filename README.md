@@ -58,28 +58,51 @@ The lists of bundles and batches come in pages: pass a reply's `next` as `?after
 
 A name is 1 to 40 lower-case letters, digits or hyphens. A bundle may be 100 TB, and the capacity
 1 PB. There can be 50,000 bundles, 500 services and 250,000 references and needs in all, with 1,000
-in one list. At those limits a plan takes 2 s and about 100 MB, and issuing takes 5 s, during which
-other writes wait.
+in one list. At those limits a plan takes 2 s and about 100 MB, and issuing takes 5 s, or about 10 s
+if each bundle gets a batch of its own. Other writes wait for that.
 
 ## What's proved, checked and tested
 
-**Proved,** for any catalog once it's in memory:
+A proof can't see what SQL does. So these start at the rows that a request has read, and stop at the
+reply that it builds or the rows that it's about to save. They cover the calls that don't panic.
+
+**Proved:**
 - A service is reported recoverable exactly when everything it refers to, at any depth, is confirmed.
-- The selected bundles never exceed the capacity, and their total counts each once.
-- They're what has been sent, plus all that the selected services need at any depth, and no more.
+  Its own report lists just those bundles, each once, with its size and place.
+- The plan lists what has been sent, plus all that the selected services need at any depth, and no
+  more. Each is there once, at its registered size. They add up to `selected_bytes`, which is within
+  the capacity.
 - A service is selected exactly when all that it needs is registered, and fits beside what was sent
-  and what higher services took. One that's told there's no room wouldn't fit in the final plan either.
+  and what higher services took. Its `added_bytes` and `free_bytes` are right. One that's told there's
+  no room wouldn't fit in the final plan either.
+- Deleting a bundle, or changing the references that were found for it, is refused while it or any
+  bundle that leads to it is sent.
+- No circle becomes partly sent by an edit that's allowed, by the end of a batch, or by issuing
+  batches that pass the check below. That's proved of a description of each write, in
+  src/circles.stet. That the SQL does just what's described is only tested.
+- Every write, on any route, comes after the call that takes the lock, in the same transaction. That
+  the lock makes others wait is only tested.
+- Only a caller who has signed in as that ministry is let in as a ministry, and only a custodian as a
+  custodian. Signing in, and which role each route asks for, are only tested.
 
 **Checked on every call** that issues batches, by a check that's proved to imply these:
-- Bundles in a circle that travel are in the same batch.
-- A bundle gets a batch exactly if it's selected and hasn't been sent, and never an earlier one than
-  something it refers to.
+- A bundle gets a batch exactly if it's selected and hasn't been sent. It's in the cargo once, at its
+  registered size.
+- All that it refers to, at any depth, has been sent, or is in the same batch or an earlier one.
+- Its whole circle is in its batch, given that no circle was partly sent before.
 
-**Checked by the database** at each commit: the batches in transit or abroad fit the capacity, and a
-bundle can't be changed, deleted or moved to another batch while it's recorded as in one.
+**Checked by the database** at each commit:
+- The batches in transit or abroad fit the capacity, and each batch is the size of its manifest.
+- Until a batch is canceled or removed, just the bundles of its manifest point at it, and they have
+  the manifest's sizes. After that, none does.
+- A bundle can't be changed, deleted or moved to another batch while it points at one.
+- A batch starts in transit, and can only be canceled, or confirmed and then removed. Neither it nor
+  a line of its manifest can be deleted, and such a line can't be changed.
 
-**Only tested:** reading the catalog from the database and matching its names, saving batches, the
-lists and other figures in replies, that packing always finds an answer and keeps to `target_bytes`,
-that no circle is ever left partly sent, a batch's changes of status, who may do what, and the quotas.
-The tests compare the server with a plain model, race its callers, crash it while it issues batches,
-and run the built program at its limits and as two copies.
+**Only tested,** besides what's named above: reading and saving rows, ranking, that packing always
+finds an answer and keeps to `target_bytes`, which service a batch is for, that a fair request isn't
+refused, the other lists and figures in replies, and the quotas.
+
+The tests compare the server with a plain model of two ministries and three services, send the
+database writes that break its rules, hold the lock against each route that writes, race callers, and
+crash the server while it issues batches. Scripts run the built program at its limits and as two copies.
