@@ -4,7 +4,7 @@ import sql
 import tasks
 import server/access_test { Customer }
 import server/db { Schema }
-import server/scenarios { TestClient, anonymous, kill, start, wait }
+import server/scenarios { Reply, TestClient, anonymous, kill, start, wait }
 import server/test_db
 import ./model { Model, Step, Steps }
 import ./scene {
@@ -20,6 +20,11 @@ with Keys, KeyChecks =
 
 fn with_server(steps: fn()) { test_db.run(main, database.Migrations.steps, steps) }
 
+fn after(delay: Duration, call: fn() -> Reply) -> Reply {
+  _ = tasks.sleep(delay)
+  call()
+}
+
 // ## Accounts
 
 test "only a coordinator hands out tokens, and a new token ends the last one" {
@@ -32,6 +37,20 @@ test "only a coordinator hands out tokens, and a new token ends the last one" {
     renewed = with_token("health", deputy.post("/accounts/health/token", "").text_at("token"))
     expect health.post("/accounts/health/token", "").status() == 401
     expect renewed.post("/accounts/health/token", "").status() == 403
+  })
+}
+
+test "a stolen token can't take its account back by a request that was under way" {
+  with_server(() => {
+    thief = add_account("deputy", "coordinator")
+    (_, replaced, retaken) = tasks.all(
+      () => hold_the_turn(2s),
+      () => after(500ms, () => coordinator().post("/accounts/deputy/token", "")),
+      () => after(1s, () => thief.post("/accounts/deputy/token", "")),
+    )
+
+    expect retaken.status() == 401
+    expect with_token("deputy", replaced.text_at("token")).get("/plan").status() == 200
   })
 }
 
