@@ -9,7 +9,7 @@ import server/test_db
 import ./model { Model, Step, Steps }
 import ./scene {
   add_account, issue, manifest, mark, add_sample, set_capacity, admin_token, column, coordinator,
-  put_service, rank, register, with_token,
+  put_service, rank, register, replace_token, with_token,
 }
 
 with scenarios
@@ -45,7 +45,7 @@ test "a stolen token can't take its account back by a request that was under way
     thief = add_account("deputy", "coordinator")
     (_, replaced, retaken) = tasks.all(
       () => hold_the_turn(2s),
-      () => after(500ms, () => coordinator().post("/accounts/deputy/token", "")),
+      () => after(500ms, () => replace_token("deputy")),
       () => after(1s, () => thief.post("/accounts/deputy/token", "")),
     )
 
@@ -632,6 +632,33 @@ test "every write waits for its turn, whoever makes it" {
           expect Clock.monotonic() - began >= 2s
         },
       )
+    }
+  })
+}
+
+test "no write is saved once its token has been replaced, wherever it was waiting" {
+  is_body_slow = each(false, true)
+  with_server(() => {
+    _ = send_sample()
+    _ = add_account("deputy", "coordinator")
+    for (role, method, path, body) in writes {
+      name = match role {
+        "ministry" => "health"
+        "custodian" => "embassy"
+        else => "deputy"
+      }
+
+      var stale = with_token(name, replace_token(name).text_at("token"))
+      if is_body_slow { stale = stale.with_slow_body(600ms) }
+      (_, replaced, late) = tasks.all(
+        () => hold_the_turn(300ms),
+        () => after(100ms, () => replace_token(name)),
+        () => after(200ms, () => stale.call(method, path, body)),
+      )
+      expect late.status() == 401
+
+      renewed = with_token(name, replaced.text_at("token"))
+      expect 200 <= renewed.call(method, path, body).status() <= 204
     }
   })
 }

@@ -15,6 +15,8 @@ pub fn add_account(name: Str, role: Str) -> TestClient {
   with_token(name, coordinator().post("/accounts", body).text_at("token"))
 }
 
+pub fn replace_token(name: Str) -> Reply { coordinator().post("/accounts/{name}/token", "") }
+
 // A name in these steps is one of the ministry of health's, unless it has a slash.
 fn full_names(bundles: [Str]) -> List<Text> {
   bundles.map(name => if name.has('/') { copy name } else { "health/{name}" })
