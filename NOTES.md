@@ -29,6 +29,7 @@
    says what's abroad.
 8. A canceled or removed batch is final, and no bundle is recorded as in it. Any other batch counts
    against the capacity as exactly the bundles that it holds.
+9. Once a token has been replaced, nothing more is saved with it, even by a request that was under way.
 
 ## Other rules that a user would notice
 
@@ -48,4 +49,5 @@
   service's needs.
 - Deleting a service leaves its batches as they are.
 - Every account can read every bundle's name, size and references, and every plan and batch.
-- An account can't be deleted. To shut someone out, replace its token.
+- An account can't be deleted. To shut someone out, replace its token. A read that they had already
+  sent may still be answered.

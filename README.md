@@ -80,8 +80,9 @@ reply that it builds or the rows that it's about to save. They cover the calls t
 - No circle becomes partly sent by an edit that's allowed, by the end of a batch, or by issuing
   batches that pass the check below. That's proved of a description of each write, in
   src/circles.stet. That the SQL does just what's described is only tested.
-- Every write, on any route, comes after the call that takes the lock, in the same transaction. That
-  the lock makes others wait is only tested.
+- Every write, on any route, comes after the calls that take the lock and then check the caller's
+  token again, in the same transaction. That the lock makes others wait, and that the check refuses a
+  replaced token, are only tested.
 - Only a caller who has signed in as that ministry is let in as a ministry, and only a custodian as a
   custodian. Signing in, and which role each route asks for, are only tested.
 

@@ -19,22 +19,41 @@ pub type Role = ministry | custodian | coordinator
 pub Role is Json
 pub Role is Row
 
+// Who sent a request, and with which token. The admin's token isn't stored, so it has no hash.
+pub type Bearer { name: Text, token_hash: List<u8>? }
+
 // Writes take turns, so what a handler has read is still true when it commits. Every write needs
 // one of the three callers below, and admitting one takes this lock. Nearly all writes read the
 // whole catalog, so serializable transactions would keep aborting one another.
-fn wait_for_turn(edit tx: Tx) {
+fn wait_for_turn(edit tx: Tx, bearer: Bearer) {
+  // The token may have been replaced since sign-in. Under the lock, it can't be until the commit.
+  claim if succeeds { check_token(bearer: bearer) returned _ }
+  claim before check_token(_, _) { lock_embassy returned _ }
+
+  lock_embassy(edit tx)
+  check_token(edit tx, bearer)
+}
+
+fn lock_embassy(edit tx: Tx) {
   _ = tx.one<Int>("select id from {Embassy.rows()} for update")
     else panic("a migration adds the embassy")
 }
 
+fn check_token(edit tx: Tx, bearer: Bearer) {
+  hash = bearer.token_hash else return
+  if tx.one<Text>("select name from {Accounts.rows()} where token_hash = {hash}") is none {
+    fail error.new(401, "That token has been replaced.", code: "token_replaced")
+  }
+}
+
 pub check Coordinator {}
 
-pub Coordinator is verbs.Caller<Text> {
+pub Coordinator is verbs.Caller<Bearer> {
   checks = ["coordinator"]
-  fn admit(take _by: Staff<Text>, _given: (), edit tx: Tx) -> Coordinator {
-    claim if succeeds { wait_for_turn returned _ }
+  fn admit(take by: Staff<Bearer>, _given: (), edit tx: Tx) -> Coordinator {
+    claim if succeeds { wait_for_turn(bearer: by.id) returned _ }
 
-    wait_for_turn(edit tx)
+    wait_for_turn(edit tx, by.id)
     Coordinator {}
   }
 }
@@ -44,14 +63,14 @@ pub check Ministry { pub readonly name: Text }
 
 data InMinistry { ministry: Text }
 
-pub Ministry is verbs.Caller<Text> {
+pub Ministry is verbs.Caller<Bearer> {
   checks = ["ministry"]
-  fn admit(take by: SignedIn<Text>, given: InMinistry, edit tx: Tx) -> Ministry {
-    claim if succeeds { by.role == Int(Role.ministry) and result.name == by.id }
-    claim if succeeds { wait_for_turn returned _ }
+  fn admit(take by: SignedIn<Bearer>, given: InMinistry, edit tx: Tx) -> Ministry {
+    claim if succeeds { by.role == Int(Role.ministry) and result.name == by.id.name }
+    claim if succeeds { wait_for_turn(bearer: by.id) returned _ }
 
-    if by.role != Int(Role.ministry) or by.id != given.ministry { fail error.forbidden() }
-    wait_for_turn(edit tx)
+    if by.role != Int(Role.ministry) or by.id.name != given.ministry { fail error.forbidden() }
+    wait_for_turn(edit tx, by.id)
     Ministry { name: given.ministry }
   }
 }
@@ -59,14 +78,14 @@ pub Ministry is verbs.Caller<Text> {
 // Someone at the embassy, whose word says what's there.
 pub check Custodian {}
 
-pub Custodian is verbs.Caller<Text> {
+pub Custodian is verbs.Caller<Bearer> {
   checks = ["custodian"]
-  fn admit(take by: SignedIn<Text>, _given: (), edit tx: Tx) -> Custodian {
+  fn admit(take by: SignedIn<Bearer>, _given: (), edit tx: Tx) -> Custodian {
     claim if succeeds { by.role == Int(Role.custodian) }
-    claim if succeeds { wait_for_turn returned _ }
+    claim if succeeds { wait_for_turn(bearer: by.id) returned _ }
 
     if by.role != Int(Role.custodian) { fail error.forbidden() }
-    wait_for_turn(edit tx)
+    wait_for_turn(edit tx, by.id)
     Custodian {}
   }
 }
@@ -77,19 +96,25 @@ const admin_id: Str = "setting:admin"
 data TokenOwner is Row { name: Text, role: Role }
 
 // The admin's token is a setting. Every other is stored, as its hash.
-pub fn sign_in(request: http.SignInRequest, admin_token: keys.Key) -> auth.SignIn<Text> {
+pub fn sign_in(request: http.SignInRequest, admin_token: keys.Key) -> auth.SignIn<Bearer> {
   proof = auth.verify_key("ADMIN_TOKEN", request.bearer(), admin_token) catch e {
     return auth.key_unavailable(e)
   }
 
-  if proof is not none {
-    return auth.by_proof_lookup(proof, _ => :found(copy admin_id, Int(Role.coordinator)))
+  if proof is none {
+    return auth.by_hash_with_id(request.bearer(), find_account, who => who.name)
   }
 
-  auth.by_hash(request.bearer(), hash => {
-    owner = Accounts.whole().find_by_token<TokenOwner>("token_hash", hash) else return :unknown
-    :found(owner.name, Int(owner.role))
-  })
+  auth.by_proof_lookup_with_id(
+    proof,
+    _ => :found(Bearer { name: admin_id, token_hash: none }, Int(Role.coordinator)),
+    who => who.name,
+  )
+}
+
+fn find_account(take hash: [u8; 32]) -> auth.LookupResult<Bearer> {
+  owner = Accounts.whole().find_by_token<TokenOwner>("token_hash", hash) else return :unknown
+  :found(Bearer { name: owner.name, token_hash: copy hash[..] }, Int(owner.role))
 }
 
 // ## Tables

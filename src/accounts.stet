@@ -5,10 +5,10 @@ import server/auth
 import server/db { Tx }
 import server/http
 import server/verbs { Verbs }
-import ./access { Coordinator, Role }
+import ./access { Bearer, Coordinator, Role }
 import ./names { Name }
 
-pub fn add_routes(edit router: http.Router<Text>) {
+pub fn add_routes(edit router: http.Router<Bearer>) {
   // A token is never stored, so a retry can't be sent the same one.
   router.change("POST /accounts", add_account, key: :ignored)
   router.change("POST /accounts/:name/token", replace_token, key: :ignored)

@@ -7,11 +7,11 @@ import server/http { SignedIn }
 import server/owned
 import server/row
 import server/verbs { Verbs }
-import ./access { Batches, Coordinator, Custodian }
+import ./access { Batches, Bearer, Coordinator, Custodian }
 import ./consignment { Consignment }
 import ./inventory
 
-pub fn add_routes(edit router: http.Router<Text>) {
+pub fn add_routes(edit router: http.Router<Bearer>) {
   router.with(inventory.limits, group => group.change("POST /batches", issue))
   router.read("GET /batches", list_batches)
   router.query("GET /batches/:id", show_batch)
@@ -27,7 +27,7 @@ Status is Row
 data Batch is Json, Row { id: Int, service: Text, status: Status, bytes: Int, changed_at: Moment }
 data Filter is http.Query { status: Status? = none }
 
-fn list_batches(_: SignedIn<Text>, filter: Filter, paging: owned.Wanted<1000>) -> Page<Batch> {
+fn list_batches(_: SignedIn<Bearer>, filter: Filter, paging: owned.Wanted<1000>) -> Page<Batch> {
   var rows = access.batches()
   if filter.status is some(status) { rows = rows.where("status = {status}") }
   db.page<Batch>(rows, "id", paging.page())
@@ -36,7 +36,7 @@ fn list_batches(_: SignedIn<Text>, filter: Filter, paging: owned.Wanted<1000>) -
 data Item is Json, Row { name: Text, bytes: Int }
 data Manifest is Json { batch: Batch, bundles: List<Item> }
 
-fn show_batch(_: SignedIn<Text>, edit tx: Tx, id: Int) -> Manifest {
+fn show_batch(_: SignedIn<Bearer>, edit tx: Tx, id: Int) -> Manifest {
   Manifest {
     batch: error.found(tx.find<Batch>(access.batches(), id)),
     bundles: tx.all<Item>(

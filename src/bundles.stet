@@ -6,14 +6,14 @@ import server/db { Page, Tx }
 import server/http { SignedIn }
 import server/owned
 import server/verbs { Verbs }
-import ./access { Ministry, PlacedBundle }
+import ./access { Bearer, Ministry, PlacedBundle }
 import ./by_name
 import ./catalog { BundleBytes }
 import ./inventory
 import ./names { Name, References }
 import ./quotas
 
-pub fn add_routes(edit router: http.Router<Text>) {
+pub fn add_routes(edit router: http.Router<Bearer>) {
   router.read("GET /bundles", list_bundles)
   router.read("GET /bundles/:ministry/:name", show_bundle)
   router.with(inventory.limits, group => {
@@ -25,7 +25,7 @@ pub fn add_routes(edit router: http.Router<Text>) {
 data Filter is http.Query { ministry: Name? = none }
 
 fn list_bundles(
-  _: SignedIn<Text>,
+  _: SignedIn<Bearer>,
   filter: Filter,
   paging: owned.Wanted<100>,
 ) -> Page<PlacedBundle> {
@@ -34,7 +34,7 @@ fn list_bundles(
   db.page<PlacedBundle>(rows, "name", paging.page())
 }
 
-fn show_bundle(_: SignedIn<Text>, ministry: Name, name: Name) -> PlacedBundle {
+fn show_bundle(_: SignedIn<Bearer>, ministry: Name, name: Name) -> PlacedBundle {
   full_name = names.of_bundle(ministry, name)
   error.found(
     db.one<PlacedBundle>("select * from {access.placed_bundles()} placed where name = {full_name}")

@@ -648,12 +648,16 @@ test "no write is saved once its token has been replaced, wherever it was waitin
         else => "deputy"
       }
 
-      var stale = with_token(name, replace_token(name).text_at("token"))
-      if is_body_slow { stale = stale.with_slow_body(600ms) }
+      // It's queued behind the replacement, or is overtaken by that while its body arrives.
+      var stale = with_token(name, replace_token(name).text_at("token")), sent_at = 200ms
+      if is_body_slow and not body.is_empty() {
+        (stale, sent_at) = (stale.with_slow_body(600ms), 50ms)
+      }
+
       (_, replaced, late) = tasks.all(
         () => hold_the_turn(300ms),
         () => after(100ms, () => replace_token(name)),
-        () => after(200ms, () => stale.call(method, path, body)),
+        () => after(sent_at, () => stale.call(method, path, body)),
       )
       expect late.status() == 401
 

@@ -4,13 +4,13 @@ import json { Json }
 import server/db { Tx }
 import server/http { SignedIn }
 import server/verbs { Verbs }
-import ./access { Coordinator }
+import ./access { Bearer, Coordinator }
 import ./by_name
 import ./catalog { Catalog, Listed }
 import ./inventory { Inventory }
 import ./selection { Capacity, Verdict }
 
-pub fn add_routes(edit router: http.Router<Text>) {
+pub fn add_routes(edit router: http.Router<Bearer>) {
   router.change("PUT /capacity", set_capacity)
   router.with(inventory.limits, group => group.read("GET /plan", show_plan))
 }
@@ -28,7 +28,7 @@ data Plan is Json {
   bundles: List<Listed>,
 }
 
-fn show_plan(_: SignedIn<Text>, request: http.Request) -> Plan {
+fn show_plan(_: SignedIn<Bearer>, request: http.Request) -> Plan {
   now = db.snapshot(tx => inventory.load(edit tx))
   request.compute(() => plan_of(now))
 }

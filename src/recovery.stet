@@ -4,12 +4,13 @@ import json { Json }
 import server/db
 import server/http { SignedIn }
 import server/verbs { Verbs }
+import ./access { Bearer }
 import ./by_name
 import ./catalog { Catalog, Listed, NamedService, Service }
 import ./inventory { Inventory }
 import ./names { Name }
 
-pub fn add_routes(edit router: http.Router<Text>) {
+pub fn add_routes(edit router: http.Router<Bearer>) {
   router.with(inventory.limits, group => {
     group.read("GET /recovery", show_report)
     group.read("GET /recovery/:name", show_detail)
@@ -21,12 +22,12 @@ data Standing is Json { service: Text, is_recoverable: Bool, confirmed: Size, la
 data Report is Json { services: List<Standing> }
 data Detail is Json { service: Text, is_recoverable: Bool, bundles: List<Listed> }
 
-fn show_report(_: SignedIn<Text>, request: http.Request) -> Report {
+fn show_report(_: SignedIn<Bearer>, request: http.Request) -> Report {
   now = db.snapshot(tx => inventory.load(edit tx))
   request.compute(() => report(now))
 }
 
-fn show_detail(_: SignedIn<Text>, request: http.Request, name: Name) -> Detail {
+fn show_detail(_: SignedIn<Bearer>, request: http.Request, name: Name) -> Detail {
   now = db.snapshot(tx => inventory.load(edit tx))
   request.compute(() => error.found(detail(now, name)))
 }

@@ -5,11 +5,11 @@ import sql { Row }
 import server/db { Tx }
 import server/http { SignedIn }
 import server/verbs { Verbs }
-import ./access { Coordinator }
+import ./access { Bearer, Coordinator }
 import ./names { Name, References }
 import ./quotas
 
-pub fn add_routes(edit router: http.Router<Text>) {
+pub fn add_routes(edit router: http.Router<Bearer>) {
   router.read("GET /services", list_services)
   router.change("PUT /services/:name", put_service)
   router.change("DELETE /services/:name", delete_service)
@@ -19,7 +19,7 @@ pub fn add_routes(edit router: http.Router<Text>) {
 data ServiceView is Json, Row { name: Text, rank: Int, needs: List<Text> }
 data Listing is Json { services: List<ServiceView> }
 
-fn list_services(_: SignedIn<Text>) -> Listing {
+fn list_services(_: SignedIn<Bearer>) -> Listing {
   Listing { services: db.all<ServiceView>("select * from {access.services()} order by rank") }
 }
 
