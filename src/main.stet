@@ -8,9 +8,11 @@ import system
 import server/config
 import server/db { Db, Tx }
 import server/http
+import server/slots
 import ./access { Bearer, Role }
 import ./accounts
 import ./database
+import ./inventory
 import ./recovery
 import ./batches
 import ./plans
@@ -32,6 +34,9 @@ claim never uses Db.write except [
   Tx.insert_all,
   Tx.must_change,
 ]
+
+// An inventory can take 100 MB, so whoever loads one holds the writers' turn or one of a few slots.
+claim before inventory.load(_) inside db.change, slots.run_when_free { true }
 
 fn add_routes(edit router: http.Router<Bearer>) {
   accounts.add_routes(edit router)
