@@ -61,6 +61,9 @@ A name is 1 to 40 lower-case letters, digits or hyphens. A bundle may be 100 TB,
 in one list. At those limits a plan takes 2 s and about 100 MB, and issuing takes 5 s, or about 10 s
 if each bundle gets a batch of its own. Other writes wait for that.
 
+Each copy of the server works out four plans or recovery reports at once, and at most two for one
+account. Another waits up to 20 s for its turn, and then gets 429.
+
 ## What's proved, checked and tested
 
 A proof can't see what SQL does. So these start at the rows that a request has read, and stop at the
@@ -83,6 +86,8 @@ reply that it builds or the rows that it's about to save. They cover the calls t
 - Every write, on any route, comes after the calls that take the lock and then check the caller's
   token again, in the same transaction. That the lock makes others wait, and that the check refuses a
   replaced token, are only tested.
+- The whole catalog is only loaded inside a write, or inside the call that gives a report its turn.
+  How many turns there are is only tested.
 - Only a caller who has signed in as that ministry is let in as a ministry, and only a custodian as a
   custodian. Signing in, and which role each route asks for, are only tested.
 

@@ -1,7 +1,9 @@
 // Reads all that a plan depends on, in one transaction.
+import error
 import server/db { Tx }
 import server/http
 import server/row
+import server/slots
 import ./access
 import ./by_name
 import ./catalog { Catalog, NamedBundle, NamedService, has_bundles, has_services }
@@ -20,6 +22,15 @@ pub fn load(edit tx: Tx) -> Inventory {
     ),
     services: tx.all<NamedService>("select name, needs from {access.services()} order by rank"),
   }
+}
+
+// Works out a reply from the inventory as it is now. Only a few are in memory at once, and no
+// account can take every slot.
+pub fn examine<R: Copy + Owned>(request: http.Request, answer: pure fn(Inventory) -> R) -> R {
+  slots.run_when_free("reports", () => 4, 20s, max_per_tenant: 2, () => {
+    now = db.snapshot(tx => load(edit tx))
+    request.compute(() => answer(now))
+  }) else fail error.new(429, "Too many reports are waiting. Try again soon.", code: "busy")
 }
 
 pub fn Inventory.catalog(self) -> Catalog {

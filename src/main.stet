@@ -8,7 +8,7 @@ import system
 import server/config
 import server/db { Db, Tx }
 import server/http
-import server/slots
+import server/slots { SlotTable, Slots }
 import ./access { Bearer, Role }
 import ./accounts
 import ./database
@@ -35,7 +35,7 @@ claim never uses Db.write except [
   Tx.must_change,
 ]
 
-// An inventory can take 100 MB, so whoever loads one holds the writers' turn or one of a few slots.
+// An inventory can take 100 MB, so one is only loaded by a write, or in one of a few slots.
 claim before inventory.load(_) inside db.change, slots.run_when_free { true }
 
 fn add_routes(edit router: http.Router<Bearer>) {
@@ -70,17 +70,19 @@ fn main() {
   opened.idle_transaction_timeout = 20s
   opened.migrate<database.Migrations>()
 
-  // Up to four cores serve requests, and share the database's connections.
-  cores.each(config.core_count(port), _ => {
-    with Db = opened {
-      http.serve(
-        host,
-        port,
-        http_config,
-        request => access.sign_in(request, admin_token),
-        http.json_errors,
-        add_routes,
-      )
-    }
-  })
+  // Up to four cores serve requests, and share the database's connections and the reports' slots.
+  with Slots = SlotTable.new() {
+    cores.each(config.core_count(port), _ => {
+      with Db = opened {
+        http.serve(
+          host,
+          port,
+          http_config,
+          request => access.sign_in(request, admin_token),
+          http.json_errors,
+          add_routes,
+        )
+      }
+    })
+  }
 }

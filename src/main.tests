@@ -515,6 +515,35 @@ test "a service is recoverable only while all that it refers to is confirmed" {
   })
 }
 
+fn stall_reports(time: Duration) {
+  with db.Pool = db.new_pool(), Db = test_db.of_scene() {
+    db.transaction_no_retry(tx => {
+      tx.execute("lock table service")
+      for _ in 0..time.seconds() {
+        _ = tx.one<Int>("select 1")  // An idle transaction would be ended.
+        _ = tasks.sleep(1s)
+      }
+    })
+  }
+}
+
+test "four reports run at once, two for one account, and the rest wait a while" {
+  (stall, waiter_gets) = each((5s, 200), (25s, 429))
+  with_server(() => {
+    (health, embassy) = send_sample()
+    callers = [health, health, health, embassy, embassy, coordinator()]
+    paths = ["/plan", "/recovery", "/recovery/registry"]
+    (_, statuses) = tasks.all(
+      () => stall_reports(stall),
+      () => tasks.map_index(callers.size, at => {
+        after(100ms * (at + 1), () => callers[at].get(paths[at % 3])).status()
+      }),
+    )
+
+    expect statuses == [200, 200, waiter_gets, 200, 200, waiter_gets]
+  })
+}
+
 // ## The whole server
 
 fn compare_with_model(steps: [Step]) {

@@ -29,8 +29,7 @@ data Plan is Json {
 }
 
 fn show_plan(_: SignedIn<Bearer>, request: http.Request) -> Plan {
-  now = db.snapshot(tx => inventory.load(edit tx))
-  request.compute(() => plan_of(now))
+  inventory.examine(request, plan_of)
 }
 
 fn plan_of(now: Inventory) -> Plan {

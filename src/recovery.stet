@@ -1,7 +1,6 @@
 // Which services could be restored from confirmed deposits alone.
 import error
 import json { Json }
-import server/db
 import server/http { SignedIn }
 import server/verbs { Verbs }
 import ./access { Bearer }
@@ -23,13 +22,11 @@ data Report is Json { services: List<Standing> }
 data Detail is Json { service: Text, is_recoverable: Bool, bundles: List<Listed> }
 
 fn show_report(_: SignedIn<Bearer>, request: http.Request) -> Report {
-  now = db.snapshot(tx => inventory.load(edit tx))
-  request.compute(() => report(now))
+  inventory.examine(request, report)
 }
 
 fn show_detail(_: SignedIn<Bearer>, request: http.Request, name: Name) -> Detail {
-  now = db.snapshot(tx => inventory.load(edit tx))
-  request.compute(() => error.found(detail(now, name)))
+  error.found(inventory.examine(request, now => detail(now, name)))
 }
 
 // Everything that the service refers to, at any depth, is confirmed abroad.
