@@ -485,6 +485,24 @@ test "the database keeps each batch and its manifest as they were issued" {
   })
 }
 
+test "the database lets nothing join or leave a batch that's under way or abroad" {
+  with_server(() => {
+    (_, embassy) = send_sample()
+    wait(1m)
+    if each(false, true) { _ = mark(embassy, 3, "confirm") }
+
+    added = try_sql([
+      "insert into cargo values (3, 'health/stowaway', 0)",
+      "insert into bundle values ('health/stowaway', 'health', 0, array[]::text[], 3)",
+    ])
+    rewritten = try_sql([
+      "update bundle set batch_id = null where name = 'health/payments'",
+      "update bundle set batch_id = 3, refers_to = array[]::text[] where name = 'health/payments'",
+    ])
+    expect "{added} {rewritten}" == "cargo_comes_with_its_batch bundle_waits_for_its_batch"
+  })
+}
+
 // ## Recovery
 
 fn recovery_list(field: Str) -> Text { column(coordinator().get("/recovery"), "services", field) }
