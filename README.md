@@ -58,7 +58,7 @@ The lists of bundles and batches come in pages: pass a reply's `next` as `?after
 
 A name is 1 to 40 lower-case letters, digits or hyphens. A bundle may be 100 TB, and the capacity
 1 PB. There can be 50,000 bundles, 500 services and 250,000 references and needs in all, with 1,000
-in one list. At those limits a plan takes 2 s and about 100 MB, and issuing takes 5 s, or about 10 s
+in one list. At those limits a plan takes 2 s and about 100 MB, and issuing takes 5 s, or about 12 s
 if each bundle gets a batch of its own. Other writes wait for that.
 
 Each copy of the server works out four plans or recovery reports at once, and at most two for one
@@ -101,9 +101,9 @@ reply that it builds or the rows that it's about to save. They cover the calls t
 - The batches in transit or abroad fit the capacity, and each batch is the size of its manifest.
 - Until a batch is canceled or removed, just the bundles of its manifest point at it, and they have
   the manifest's sizes. After that, none does.
-- A bundle can't be changed, deleted or moved to another batch while it points at one.
+- A sent bundle can't be changed, deleted or taken out of its batch until that ends.
 - A batch starts in transit, and can only be canceled, or confirmed and then removed. Neither it nor
-  a line of its manifest can be deleted, and such a line can't be changed.
+  a line of its manifest can be deleted, and such a line can't be changed, or added later.
 
 **Only tested,** besides what's named above: reading and saving rows, ranking, that packing always
 finds an answer and keeps to `target_bytes`, which service a batch is for, that a fair request isn't

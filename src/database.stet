@@ -130,5 +130,22 @@ pub Migrations is db.Schema {
          from cargo where cargo.batch_id = batch.id)
         """,
     ).ignorable(),
+
+    // A batch in transit can't be updated, so its time is that of the transaction that issued it.
+    db_rules.on_insert(
+      "cargo_comes_with_its_batch",
+      "cargo",
+      "(select status = 'in_transit' and changed_at = now() from batch where id = new.batch_id)",
+    ).ignorable(),
+
+    // Otherwise a transaction could take a bundle out of its batch, change it and put it back.
+    db_rules.on_update(
+      "bundle_waits_for_its_batch",
+      "bundle",
+      """
+        old.batch_id is null or new.batch_id is not null
+        or (select status in ('canceled', 'removed') from batch where id = old.batch_id)
+        """,
+    ).ignorable(),
   ]
 }
