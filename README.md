@@ -88,8 +88,9 @@ reply that it builds or the rows that it's about to save. They cover the calls t
   replaced token, are only tested.
 - The whole catalog is only loaded inside a write, or inside the call that gives a report its turn.
   How many turns there are is only tested.
-- Only a caller who has signed in as that ministry is let in as a ministry, and only a custodian as a
-  custodian. Signing in, and which role each route asks for, are only tested.
+- Only a caller who has signed in as that ministry is let in as a ministry, only a custodian as a
+  custodian, and only a coordinator as a coordinator. Signing in, and which role each route asks for,
+  are only tested.
 
 **Checked on every call** that issues batches, by a check that's proved to imply these:
 - A bundle gets a batch exactly if it's selected and hasn't been sent. It's in the cargo once, at its

@@ -51,8 +51,10 @@ pub check Coordinator {}
 pub Coordinator is verbs.Caller<Bearer> {
   checks = ["coordinator"]
   fn admit(take by: Staff<Bearer>, _given: (), edit tx: Tx) -> Coordinator {
+    claim if succeeds { by.role == Int(Role.coordinator) }
     claim if succeeds { wait_for_turn(bearer: by.id) returned _ }
 
+    if by.role != Int(Role.coordinator) { fail error.forbidden() }
     wait_for_turn(edit tx, by.id)
     Coordinator {}
   }
