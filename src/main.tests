@@ -720,14 +720,21 @@ fn set_up_ministry(name: Str) -> Customer {
   _ = register(add_account("{name}-other", "ministry"), "{name}-other/one", 1, [])
   _ = register(ministry, "{name}/spare", 1, ["{name}/one", "{name}/two"])
   _ = ministry.delete("/bundles/{name}/spare")
-  _ = put_service(name, ["{name}/one", "{name}-other/one"])
+
+  // The ministries share the services that stay, since a ranking has to name them all.
+  for service in ["registry", "tax", name] {
+    _ = put_service(service, ["{name}/one", "{name}-other/one"])
+  }
+
+  _ = coordinator().delete("/services/{name}")
+  _ = rank(["tax", "registry"])
   _ = set_capacity(10)
   _ = issue(1)
   _ = ministry.get("/batches?after={ministry.get("/batches?limit=1").text_at("next")}")
   Customer {
     people: [copy ministry],
     staff: [coordinator(), add_account("{name}-embassy", "custodian")],
-    staff_only: ["/accounts/*", "/services/:name", "/capacity", "POST /batches/*"],
+    staff_only: ["/accounts/*", "/services/:name", "/ranking", "/capacity", "POST /batches/*"],
     never_changes: [
       ([copy ministry], "select * from bundle where ministry <> {name}"),
       ([copy ministry], "select * from service"),
@@ -742,11 +749,5 @@ fn set_up_ministry(name: Str) -> Customer {
 test "no route lets a ministry change more than its own bundles" {
   set_time_limit(5m)
 
-  // A ranking names every ministry's services, so no set-up can repeat it. The test above tries it.
-  access_test.run(
-    with_server,
-    set_up_ministry,
-    [:shared("/*"), :untested("PUT /ranking")],
-    read_rows: test_db.rows,
-  )
+  access_test.run(with_server, set_up_ministry, [:shared("/*")], read_rows: test_db.rows)
 }
