@@ -70,6 +70,7 @@ A proof can't see what SQL does. So these start at the rows that a request has r
 reply that it builds or the rows that it's about to save. They cover the calls that don't panic.
 
 **Proved:**
+- Sorting a request's references or needs, before they're saved, loses none and adds none.
 - A service is reported recoverable exactly when everything it refers to, at any depth, is confirmed.
   Its own report lists just those bundles, each once, with its size and place.
 - The plan lists what has been sent, plus all that the selected services need at any depth, and no

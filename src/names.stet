@@ -23,6 +23,12 @@ pub type References = List<BundleName> where it.size <= 1_000, "can have 1000 na
 
 // Neither the order of references nor a repeat means anything.
 pub fn as_set(references: References) -> List<Text> {
+  // A reference that was lost here could make a service look recoverable.
+  claim every name in references { result.has(name) }
+  claim every kept in result {
+    any name in references { name == kept }
+  }
+
   var sorted: List<Text> = references.map(name => Text(name)).sorted()
   sorted.dedup()
   sorted
