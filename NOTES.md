@@ -2,6 +2,21 @@
 
 ## Open questions about the spec
 
+- **Should the plan repair a deposit that can't be used any more?** The spec wants everything
+  deposited to be usable on its own. Say births refers to people, and the batch with people is lost.
+  Here people is only sent again if a selected service needs it. If that service was deleted or lost
+  its room, births stays abroad, useless, and no report points that out. The plan could instead
+  replace such losses first, ahead of the ranking, or last, from spare room.
+- **What if a ministry finds that a sent bundle has a reference that it left out?** Here its
+  correction is refused, and the service is still called recoverable until a coordinator adds that
+  bundle to its needs. The correction could instead be accepted, unless it closes a circle.
+- **Should each ministry have its own quota?** Here they share one. A ministry can fill it in 250
+  requests, and then nobody can add a reference or a service until some are deleted. Nor is there a
+  limit on an account's rate of writes, though each `Idempotency-Key` keeps about 400 bytes for a day.
+  A limit for each would need to know how large the largest ministry is.
+- **Is a coordinator trusted with every role?** Here they are, since they can issue a token for any
+  account, even the custodian's. Those tokens go on working after their own is replaced, and no route
+  lists the accounts that they added. Issuing tokens could instead be left to the first coordinator.
 - **Does a service that doesn't fit hold up those below it?** Here it doesn't. It's passed over
   whole, and a smaller service of lower rank may have the space, since half a service restores
   nothing and the spec says to fill the space.
@@ -25,8 +40,8 @@
 5. No bundle is sent while it's already in transit or abroad, or before all that it refers to has
    been sent.
 6. What's recorded about a bundle doesn't change while its copy is in transit or abroad.
-7. Only a ministry changes its bundles, only a coordinator ranks and sends, and only a custodian
-   says what's abroad.
+7. Only a ministry's token changes its bundles, only a coordinator's ranks and sends, and only a
+   custodian's says what's abroad.
 8. A canceled or removed batch is final, and no bundle is recorded as in it. Any other batch counts
    against the capacity as exactly the bundles that it holds.
 9. Once a token has been replaced, nothing more is saved with it, even by a request that was under way.
@@ -45,9 +60,8 @@
 - Confirming, canceling or removing a batch a second time succeeds, and changes nothing.
 - The capacity can't be set below what's in transit or abroad.
 - A bundle's size is fixed while it's sent. It can't be deleted, or have its references changed, while
-  it or any bundle that leads to it is sent. If a reference was forgotten, add that bundle to the
-  service's needs.
+  it or any bundle that leads to it is sent.
 - Deleting a service leaves its batches as they are.
 - Every account can read every bundle's name, size and references, and every plan and batch.
-- An account can't be deleted. To shut someone out, replace its token. A read that they had already
-  sent may still be answered.
+- An account can't be deleted. To shut someone out, replace its token, and any that they issued. A
+  read that they had already sent may still be answered.

@@ -107,10 +107,12 @@ reply that it builds or the rows that it's about to save. They cover the calls t
 - A batch starts in transit, and can only be canceled, or confirmed and then removed. Neither it nor
   a line of its manifest can be deleted, and such a line can't be changed, or added later.
 
-**Only tested,** besides what's named above: reading and saving rows, ranking, that packing always
-finds an answer and keeps to `target_bytes`, which service a batch is for, that a fair request isn't
-refused, the other lists and figures in replies, and the quotas.
+**Only tested,** besides what's named above: reading and saving rows, that each route hands them to
+the proved code and uses its answer, ranking, that packing always finds an answer and keeps to
+`target_bytes`, which service a batch is for, that a fair request isn't refused, the other lists and
+figures in replies, and the quotas.
 
 The tests compare the server with a plain model of two ministries and three services, send the
-database writes that break its rules, hold the lock against each route that writes, race callers, and
-crash the server while it issues batches. Scripts run the built program at its limits and as two copies.
+database writes that break its rules, hold the lock against each route that writes and replace its
+token meanwhile, race callers, and crash the server while it issues batches. Scripts run the built
+program at its limits, with a crowd of reports, and as two copies.
