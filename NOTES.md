@@ -2,31 +2,10 @@
 
 ## Open questions about the spec
 
-- **Should the plan repair a deposit that can't be used any more?** The spec wants everything
-  deposited to be usable on its own. Say births refers to people, and the batch with people is lost.
-  Here people is only sent again if a selected service needs it. If that service was deleted or lost
-  its room, births stays abroad, useless, and no report points that out. The plan could instead
-  replace such losses first, ahead of the ranking, or last, from spare room.
-- **What if a ministry finds that a sent bundle has a reference that it left out?** Here its
-  correction is refused, and the service is still called recoverable until a coordinator adds that
-  bundle to its needs. The correction could instead be accepted, unless it closes a circle.
-- **Should each ministry have its own quota?** Here they share one. A ministry can fill it in 250
-  requests, and then nobody can add a reference or a service until some are deleted. Nor is there a
-  limit on an account's rate of writes, though each `Idempotency-Key` keeps about 400 bytes for a day.
-  A limit for each would need to know how large the largest ministry is.
-- **Is a coordinator trusted with every role?** Here they are, since they can issue a token for any
-  account, even the custodian's. Those tokens go on working after their own is replaced, and no route
-  lists the accounts that they added. Issuing tokens could instead be left to the first coordinator.
-- **Does a service that doesn't fit hold up those below it?** Here it doesn't. It's passed over
-  whole, and a smaller service of lower rank may have the space, since half a service restores
-  nothing and the spec says to fill the space.
-- **Does a new ranking push out what has been sent?** Here it doesn't. Bundles in transit or abroad
-  keep their space until their batch is canceled or removed, even if a higher service then has no
-  room. The plan says how many bytes that service lacks, and people decide what to give up.
-- **What if a ministry's records change?** The spec has no editions. A bundle stands for one fixed
-  copy, so a new edition is a new bundle under a new name, and what needs it has to name it.
-- **Who confirms a deposit?** The spec doesn't say. Here it's a third role, the custodian at the
-  embassy, on their word alone. The service never sees the records.
+- **Should an account remember who issued its earlier tokens?** Here `issued_by` is only about the
+  current one. If deputy adds a coordinator who then replaces their own token, the list no longer ties
+  them to deputy. So when shutting someone out, look at each self-issued token too. The list could
+  instead also say who added each account.
 
 ## Rules that must always hold
 
@@ -37,14 +16,18 @@
 3. The selected bundles never exceed the available bytes, with each counted exactly once.
 4. A service is selected with all that it needs or not at all, and is never passed over while it
    fits in the space that's left at its turn.
-5. No bundle is sent while it's already in transit or abroad, or before all that it refers to has
-   been sent.
-6. What's recorded about a bundle doesn't change while its copy is in transit or abroad.
+5. No bundle is sent while it's already in transit or abroad, or before all that it then refers to
+   has been sent.
+6. While a bundle is sent, its size stays fixed and its references can only grow, and no correction
+   splits a circle. The database refuses any other change to a sent bundle.
 7. Only a ministry's token changes its bundles, only a coordinator's ranks and sends, and only a
    custodian's says what's abroad.
 8. A canceled or removed batch is final, and no bundle is recorded as in it. Any other batch counts
    against the capacity as exactly the bundles that it holds.
 9. Once a token has been replaced, nothing more is saved with it, even by a request that was under way.
+10. A sent bundle is listed as stranded exactly when something that it leads to, at any depth, is at
+    home.
+11. Only a coordinator can list accounts, and the list shows no token or hash.
 
 ## Other rules that a user would notice
 
@@ -59,8 +42,20 @@
   sent in a new batch if the plan still selects them. Its manifest is kept.
 - Confirming, canceling or removing a batch a second time succeeds, and changes nothing.
 - The capacity can't be set below what's in transit or abroad.
-- A bundle's size is fixed while it's sent. It can't be deleted, or have its references changed, while
-  it or any bundle that leads to it is sent.
+- While a bundle is sent, or a sent one leads to it, it can't be deleted or lose a reference
+  (`in_use`). It can gain one, unless that leads to a bundle that isn't registered (`unregistered`), or
+  makes a circle that's neither wholly at home nor wholly in one batch (`split_circle`).
+- The circle whose batches `split_circle` names is all that the corrected bundle would lead to and that
+  would lead back to it.
+- The plan repairs no stranded deposit by itself, since only the ranking gives out space.
+- A service that doesn't fit is passed over whole, and a smaller one of lower rank may have the space.
+- A new ranking pushes nothing out. What's sent keeps its space until its batch is canceled or removed.
+- The custodian confirms a deposit, on their word alone.
+- A bundle is one fixed copy, for now. A new edition is a new bundle, and what needs it has to name it.
+- Ministries share one quota, and writes have no rate limit.
+- A coordinator may issue any account's token, and it goes on working after their own is replaced.
+- `GET /stranded` and `unregistered` order names by their bytes. The paged lists of bundles and
+  accounts go by the database's collation.
 - Deleting a service leaves its batches as they are.
 - Every account can read every bundle's name, size and references, and every plan and batch.
 - An account can't be deleted. To shut someone out, replace its token, and any that they issued. A
