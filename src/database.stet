@@ -147,5 +147,19 @@ pub Migrations is db.Schema {
         or (select status in ('canceled', 'removed') from batch where id = old.batch_id)
         """,
     ).ignorable(),
+
+    // This comes before the drop, so sent bundles are never unguarded. It tries `=` first, since
+    // `@>` compares every pair of references, and ending a batch updates all of its bundles.
+    db_rules.on_update(
+      "sent_bundle_only_gains_references",
+      "bundle",
+      """
+        old.batch_id is null or (
+          new.bytes = old.bytes and coalesce(new.batch_id, old.batch_id) = old.batch_id
+          and (new.refers_to = old.refers_to
+            or (new.refers_to @> old.refers_to and not old.refers_to @> new.refers_to)))
+        """,
+    ).ignorable(),
+    db_rules.drop("sent_bundle_is_fixed").ignorable(),
   ]
 }

@@ -380,6 +380,27 @@ test "the database itself refuses to change or resend a sent bundle" {
   })
 }
 
+test "the database lets a sent bundle gain references, and change in no other way" {
+  with_server(() => {
+    (_, embassy) = send_sample()
+    if each(false, true) { _ = mark(embassy, 2, "confirm") }
+
+    refused: List<sql.Statement> = [
+      "update bundle set refers_to = array['health/deaths'] where name = 'health/births'",
+      "update bundle set refers_to = array['health/deaths', 'a/b', 'a/c'] where name = 'health/births'",
+      "update bundle set refers_to = array[]::text[] where name = 'health/births'",
+      "update bundle set refers_to = refers_to || refers_to where name = 'health/births'",
+    ]
+    for statement in refused {
+      expect try_sql([statement]) == "sent_bundle_only_gains_references"
+    }
+
+    expect try_sql(["update bundle set refers_to = refers_to || name, bytes = 1"])
+      .contains("bundle_batch_id_fkey")
+    expect try_sql(["update bundle set refers_to = refers_to || name"]) == "saved"
+  })
+}
+
 // Sends payments, which is 15 bytes, as batch 4.
 fn try_resending(batch_bytes: Int, cargo_bytes: Int) -> Text {
   try_sql([
