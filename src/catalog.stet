@@ -271,6 +271,29 @@ pub fn Catalog.gather(self, needs: [Size]) -> List<Bool> {
   is_found
 }
 
+// Returns the set of `goals` and all that lead to one of them.
+pub fn Catalog.leading_to(self, goals: [Size]) -> List<Bool> {
+  proved require are_below(goals, @bundles.size)
+
+  @reversed().gather(goals)
+}
+
+// The same bundles, with each reference turned around.
+fn Catalog.reversed(self) -> Catalog {
+  var bundles = @bundles.map(each => Bundle {
+    name: each.name,
+    bytes: each.bytes,
+    place: each.place,
+    refers_to: [],
+  })
+
+  for from, bundle in @bundles {
+    for to in bundle.refers_to { bundles[to].refers_to.push(from) }
+  }
+
+  Catalog { bundles, services: [] }
+}
+
 // ## Proof of the search
 
 spec fn Catalog.has_only_needed(self, needs: [Size], set: [Bool]) -> Bool {

@@ -36,3 +36,12 @@ test "gathering agrees with a plain search by name" (world: World) {
     expect names_in(stock, found) == closure(world.bundles(), each.needs)
   }
 }
+
+test "searching backward agrees with a plain search from each bundle" (world: World) {
+  stock = Catalog.of(world.bundles(), world.services())
+  for at, goals in world.services() {
+    expect stock.leading_to(stock.services[at].needs) == stock.bundles.map(
+      from => closure(world.bundles(), [copy from.name]).any(name => goals.needs.has(name))
+    )
+  }
+}
