@@ -9,6 +9,8 @@ import server/verbs { Verbs }
 import ./access { Bearer, Ministry, PlacedBundle }
 import ./by_name
 import ./catalog { BundleBytes }
+import ./corrections
+import ./errors
 import ./inventory
 import ./names { Name, References }
 import ./quotas
@@ -49,9 +51,12 @@ data Stored is Row { bytes: Int, refers_to: List<Text>, batch_id: Int? }
 
 // A bundle may refer to ones that aren't registered yet, or no circle could ever be entered.
 fn register(owner: Ministry, edit tx: Tx, name: Name, new: Description) {
-  // It's new, or keeps its references, or nothing that was sent relies on it.
+  // It's new, or keeps its references, or its new ones have been checked.
   claim if succeeds {
-    check_not_relied_on(name: names.of_bundle(owner.name, name)) returned _
+    check_correction(
+      name: names.of_bundle(owner.name, name),
+      refers_to: names.as_set(new.refers_to),
+    ) returned _
       or any Tx.one<Stored>(_, _) returned found {
         if found is some(stored) { stored.refers_to == names.as_set(new.refers_to) }
       }
@@ -65,7 +70,7 @@ fn register(owner: Ministry, edit tx: Tx, name: Name, new: Description) {
       fail error.conflict("Its size is fixed while it's in transit or abroad.", code: "in_use")
     }
 
-    if stored.refers_to != refers_to { check_not_relied_on(edit tx, full_name) }
+    if stored.refers_to != refers_to { check_correction(edit tx, full_name, refers_to) }
   }
 
   tx.execute("""
@@ -74,6 +79,30 @@ fn register(owner: Ministry, edit tx: Tx, name: Name, new: Description) {
     on conflict (name) do update set bytes = excluded.bytes, refers_to = excluded.refers_to
     """)
   quotas.check(edit tx)
+}
+
+const max_batches_named = 10
+
+fn check_correction(edit tx: Tx, name: Text, refers_to: List<Text>) {
+  refusal = corrections.refusal(inventory.load(edit tx), name, refers_to) else return
+  fail match refusal {
+    :drops_reference => in_use()
+    :unregistered(first) => errors.naming(
+      error.conflict("It would lead to a bundle that isn't registered", code: "unregistered"),
+      [first],
+    )
+    :split_circle(batches) => errors.naming(
+      error.conflict(
+        "It would split a circle. First cancel or remove these batches",
+        code: "split_circle",
+      ),
+      batches.first_items(max_batches_named).map(id => "{id}"),
+    )
+  }
+}
+
+fn in_use() -> error.Error {
+  error.conflict("It has been sent, or a bundle that leads to it has.", code: "in_use")
 }
 
 fn unregister(owner: Ministry, edit tx: Tx, name: Name) {
@@ -86,14 +115,12 @@ fn unregister(owner: Ministry, edit tx: Tx, name: Name) {
   tx.must_change("delete from {access.own_bundles(owner)} where name = {full_name}")
 }
 
-// This covers a bundle that's back at home while a sent one still leads to it, since a new
-// reference from there could close a circle that has one part abroad (circles.stet).
+// This covers a bundle that's back at home while a sent one still leads to it, since registering it
+// again could close a circle that has one part abroad (circles.stet).
 fn check_not_relied_on(edit tx: Tx, name: Text) {
   claim if succeeds {
     last inventory.load returned now and not by_name.is_relied_on(now.bundles, name)
   }
 
-  if inventory.load(edit tx).is_relied_on(name) {
-    fail error.conflict("It has been sent, or a bundle that leads to it has.", code: "in_use")
-  }
+  if inventory.load(edit tx).is_relied_on(name) { fail in_use() }
 }

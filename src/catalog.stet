@@ -103,7 +103,14 @@ pub spec fn has_no_repeats(listed: [Listed]) -> Bool {
 
 // ## Building a catalog
 
-pub data NamedBundle is Row { name: Text, bytes: BundleBytes, place: Place, refers_to: List<Text> }
+pub data NamedBundle is Row {
+  name: Text,
+  bytes: BundleBytes,
+  place: Place,
+  batch_id: Int?,  // while it's sent
+  refers_to: List<Text>,
+}
+
 pub data NamedService is Row { name: Text, needs: List<Text> }
 
 // The registered bundles keep their positions, and the unregistered ones follow.

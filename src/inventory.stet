@@ -17,9 +17,10 @@ pub data Inventory { capacity: Capacity, bundles: List<NamedBundle>, services: L
 pub fn load(edit tx: Tx) -> Inventory {
   Inventory {
     capacity: row.required(tx.one<Capacity>("select capacity_bytes from {access.embassy()}")),
-    bundles: tx.all<NamedBundle>(
-      "select name, bytes, refers_to, place from {access.placed_bundles()} placed order by name"
-    ),
+    bundles: tx.all<NamedBundle>("""
+      select name, bytes, refers_to, place, batch_id from {access.placed_bundles()} placed
+      order by name
+      """),
     services: tx.all<NamedService>("select name, needs from {access.services()} order by rank"),
   }
 }

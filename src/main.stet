@@ -12,6 +12,7 @@ import server/slots { SlotTable, Slots }
 import ./access { Bearer, Role }
 import ./accounts
 import ./database
+import ./errors
 import ./inventory
 import ./recovery
 import ./batches
@@ -79,7 +80,7 @@ fn main() {
           port,
           http_config,
           request => access.sign_in(request, admin_token),
-          http.json_errors,
+          errors.reply,
           add_routes,
         )
       }

@@ -294,7 +294,7 @@ test "a batch that's confirmed and canceled at once is only one of those" {
   })
 }
 
-test "a sent bundle can't be changed until its batch ends" {
+test "a sent bundle can't be resized, deleted or lose a reference until its batch ends" {
   with_server(() => {
     (health, embassy) = send_sample()
     if each(false, true) { _ = mark(embassy, 3, "confirm") }
@@ -310,7 +310,7 @@ test "a sent bundle can't be changed until its batch ends" {
   })
 }
 
-test "no circle can be closed through a bundle that has been sent" {
+test "no circle can be closed between a bundle at home and one that has been sent" {
   with_server(() => {
     (health, _) = send_sample()
     _ = mark(coordinator(), 1, "cancel")
@@ -349,6 +349,113 @@ test "a circle that's closed while part of it is being sent is refused, or trave
     // With the circle, the registry no longer fits, and pensions get the space.
     expect batch_list("id") == "1"
     expect manifest(1) == if replies[1] == 204 { "payments people" } else { "births deaths people" }
+  })
+}
+
+// ## Forgotten references
+
+// README.md's example, which confirms people as batch 1, and births and deaths as 2.
+fn deposit_registry() -> (TestClient, TestClient) {
+  (health, embassy) = (add_sample(), add_account("embassy", "custodian"))
+  _ = coordinator().delete("/services/pensions")
+  _ = health.delete("/bundles/health/payments")
+  _ = set_capacity(100)
+  expect issue(25).json_at("batches") == "[1,2]"
+  for batch in [1, 2] { _ = mark(embassy, batch, "confirm") }
+  (health, embassy)
+}
+
+fn add_places(health: TestClient) {
+  _ = register(health, "places", 5, [])
+  expect register(health, "people", 40, ["places"]).status() == 204
+}
+
+// A 409's code, and what its message names.
+fn conflict(reply: Reply) -> Text {
+  expect reply.status() == 409
+  "{reply.text_at("code")}{reply.text_at("error").cut(':').1 else ""}"
+}
+
+test "a forgotten reference is followed at once, and leaves the batches as they are" {
+  with_server(() => {
+    (health, embassy) = deposit_registry()
+    batches = health.get("/batches").body
+    add_places(health)
+    expect recovery_list("is_recoverable") == "false"
+    expect recovery_list("confirmed") == "3" and recovery_list("lacking") == "1"
+    expect health.get("/plan").int_at("selected_bytes") == 75
+    expect health.get("/batches").body == batches and manifest(1) == "people"
+
+    expect issue(25).json_at("batches") == "[3]" and manifest(3) == "places"
+    expect recovery_list("is_recoverable") == "false"
+    _ = mark(embassy, 3, "confirm")
+    expect recovery_list("is_recoverable") == "true"
+  })
+}
+
+test "a refused correction says why, and changes nothing" {
+  with_server(() => {
+    (health, embassy) = deposit_registry()
+    add_places(health)
+    _ = issue(25)
+    _ = mark(embassy, 3, "confirm")
+    expect conflict(register(health, "people", 40, [])) == "in_use"
+    expect conflict(register(health, "people", 41, ["places"])) == "in_use"
+    expect conflict(register(health, "people", 40, ["places", "births"])) == "split_circle 1, 2."
+
+    _ = register(health, "maps", 1, ["charts"])
+    expect conflict(register(health, "people", 41, ["places", "births", "maps"])) == "in_use"
+    expect conflict(register(health, "people", 40, ["places", "births", "maps"]))
+      == "unregistered health/charts."
+
+    longest = "{"m".repeat(40)}/{"n".repeat(40)}"
+    expect conflict(register(health, "people", 40, ["places", longest]))
+      == "unregistered {longest}."
+
+    _ = mark(embassy, 1, "remove")
+    expect conflict(register(health, "people", 40, ["places", "births"])) == "split_circle 2."
+    expect health.get("/bundles/health/people").json_at("refers_to") == `["health/places"]`
+  })
+}
+
+test "a circle can be closed inside one batch, and travels whole from then on" {
+  with_server(() => {
+    (health, _) = deposit_registry()
+    _ = register(health, "wards", 1, [])
+    _ = register(health, "clinics", 1, ["wards"])
+    _ = put_service("care", ["clinics"])
+    expect issue(25).json_at("batches") == "[3]" and manifest(3) == "clinics wards"
+    expect register(health, "wards", 1, ["clinics"]).status() == 204
+
+    expect mark(coordinator(), 3, "cancel") == 204
+    expect issue(1).json_at("batches") == "[4]" and manifest(4) == "clinics wards"
+  })
+}
+
+test "a split circle's message names its lowest ten batches" {
+  with_server(() => {
+    health = add_account("health", "ministry")
+    for n in 1..=12 { _ = register(health, "{n}", 1, ["{max(n - 1, 1)}"]) }
+    _ = put_service("chain", ["12"])
+    _ = set_capacity(12)
+    _ = issue(1)
+    expect conflict(register(health, "2", 1, ["1", "12"]))
+      == "split_circle 2, 3, 4, 5, 6, 7, 8, 9, 10, 11."
+  })
+}
+
+test "of two corrections at once that would split a circle between them, one is refused" {
+  with_server(() => {
+    (health, _) = send_sample()
+    replies = simulate(only: [], () => tasks.map_index(2, at => {
+      if at == 0 {
+        return register(health, "deaths", 20, ["births", "payments"]).status()
+      }
+
+      register(health, "payments", 15, ["deaths", "people"]).status()
+    }))
+
+    expect replies.sorted() == [204, 409]
   })
 }
 
@@ -629,6 +736,20 @@ test "the model agrees when a sent bundle leads through several that are back at
     :delete_bundle(:c),
     :put_bundle(:c, 0, []),
     :delete_service(:tax),
+    :send(0),
+  ])
+}
+
+test "the model agrees when references are added to bundles abroad and back at home" {
+  compare_with_model([
+    :add_references(:c, [:f]),
+    :put_bundle(:f, 1, []),
+    :add_references(:c, [:f, :c]),
+    :add_references(:f, [:a]),
+    :add_references(:b, [:e]),
+    :mark(2, :remove),
+    :add_references(:f, [:e]),
+    :resize(9),
     :send(0),
   ])
 }

@@ -1,4 +1,5 @@
 // Takes generated steps on the server and on a plain model of it, and compares the two.
+import json
 import server/scenarios { Reply, TestClient }
 import ./catalog { NamedBundle, NamedService, Place }
 import ./scene {
@@ -12,6 +13,7 @@ pub type Action = confirm | cancel | remove
 
 pub type Step =
   | put_bundle(Letter, Small, Letters)
+  | add_references(Letter, Letters)
   | delete_bundle(Letter)
   | put_service(ServiceName, Letters)
   | delete_service(ServiceName)
@@ -100,10 +102,8 @@ fn Model.size_of(self, names: [Text]) -> Int {
   @bundles.filter(each => names.has(each.name)).sum(each => each.bytes)
 }
 
-fn Model.reach(self, name: Text) -> List<Text> { closure(@bundles, [copy name]) }
-
-fn Model.circle_of(self, name: Text) -> List<Text> {
-  @reach(name).filter(other => @reach(other).has(name))
+fn circle_of(bundles: [NamedBundle], name: Text) -> List<Text> {
+  closure(bundles, [copy name]).filter(other => closure(bundles, [copy other]).has(name))
 }
 
 // Returns each service's turn, and the selected bundles.
@@ -134,6 +134,7 @@ pub fn Model.take_step(edit self, step: Step) {
   match step {
     :put_bundle(letter, bytes, letters) =>
       @put_bundle(full_name(letter), bytes, full_names(letters))
+    :add_references(letter, letters) => @add_references(full_name(letter), full_names(letters))
     :delete_bundle(letter) => @delete_bundle(full_name(letter))
     :put_service(service, letters) => @put_service(service.name, full_names(letters))
     :delete_service(service) => @delete_service(service.name)
@@ -148,19 +149,48 @@ fn Model.owner_of(self, name: Str) -> TestClient {
   if name.starts_with("health/") { @health } else { @lands }
 }
 
-fn Model.put_bundle(edit self, name: Str, bytes: Small, refers_to: [Str]) {
-  new = worlds.bundle(name, bytes, refers_to)
-  is_refused = @bundles.any(
-    was => was.name == name
-      and ((was.bytes != bytes and @sent().has(name))
-        or (was.refers_to != new.refers_to and closure(@bundles, @sent()).has(name)))
-  )
-
-  status = register(@owner_of(name), name, bytes, refers_to).status()
-  expect status == if is_refused { 409 } else { 204 }
-  if not is_refused {
-    @bundles = (@bundles.filter(each => each.name != name) + [new]).sorted_by(each => each.name[..])
+// The code that a PUT is refused with, and how its message ends.
+fn Model.refusal(self, new: NamedBundle, after: [NamedBundle]) -> (Text, Text)? {
+  was = try @bundles.first_where(each => each.name == new.name)
+  if not closure(@bundles, @sent()).has(new.name) { return none }
+  if was.refers_to.any(to => not new.refers_to.has(to))
+      or (was.bytes != new.bytes and @sent().has(new.name)) {
+    return ("in_use", ".")
   }
+
+  added = new.refers_to.filter(to => not was.refers_to.has(to))
+  for name in closure(after, added) {
+    if @place(name) is :unregistered { return ("unregistered", ": {name}.") }
+  }
+
+  for each in after {
+    batches = circle_of(after, each.name).map(name => @batch_of(name))
+    if batches.any(batch => batch != batches[0]) {
+      ids = List.filled_by(@batches.size, at => at + 1).filter(id => batches.has(id - 1))
+      return ("split_circle", ": {ids.map(id => "{id}").join(", ")}.")
+    }
+  }
+
+  none
+}
+
+fn Model.put_bundle(edit self, name: Str, bytes: catalog.BundleBytes, refers_to: [Str]) {
+  new = worlds.bundle(name, bytes, refers_to)
+  after = (@bundles.filter(each => each.name != name) + [new]).sorted_by(each => each.name[..])
+  reply = register(@owner_of(name), name, bytes, refers_to)
+  if @refusal(new, after) is some((code, ending)) {
+    expect reply.status() == 409 and reply.text_at("code") == code
+    expect reply.text_at("error").ends_with(ending)
+  } else {
+    expect reply.status() == 204
+    @bundles = after
+  }
+}
+
+// Few random PUTs would keep a bundle's size and all of its references.
+fn Model.add_references(edit self, name: Str, added: [Str]) {
+  was = copy (@bundles.first_where(each => each.name == name) else return)
+  @put_bundle(name, was.bytes, was.refers_to.map(to => to[..]) + added)
 }
 
 fn Model.delete_bundle(edit self, name: Str) {
@@ -217,7 +247,7 @@ fn Model.send(edit self, target_bytes: Int) {
     names = column(@embassy.get("/batches/{id}"), "bundles", "name").words().map(name => copy name)
     bytes = @size_of(names)
     expect names.all(name => @place(name) is :at_home)
-    expect bytes <= target_bytes or names == @circle_of(names[0])
+    expect bytes <= target_bytes or names == circle_of(@bundles, names[0])
 
     turn = turns.find_where(
       each => each.outcome == "selected" and names.all(name => each.added.has(name))
@@ -259,7 +289,7 @@ pub fn Model.compare(self) {
 
   // No circle is ever partly sent.
   for name in @sent() {
-    expect @circle_of(name).all(other => @batch_of(other) == @batch_of(name))
+    expect circle_of(@bundles, name).all(other => @batch_of(other) == @batch_of(name))
   }
 }
 
@@ -275,8 +305,14 @@ fn Model.describe(self, names: [Text]) -> List<Text> {
 }
 
 fn Model.compare_lists(self) {
-  expect lines(@lands.get("/bundles"), "items", "name bytes place")
+  listed = @lands.get("/bundles")
+  expect lines(listed, "items", "name bytes place")
     == @describe(@bundles.map(each => copy each.name))
+  for at, each in @bundles {
+    expect listed.json_at("items.{at}.refers_to")
+      == json.encode(Set.of(each.refers_to).keys().sorted())
+  }
+
   expect lines(@lands.get("/services"), "services", "rank name")
     == List.filled_by(@services.size, at => "{at + 1} {@services[at].name}")
   expect lines(@lands.get("/batches"), "items", "service status bytes")

@@ -7,7 +7,12 @@ pub fn bundle(
   refers_to: [Str],
   place: Place = :at_home,
 ) -> NamedBundle {
-  NamedBundle { name, bytes, place, refers_to: refers_to.map(each => copy each) }
+  batch_id = if place.is_sent { some(1) } else { none }
+  NamedBundle { name, bytes, place, batch_id, refers_to: refers_to.map(each => copy each) }
+}
+
+pub fn deposit(name: Str, refers_to: [Str], batch_id: Int) -> NamedBundle {
+  NamedBundle { ..bundle(name, 1, refers_to, :confirmed), batch_id }
 }
 
 pub fn service(name: Str, needs: [Str]) -> NamedService {
