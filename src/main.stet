@@ -19,6 +19,7 @@ import ./batches
 import ./plans
 import ./services
 import ./bundles
+import ./stranded
 
 // Every write follows the lock in its own transaction, on any route. To write by another method of
 // Tx, give it a claim like these, and add it to the list below.
@@ -46,6 +47,7 @@ fn add_routes(edit router: http.Router<Bearer>) {
   plans.add_routes(edit router)
   batches.add_routes(edit router)
   recovery.add_routes(edit router)
+  stranded.add_routes(edit router)
   router.health("/healthz", () => true)
 }
 

@@ -9,7 +9,7 @@ import server/test_db
 import ./model { Model, Step, Steps }
 import ./scene {
   add_account, issue, manifest, mark, add_sample, set_capacity, admin_token, column, coordinator,
-  put_service, rank, register, replace_token, with_token,
+  lines, put_service, rank, register, replace_token, with_token,
 }
 
 with scenarios
@@ -418,15 +418,19 @@ test "a refused correction says why, and changes nothing" {
   })
 }
 
+// Sends clinics and wards together, and then makes them a circle.
+fn send_care(health: TestClient, as_batch: Int) {
+  _ = register(health, "wards", 1, [])
+  _ = register(health, "clinics", 1, ["wards"])
+  _ = put_service("care", ["clinics"])
+  expect issue(25).json_at("batches") == "[{as_batch}]" and manifest(as_batch) == "clinics wards"
+  expect register(health, "wards", 1, ["clinics"]).status() == 204
+}
+
 test "a circle can be closed inside one batch, and travels whole from then on" {
   with_server(() => {
     (health, _) = deposit_registry()
-    _ = register(health, "wards", 1, [])
-    _ = register(health, "clinics", 1, ["wards"])
-    _ = put_service("care", ["clinics"])
-    expect issue(25).json_at("batches") == "[3]" and manifest(3) == "clinics wards"
-    expect register(health, "wards", 1, ["clinics"]).status() == 204
-
+    send_care(health, as_batch: 3)
     expect mark(coordinator(), 3, "cancel") == 204
     expect issue(1).json_at("batches") == "[4]" and manifest(4) == "clinics wards"
   })
@@ -675,10 +679,11 @@ fn stall_reports(time: Duration) {
 
 test "four reports run at once, two for one account, and the rest wait a while" {
   (stall, waiter_gets) = each((5s, 200), (25s, 429))
+  waiter_asks = each("/recovery/registry", "/stranded")
   with_server(() => {
     (health, embassy) = send_sample()
     callers = [health, health, health, embassy, embassy, coordinator()]
-    paths = ["/plan", "/recovery", "/recovery/registry"]
+    paths = ["/plan", "/recovery", waiter_asks]
     (_, statuses) = tasks.all(
       () => stall_reports(stall),
       () => tasks.map_index(callers.size, at => {
@@ -687,6 +692,52 @@ test "four reports run at once, two for one account, and the rest wait a while" 
     )
 
     expect statuses == [200, 200, waiter_gets, 200, 200, waiter_gets]
+  })
+}
+
+// ## Stranded deposits
+
+// The two lists, with a bar between them.
+fn stranded_report() -> Text {
+  reply = coordinator().get("/stranded")
+  deposits = lines(reply, "stranded", "name bytes batch_id is_planned")
+  missing = lines(reply, "missing", "name bytes is_planned")
+  "{deposits.join(", ")} | {missing.join(", ")}".replace("health/", "")
+}
+
+test "a forgotten reference strands all that leads to it, until that's sent" {
+  with_server(() => {
+    (health, _) = deposit_registry()
+    expect health.get("/stranded").body == `{"stranded":[],"missing":[]}`
+    add_places(health)
+    expect stranded_report()
+      == "births 10 2 true, deaths 20 2 true, people 40 1 true | places 5 true"
+    _ = issue(25)
+    expect stranded_report() == " | "
+  })
+}
+
+test "a lost batch strands what leads to it, and only a selected service repairs that" {
+  with_server(() => {
+    (health, embassy) = deposit_registry()
+    add_places(health)
+    _ = issue(25)
+    _ = mark(embassy, 3, "confirm")
+    send_care(health, as_batch: 4)
+
+    _ = mark(embassy, 1, "remove")
+    expect stranded_report() == "births 10 2 true, deaths 20 2 true | people 40 true"
+
+    unplanned = "births 10 2 false, deaths 20 2 false | people 40 false"
+    _ = set_capacity(76)
+    expect planned("outcome") == "no_room selected" and stranded_report() == unplanned
+
+    _ = coordinator().delete("/services/registry")
+    _ = set_capacity(100)
+    expect stranded_report() == unplanned and issue(25).json_at("batches") == "[]"
+
+    _ = mark(embassy, 2, "remove")
+    expect stranded_report() == " | "
   })
 }
 
@@ -782,8 +833,7 @@ test "each write is for one role, and every read needs a token" {
       }
     }
 
-    reads =
-      "bundles bundles/health/people services plan batches batches/1 recovery recovery/registry"
+    reads = "bundles bundles/health/people services plan batches batches/1 recovery recovery/registry stranded"
     for path in reads.words() {
       expect anonymous().get("/{path}").status() == 401
       expect roles.all(((_, client)) => client.get("/{path}").status() == 200)

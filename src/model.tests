@@ -3,7 +3,7 @@ import json
 import server/scenarios { Reply, TestClient }
 import ./catalog { NamedBundle, NamedService, Place }
 import ./scene {
-  add_account, column, coordinator, issue, mark, put_service, rank, register, set_capacity,
+  add_account, column, coordinator, issue, lines, mark, put_service, rank, register, set_capacity,
 }
 import ./worlds { Letter, Letters, Small, closure }
 
@@ -286,18 +286,12 @@ pub fn Model.compare(self) {
   @compare_lists()
   @compare_plan()
   @compare_recovery()
+  @compare_stranded()
 
   // No circle is ever partly sent.
   for name in @sent() {
     expect circle_of(@bundles, name).all(other => @batch_of(other) == @batch_of(name))
   }
-}
-
-// Each item of a list in the reply, as these fields with spaces between them.
-fn lines(reply: Reply, list: Str, fields: Str) -> List<Text> {
-  List.filled_by(reply.int_at("{list}.size"), at => {
-    fields.words().map(field => reply.text_at("{list}.{at}.{field}")).join(" ")
-  })
 }
 
 fn Model.describe(self, names: [Text]) -> List<Text> {
@@ -346,4 +340,23 @@ fn Model.compare_recovery(self) {
 
   report = @embassy.get("/recovery")
   expect lines(report, "services", "service is_recoverable confirmed lacking") == standings
+}
+
+fn Model.compare_stranded(self) {
+  (_, selected) = @plan()
+  var stranded = List<Text>()
+  for name in @sent() {
+    lacks = closure(@bundles, [copy name]).filter(other => @place(other) is :at_home)
+    if @batch_of(name) is some(at) and not lacks.is_empty() {
+      is_planned = lacks.all(other => selected.has(other))
+      stranded.push("{name} {@size_of([copy name])} {at + 1} {is_planned}")
+    }
+  }
+
+  report = @lands.get("/stranded")
+  expect lines(report, "stranded", "name bytes batch_id is_planned") == stranded
+  expect lines(report, "missing", "name bytes is_planned")
+    == closure(@bundles, @sent())
+      .filter(name => @place(name) is :at_home)
+      .map(name => "{name} {@size_of([copy name])} {selected.has(name)}")
 }

@@ -40,6 +40,13 @@ pub fn column(reply: Reply, list: Str, field: Str) -> Text {
   List.filled_by(reply.int_at("{list}.size"), at => reply.text_at("{list}.{at}.{field}")).join(" ")
 }
 
+// Each item of a list in the reply, as these fields with spaces between them.
+pub fn lines(reply: Reply, list: Str, fields: Str) -> List<Text> {
+  List.filled_by(reply.int_at("{list}.size"), at => {
+    fields.words().map(field => reply.text_at("{list}.{at}.{field}")).join(" ")
+  })
+}
+
 pub fn set_capacity(bytes: Int) -> Reply {
   coordinator().put("/capacity", json.object().put("bytes", bytes).finish())
 }

@@ -1,0 +1,51 @@
+import ./worlds { Small, World, bundle, closure, deposit, service }
+
+test "a deposit is only planned if all that it lacks is, even beyond another deposit" {
+  found = report(Inventory {
+    capacity: 9,
+    bundles: [
+      deposit("top", ["middle", "other"], 3),
+      deposit("middle", ["base"], 2),
+      deposit("whole", [], 1),
+      bundle("other", 1, ["whole"]),
+      bundle("base", 1, []),
+      bundle("spare", 1, ["top"]),
+    ],
+    services: [service("s", ["base"])],
+  })
+
+  expect found.stranded.map(item => "{item.name} {item.batch_id} {item.is_planned}")
+    == ["middle 2 true", "top 3 false"]
+  expect found.missing.map(item => "{item.name} {item.is_planned}") == ["base true", "other false"]
+}
+
+test "the report agrees with a plain search from each deposit" (world: World, spare: Small) {
+  bundles = world.bundles()
+  sent = bundles.filter(each => each.place.is_sent)
+  at_home = bundles.filter(each => each.place is :at_home)
+  now = Inventory {
+    capacity: sent.sum(each => each.bytes) + spare,
+    bundles: bundles.reversed(),
+    services: world.services(),
+  }
+
+  (stock, chosen) = now.plan()
+  selected = worlds.names_in(stock, chosen.is_selected)
+
+  stranded = sent.filter_map(each => {
+    lacks = at_home.filter(other => closure(bundles, [copy each.name]).has(other.name))
+    if lacks.is_empty() { return none }
+    is_planned = lacks.all(other => selected.has(other.name))
+    some(Stranded { name: each.name, bytes: each.bytes, batch_id: 1, is_planned })
+  })
+
+  missing = at_home
+    .filter(each => closure(bundles, sent.map(from => copy from.name)).has(each.name))
+    .map(each => Missing {
+      name: each.name,
+      bytes: each.bytes,
+      is_planned: selected.has(each.name),
+    })
+
+  expect report(now) == Report { stranded, missing }
+}
