@@ -23,8 +23,8 @@ pub Role is Row
 pub type Bearer { name: Text, token_hash: List<u8>? }
 
 // Writes take turns, so what a handler has read is still true when it commits. Every write needs
-// one of the three callers below, and admitting one takes this lock. Nearly all writes read the
-// whole catalog, so serializable transactions would keep aborting one another.
+// a Coordinator, a Ministry or a Custodian, and admitting one takes this lock. Nearly all writes
+// read the whole catalog, so serializable transactions would keep aborting one another.
 fn wait_for_turn(edit tx: Tx, bearer: Bearer) {
   // The token may have been replaced since sign-in. Under the lock, it can't be until the commit.
   claim if succeeds { check_token(bearer: bearer) returned _ }
@@ -46,7 +46,8 @@ fn check_token(edit tx: Tx, bearer: Bearer) {
   }
 }
 
-pub check Coordinator {}
+// The first coordinator goes by ADMIN_TOKEN, which can't be an account's name.
+pub check Coordinator { pub readonly name: Text }
 
 pub Coordinator is verbs.Caller<Bearer> {
   checks = ["coordinator"]
@@ -56,7 +57,21 @@ pub Coordinator is verbs.Caller<Bearer> {
 
     if by.role != Int(Role.coordinator) { fail error.forbidden() }
     wait_for_turn(edit tx, by.id)
-    Coordinator {}
+    Coordinator { name: if by.id.name == admin_id { "ADMIN_TOKEN" } else { by.id.name } }
+  }
+}
+
+// A coordinator who only reads, and so doesn't wait for the lock.
+pub check ReadingCoordinator {}
+
+pub ReadingCoordinator is verbs.Caller<Bearer> {
+  checks = ["coordinator"]
+  may_write = false
+  fn admit(take by: Staff<Bearer>, _given: (), edit _tx: verbs.NoDatabase) -> ReadingCoordinator {
+    claim succeeds == (by.role == Int(Role.coordinator))
+
+    if by.role != Int(Role.coordinator) { fail error.forbidden() }
+    ReadingCoordinator {}
   }
 }
 
@@ -129,6 +144,14 @@ Accounts is tables.Shared {
 }
 
 pub fn accounts(_: Coordinator) -> sql.Writable<Accounts, sql.Everyone> { Accounts.rows() }
+
+pub data ListedAccount is Row { name: Text, role: Role, issued_by: Text? }
+pub ListedAccount is Json { writes_null = true }
+
+// These rows leave out the token's hash.
+pub fn listed_accounts(_: ReadingCoordinator) -> sql.Rows<ListedAccount> {
+  "select name, role, issued_by from {Accounts.rows()}"
+}
 
 pub type Bundles {}
 

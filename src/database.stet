@@ -90,7 +90,7 @@ pub Migrations is db.Schema {
     ),
     db_rules.on_delete("sent_bundle_stays", "bundle", "old.batch_id is null"),
 
-    // Earlier builds keep the rules from here on too, so it's safe to go back to one.
+    // Earlier builds keep the ignorable rules too, so those don't stop going back to one.
     db_rules.on_insert("batch_starts_in_transit", "batch", "new.status = 'in_transit'").ignorable(),
     db_rules.on_update(
       "batch_only_advances",
@@ -161,5 +161,9 @@ pub Migrations is db.Schema {
         """,
     ).ignorable(),
     db_rules.drop("sent_bundle_is_fixed").ignorable(),
+
+    // It's null for older tokens. An earlier build can't ignore this, since it would replace a
+    // token and leave the last one's issuer.
+    db.step("add_account_issued_by", "alter table account add issued_by text"),
   ]
 }

@@ -63,6 +63,62 @@ test "an account needs a name of its own and a known role" {
   })
 }
 
+test "a coordinator sees who issued each account's current token, and nothing more" {
+  with_server(() => {
+    (health, _) = (add_account("health", "ministry"), add_account("embassy", "custodian"))
+    deputy = add_account("deputy", "coordinator")
+    _ = deputy.post("/accounts", `{"name":"lands","role":"ministry"}`)
+    embassy = with_token("embassy", deputy.post("/accounts/embassy/token", "").text_at("token"))
+    expect deputy.post("/accounts", `{"name":"health","role":"ministry"}`).status() == 409
+
+    items = [
+      `{"name":"deputy","role":"coordinator","issued_by":"ADMIN_TOKEN"}`,
+      `{"name":"embassy","role":"custodian","issued_by":"deputy"}`,
+      `{"name":"health","role":"ministry","issued_by":"ADMIN_TOKEN"}`,
+      `{"name":"lands","role":"ministry","issued_by":"deputy"}`,
+    ]
+    for reader in [coordinator(), deputy] {
+      expect reader.get("/accounts").json_at("items") == "[{items.join(",")}]"
+    }
+
+    expect health.get("/accounts").status() == 403 and embassy.get("/accounts").status() == 403
+    expect anonymous().get("/accounts").status() == 401
+  })
+}
+
+test "accounts come in pages" {
+  with_server(() => {
+    for name in ["lands", "fish", "health"] { _ = add_account(name, "ministry") }
+    first = coordinator().get("/accounts?limit=2")
+    second = coordinator().get("/accounts?after={first.text_at("next")}")
+    expect column(first, "items", "name") == "fish health"
+    expect column(second, "items", "name") == "lands"
+  })
+}
+
+test "listing accounts doesn't wait for a write" {
+  with_server(() => {
+    began = Clock.monotonic()
+    _ = tasks.all(
+      () => hold_the_turn(2s),
+      () => {
+        expect after(500ms, () => coordinator().get("/accounts")).status() == 200
+        expect Clock.monotonic() - began < 1s
+      },
+    )
+  })
+}
+
+test "a token from before issuers were recorded has none, until it's replaced" {
+  rows: List<Sql> = ["insert into account values ('health', 'ministry', 'hash')"]
+  test_db.run(main, database.Migrations.steps[..10], inserts: rows, () => {
+    expect coordinator().get("/accounts").json_at("items")
+      == `[{"name":"health","role":"ministry","issued_by":null}]`
+    _ = replace_token("health")
+    expect coordinator().get("/accounts").text_at("items.0.issued_by") == "ADMIN_TOKEN"
+  })
+}
+
 // ## Bundles
 
 test "a ministry registers, corrects and removes its bundles, which others can read" {
@@ -932,8 +988,9 @@ fn set_up_ministry(name: Str) -> Customer {
       ([copy ministry], "select * from service"),
       ([copy ministry], "select * from batch"),
       ([copy ministry], "select * from embassy"),
-      ([copy ministry], "select name, role, token_hash::text from account"),
+      ([copy ministry], "select name, role, token_hash::text, issued_by from account"),
     ],
+    never_sees: [([copy ministry], "select issued_by from account")],
   }
 }
 
