@@ -18,7 +18,7 @@ sql "
 callers=
 for caller in $(seq 20); do
   mkdir "$caller"
-  (cd "$caller"; status "$health" GET /plan 2> calls > reply) &
+  (cd "$caller"; for path in /plan /stranded; do status "$health" GET $path; done 2> calls > reply) &
   callers="$callers $!"
 done
 

@@ -38,16 +38,34 @@ expect "$(call "$admin" GET /recovery/s500 | jq '.bundles | length')" 50000
 expect "$(status "$owner" DELETE "/bundles/$(bundle 7)")" 409
 expect "$(call "$admin" GET /batches | jq '.items | length')" 1000
 
+# correct N REFERENCE… prints the refusal, if there is one.
+correct() {
+  path=/bundles/$(bundle "$1")
+  shift
+  refusal "$owner" PUT "$path" \
+    "$(for n; do bundle "$n"; echo; done | jq -cRn '{bytes: 20000000000, refers_to: [inputs]}')"
+}
+expect "$(correct 1 50000 50001)" "It would lead to a bundle that isn't registered: $(bundle 50001)."
+expect "$(correct 1 50000 | cut -d : -f 2)" " 1, 2, 3, 4, 5, 6, 7, 8, 9, 10."
+expect "$(correct 1 1)" "There can be 250000 references at most."
+
+# Losing the end of the chain strands all the rest.
+expect "$(status "$embassy" POST /batches/1/remove)" 204
+expect "$(call "$owner" GET /stranded | jq -c 'map(map(select(.is_planned)) | length)')" "[49999,1]"
+
 # The same bundles as one circle, which is one batch.
 sql "
   update bundle set batch_id = null;
-  update batch set status = case status when 'confirmed' then 'removed' else 'canceled' end;
+  update batch set status = 'canceled' where status = 'in_transit';
   update bundle set refers_to = array[named(50000)] where name = named(1);
   update bundle set refers_to = array[named(1)] where name = named(2)"
 expect "$(call "$admin" POST /batches '{"target_bytes":1}' | jq -c .batches)" "[50001]"
 expect "$(call "$admin" GET /batches/50001 | jq '.bundles | length')" 50000
 expect "$(status "$embassy" POST /batches/50001/confirm)" 204
 expect "$(call "$admin" GET /recovery | jq '[.services[] | select(.is_recoverable)] | length')" 500
+for service in s2 s3; do expect "$(status "$admin" DELETE /services/$service)" 204; done
+expect "$(correct 2 1 50000)" ""
+expect "$(call "$owner" GET "/bundles/$(bundle 2)" | jq '.refers_to | length')" 2
 expect "$(status "$embassy" POST /batches/50001/remove)" 204
 
 # The largest sizes, and an unregistered bundle for most references.
@@ -61,3 +79,4 @@ expect "$(status "$owner" PUT "/bundles/$(bundle 1)" "$longest")" 204
 expect "$(call "$admin" GET /plan | jq -c '.services[0] | [.outcome, .needed_bytes == 5e18]')" '["incomplete",true]'
 expect "$(call "$admin" GET /recovery/s1 | jq '.bundles | length')" 199997
 expect "$(call "$admin" POST /batches '{"target_bytes":1}' | jq -c .batches)" "[]"
+expect "$(call "$admin" GET /stranded)" '{"stranded":[],"missing":[]}'
