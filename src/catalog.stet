@@ -281,24 +281,56 @@ pub fn Catalog.gather(self, needs: [Size]) -> List<Bool> {
 // Returns the set of `goals` and all that lead to one of them.
 pub fn Catalog.leading_to(self, goals: [Size]) -> List<Bool> {
   proved require are_below(goals, @bundles.size)
+  claim result.size == @bundles.size
+  claim every from in 0..@bundles.size { result[from] == @leads_to_one(from, goals) }
 
-  @reversed().gather(goals)
+  backward = @reversed()
+  found = backward.gather(goals)
+  proof searches_backward(self, backward, goals, found)
+  found
+}
+
+pub spec fn Catalog.leads_to_one(self, from: Size, goals: [Size]) -> Bool {
+  any goal in goals { @is_needed([from], goal) }
 }
 
 // The same bundles, with each reference turned around.
 fn Catalog.reversed(self) -> Catalog {
-  var bundles = @bundles.map(each => Bundle {
-    name: each.name,
-    bytes: each.bytes,
-    place: each.place,
-    refers_to: [],
-  })
+  claim result.is_reverse_of(self)
 
+  var referrers = List.filled(@bundles.size, List<Size>())
   for from, bundle in @bundles {
-    for to in bundle.refers_to { bundles[to].refers_to.push(from) }
+    invariant referrers.size == @bundles.size
+    invariant every to, found in referrers {
+      every other: Size {
+        found.has(other) == (other < from and @bundles[other].refers_to.has(to))
+      }
+    }
+
+    for at, next in bundle.refers_to {
+      invariant referrers.size == @bundles.size
+      invariant every to, found in referrers {
+        every other: Size {
+          found.has(other)
+            == ((other < from and @bundles[other].refers_to.has(to))
+              or (other == from and bundle.refers_to[..at].has(to)))
+        }
+      }
+
+      referrers[next].push(from)
+    }
   }
 
+  bundles = List.filled_by(@bundles.size, at => Bundle { ..@bundles[at], refers_to: referrers[at] })
   Catalog { bundles, services: [] }
+}
+
+spec fn Catalog.is_reverse_of(self, forward: Catalog) -> Bool {
+  @bundles.size == forward.bundles.size and every from in 0..@bundles.size {
+    every to in 0..@bundles.size {
+      @bundles[to].refers_to.has(from) == forward.bundles[from].refers_to.has(to)
+    }
+  }
 }
 
 // ## Proof of the search
@@ -381,4 +413,37 @@ proof fn has_all_at(catalog: Catalog, needs: [Size], set: [Bool], references: In
   }
 
   if references > 0 { has_all_at(catalog, needs, set, references - 1) }
+}
+
+proof fn searches_backward(forward: Catalog, backward: Catalog, goals: [Size], found: [Bool]) {
+  require backward.is_reverse_of(forward), are_below(goals, forward.bundles.size)
+  require backward.is_self_sufficient(found)
+  require every at in 0..found.size { found[at] == backward.is_needed(goals, at) }
+  claim every from in 0..found.size { found[from] == forward.leads_to_one(from, goals) }
+
+  // Whatever refers to a bundle that leads to a goal does so too, so the search finds no others.
+  leads = range_list(0, found.size).map(from => forward.leads_to_one(from, goals))
+  prove every goal in goals { forward.is_needed([goal], goal) and found[goal] } by {
+    needed_at(forward, [goal], goal, Depth { references: 0 })
+    needed_at(backward, goals, goal, Depth { references: 0 })
+  }
+
+  prove every to, bundle in backward.bundles {
+    every from in bundle.refers_to {
+      if leads[to] { leads[from] }
+    }
+  } by {
+    needed_at(forward, [from], from, Depth { references: 0 })
+    needed_through(forward, [from], from, to)
+    needed_beyond(forward, [from], to)
+  }
+
+  has_all_needed(backward, goals, leads)
+
+  // A bundle that wasn't found refers only to others that weren't, so it leads to no goal.
+  prove every from in 0..found.size {
+    if not found[from] { not forward.leads_to_one(from, goals) }
+  } by {
+    has_all_needed(forward, [from], found.map(is_found => not is_found))
+  }
 }
