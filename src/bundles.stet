@@ -84,6 +84,11 @@ fn register(owner: Ministry, edit tx: Tx, name: Name, new: Description) {
 const max_batches_named = 10
 
 fn check_correction(edit tx: Tx, name: Text, refers_to: List<Text>) {
+  claim if succeeds {
+    last inventory.load returned now
+      and corrections.is_right_answer(now.bundles, name, refers_to, none)
+  }
+
   refusal = corrections.refusal(inventory.load(edit tx), name, refers_to) else return
   fail match refusal {
     :drops_reference => in_use()

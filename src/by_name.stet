@@ -114,6 +114,38 @@ proof fn chain_has_one_start(registered: [NamedBundle], needs: [Text], reference
   if references > 0 { chain_has_one_start(registered, needs, references - 1) }
 }
 
+// A bundle leads to all that's beyond one that it leads to.
+pub proof fn chains_join(registered: [NamedBundle]) {
+  claim every from: Text {
+    every middle: Text {
+      every to: Text {
+        if is_needed(registered, [from], middle) and is_needed(registered, [middle], to) {
+          is_needed(registered, [from], to)
+        }
+      }
+    }
+  } by {
+    prove every depth: Depth {
+      if leads_to(registered, [middle], to, depth.references) { is_needed(registered, [from], to) }
+    } by {
+      chain_is_needed(registered, [from], middle, depth.references)
+    }
+  }
+}
+
+proof fn chain_is_needed(registered: [NamedBundle], needs: [Text], from: Text, references: Int) {
+  require is_needed(registered, needs, from)
+  decreases references
+  claim every to: Text {
+    if leads_to(registered, [from], to, references) { is_needed(registered, needs, to) }
+  }
+
+  if references > 0 {
+    chain_is_needed(registered, needs, from, references - 1)
+    references_are_needed(registered, needs)
+  }
+}
+
 // ## From positions to names
 
 // Whether `needs` and `names` have the same bundles, in any order.

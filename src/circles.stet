@@ -81,7 +81,8 @@ pub proof fn editing_keeps_them_whole(
     if name != edited { keeps_references(before, after, name) }
   }
 
-  // The handlers in bundles.stet claim that they only succeed in these cases.
+  // The handlers in bundles.stet claim that they only succeed in these cases, or the next
+  // section's.
   require not is_registered(before, edited)
     or keeps_references(before, after, edited)
     or not is_relied_on(before, edited)
@@ -139,5 +140,94 @@ proof fn chains_are_kept(before: [NamedBundle], after: [NamedBundle], from: Text
   if references > 0 {
     chains_are_kept(before, after, from, references - 1)
     by_name.references_are_needed(before, by_name.sent_names(before))
+  }
+}
+
+// ## Correcting a bundle that's sent, or that a sent one leads to
+
+pub spec fn share_one(registered: [NamedBundle], one: Text, other: Text) -> Bool {
+  is_needed(registered, [one], other) and is_needed(registered, [other], one)
+}
+
+// It's enough to look at the corrected bundle's own circle, since any new chain goes through it.
+pub proof fn correcting_keeps_them_whole(
+  before: [NamedBundle],
+  after: [NamedBundle],
+  corrected: Text,
+  batch_of: Map<Text, Int>,
+) {
+  require are_whole(before, batch_of), is_registered(after, corrected)
+  require every name: Text {
+    if name != corrected { keeps_references(before, after, name) }
+  }
+
+  require every other: Text {
+    (if is_needed(after, [corrected], other) { is_registered(after, other) })
+      and if share_one(after, corrected, other) { batch_of.get(other) == batch_of.get(corrected) }
+  }
+
+  claim are_whole(after, batch_of)
+
+  prove every from: Text {
+    every depth: Depth {
+      has_new_chains_through(before, after, corrected, from, depth.references)
+    }
+  } by {
+    new_chains_go_through(before, after, corrected, from, depth.references)
+  }
+
+  by_name.chains_join(after)
+}
+
+// Whether each chain of this length from a bundle ends where one did before, or beyond `corrected`.
+spec fn has_new_chains_through(
+  before: [NamedBundle],
+  after: [NamedBundle],
+  corrected: Text,
+  from: Text,
+  references: Int,
+) -> Bool {
+  every to: Text {
+    if leads_to(after, [from], to, references) {
+      is_needed(before, [from], to)
+        or (is_needed(after, [from], corrected) and is_needed(after, [corrected], to))
+    }
+  }
+}
+
+proof fn new_chains_go_through(
+  before: [NamedBundle],
+  after: [NamedBundle],
+  corrected: Text,
+  from: Text,
+  references: Int,
+) {
+  require every name: Text {
+    if name != corrected { keeps_references(before, after, name) }
+  }
+
+  decreases references
+  claim has_new_chains_through(before, after, corrected, from, references)
+
+  by_name.needed_at(before, [from], from, Depth { references: 0 })
+  by_name.needed_at(after, [corrected], corrected, Depth { references: 0 })
+  if references > 0 {
+    new_chains_go_through(before, after, corrected, from, references - 1)
+    by_name.references_are_needed(before, [from])
+    by_name.references_are_needed(after, [corrected])
+    prove every bundle in after {
+      every to in bundle.refers_to {
+        if bundle.name != corrected and is_needed(before, [from], bundle.name) {
+          is_needed(before, [from], to)
+        }
+      }
+    } by {
+      prove refers_to(after, bundle.name, to)
+      prove refers_to(before, bundle.name, to)
+    }
+
+    if leads_to(after, [from], corrected, references - 1) {
+      by_name.needed_at(after, [from], corrected, Depth { references: references - 1 })
+    }
   }
 }

@@ -1,5 +1,7 @@
 // Whether a registered bundle's references may be changed.
+import ./by_name { is_needed, is_registered }
 import ./catalog { Catalog, NamedBundle }
+import ./circles
 import ./inventory { Inventory }
 
 pub type Refusal =
@@ -9,6 +11,8 @@ pub type Refusal =
 
 // A bundle that's sent, or that a sent one leads to, can only gain references.
 pub fn refusal(now: Inventory, name: Text, refers_to: List<Text>) -> Refusal? {
+  claim is_right_answer(now.bundles, name, refers_to, result)
+
   at = now.bundles.find_where(bundle => bundle.name == name)
     else panic("only a registered bundle is corrected")
   if not now.is_relied_on(name) { return none }
@@ -16,6 +20,7 @@ pub fn refusal(now: Inventory, name: Text, refers_to: List<Text>) -> Refusal? {
 
   var after = copy now.bundles
   after[at].refers_to = refers_to
+  prove after == with_references(now.bundles, name, refers_to)
   fault_at(after, at)
 }
 
@@ -23,25 +28,48 @@ pub fn refusal(now: Inventory, name: Text, refers_to: List<Text>) -> Refusal? {
 // fault here comes from an added reference, and any new circle goes through this bundle.
 fn fault_at(after: [NamedBundle], corrected: Size) -> Refusal? {
   proved require corrected < after.size
+  claim is_right_fault(after, after[corrected].name, result)
 
   stock = Catalog.of(after, [])
-  is_needed = stock.gather([corrected])
-  if first_unregistered(stock, after.size, is_needed) is some(name) { return :unregistered(name) }
+  proof by_name.references_agree(stock, after)
+  is_led_to = stock.gather([corrected])
+  if first_unregistered(stock, after.size, is_led_to) is some(name) { return :unregistered(name) }
 
   leads_back = stock.leading_to([corrected])
-  var is_split = false, batches = Set<Int>()
-  for at, bundle in after {
-    if not (is_needed[at] and leads_back[at]) { continue }
-    if bundle.batch_id != after[corrected].batch_id { is_split = true }
-    if bundle.batch_id is some(id) { batches.add(id) }
+  circle = List.filled_by(after.size, at => is_led_to[at] and leads_back[at])
+  prove every at, bundle in after {
+    circle[at] == circles.share_one(after, after[corrected].name, bundle.name)
   }
 
-  if is_split { :split_circle(batches.keys().sorted()) } else { none }
+  is_split = any at, bundle in after { circle[at] and bundle.batch_id != after[corrected].batch_id }
+  prove is_split == has_split_circle(after, after[corrected].name)
+  if is_split { :split_circle(batches_of(after, circle)) } else { none }
+}
+
+fn batches_of(bundles: [NamedBundle], set: [Bool]) -> List<Int> {
+  proved require set.size == bundles.size
+  claim every id: Int {
+    result.has(id) == any at, bundle in bundles { set[at] and bundle.batch_id == id }
+  }
+
+  var batches = Set<Int>()
+  for at, bundle in bundles {
+    if set[at] and bundle.batch_id is some(id) { batches.add(id) }
+  }
+
+  batches.keys().sorted()
 }
 
 // In a catalog, the unregistered bundles follow the registered ones.
 fn first_unregistered(stock: Catalog, registered_count: Size, set: [Bool]) -> Text? {
   proved require set.size == stock.bundles.size
+  claim every at in registered_count..set.size {
+    if set[at] { result is some(name) and name <= stock.bundles[at].name }
+  }
+
+  claim if result is some(name) {
+    any at in registered_count..set.size { set[at] and stock.bundles[at].name == name }
+  }
 
   var first: Text? = none
   for at in registered_count..set.size {
@@ -50,4 +78,83 @@ fn first_unregistered(stock: Catalog, registered_count: Size, set: [Bool]) -> Te
   }
 
   first
+}
+
+// ## Harm that never happens
+
+pub proof fn no_correction_splits_a_circle(
+  before: [NamedBundle],
+  name: Text,
+  refers_to: List<Text>,
+  batch_of: Map<Text, Int>,
+) {
+  require is_registered(before, name), is_right_answer(before, name, refers_to, none)
+  require every bundle in before { batch_of.get(bundle.name) == bundle.batch_id }
+  require circles.lists_the_sent(before, batch_of), circles.are_whole(before, batch_of)
+  claim circles.are_whole(with_references(before, name, refers_to), batch_of)
+
+  after = with_references(before, name, refers_to)
+  if by_name.is_relied_on(before, name) {
+    circles.correcting_keeps_them_whole(before, after, name, batch_of)
+  } else {
+    circles.editing_keeps_them_whole(before, after, name, batch_of)
+  }
+}
+
+// ## The claims' terms
+
+// Whether `answer` is the first refusal that applies, or is none if none does.
+pub spec fn is_right_answer(
+  before: [NamedBundle],
+  name: Text,
+  refers_to: List<Text>,
+  answer: Refusal?,
+) -> Bool {
+  drops_one = any bundle in before {
+    bundle.name == name and any to in bundle.refers_to { not refers_to.has(to) }
+  }
+
+  if not by_name.is_relied_on(before, name) { return answer is none }
+  if drops_one { return answer is some(:drops_reference) }
+  is_right_fault(with_references(before, name, refers_to), name, answer)
+}
+
+pub spec fn with_references(
+  before: [NamedBundle],
+  name: Text,
+  refers_to: List<Text>,
+) -> [NamedBundle] {
+  before.map(bundle => if bundle.name == name {
+    NamedBundle { ..bundle, refers_to }
+  } else {
+    bundle
+  })
+}
+
+pub spec fn is_right_fault(after: [NamedBundle], name: Text, answer: Refusal?) -> Bool {
+  if any other: Text { lacks(after, name, other) } {
+    answer is some(:unregistered(first)) and lacks(after, name, first) and every other: Text {
+      if lacks(after, name, other) { first <= other }
+    }
+  } else if has_split_circle(after, name) {
+    answer is some(:split_circle(batches)) and every id: Int {
+      batches.has(id) == any bundle in after {
+        bundle.batch_id == id and circles.share_one(after, name, bundle.name)
+      }
+    }
+  } else {
+    answer is none
+  }
+}
+
+pub spec fn lacks(after: [NamedBundle], name: Text, other: Text) -> Bool {
+  is_needed(after, [name], other) and not is_registered(after, other)
+}
+
+pub spec fn has_split_circle(after: [NamedBundle], name: Text) -> Bool {
+  any own in after {
+    own.name == name and any other in after {
+      circles.share_one(after, name, other.name) and other.batch_id != own.batch_id
+    }
+  }
 }
