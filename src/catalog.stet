@@ -300,15 +300,7 @@ fn Catalog.reversed(self) -> Catalog {
 
   var referrers = List.filled(@bundles.size, List<Size>())
   for from, bundle in @bundles {
-    invariant referrers.size == @bundles.size
-    invariant every to, found in referrers {
-      every other: Size {
-        found.has(other) == (other < from and @bundles[other].refers_to.has(to))
-      }
-    }
-
     for at, next in bundle.refers_to {
-      invariant referrers.size == @bundles.size
       invariant every to, found in referrers {
         every other: Size {
           found.has(other)
@@ -423,10 +415,7 @@ proof fn searches_backward(forward: Catalog, backward: Catalog, goals: [Size], f
 
   // Whatever refers to a bundle that leads to a goal does so too, so the search finds no others.
   leads = range_list(0, found.size).map(from => forward.leads_to_one(from, goals))
-  prove every goal in goals { forward.is_needed([goal], goal) and found[goal] } by {
-    needed_at(forward, [goal], goal, Depth { references: 0 })
-    needed_at(backward, goals, goal, Depth { references: 0 })
-  }
+  prove every goal in goals { forward.is_needed([goal], goal) and found[goal] }
 
   prove every to, bundle in backward.bundles {
     every from in bundle.refers_to {
