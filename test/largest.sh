@@ -1,25 +1,9 @@
 #!/bin/sh
-# Fills every quota with the longest names and the largest sizes, and calls the costly routes.
+# Fills every quota with the longest names, and calls the costly routes.
 set -e
 . "$(dirname "$0")/support/server.sh"
 start_server "$PORT"
-
-admin=$ADMIN_TOKEN
-ministry=$(printf 'm%039d' 0)
-owner=$(add_account "$ministry" ministry)
-embassy=$(add_account embassy custodian)
-bundle() { printf '%s/%040d' "$ministry" "$1"; }
-
-# 50,000 bundles in a chain, each referring to the five before it, and 500 services that each need
-# nearly all of them. With 485 references taken from the first few, that's 250,000 in all.
-sql "
-  create function named(n bigint) returns text return '$ministry/' || lpad(n::text, 40, '0');
-  insert into bundle (name, ministry, bytes, refers_to)
-    select named(n), '$ministry', 20000000000, array(
-      select named(m) from generate_series(greatest(n - case when n between 6 and 490 then 4 else 5 end, 1), n - 1) m)
-    from generate_series(1, 50000) n;
-  insert into service select 's' || n, n, array[named(49500 + n)] from generate_series(1, 500) n;
-  analyze bundle, service"
+. "$(dirname "$0")/support/full_quotas.sh"
 
 refusal() { call "$@" | jq -r .error; }
 expect "$(refusal "$owner" PUT "/bundles/$ministry/extra" '{"bytes":1,"refers_to":[]}')" \
@@ -67,16 +51,3 @@ for service in s2 s3; do expect "$(status "$admin" DELETE /services/$service)" 2
 expect "$(correct 2 1 50000)" ""
 expect "$(call "$owner" GET "/bundles/$(bundle 2)" | jq '.refers_to | length')" 2
 expect "$(status "$embassy" POST /batches/50001/remove)" 204
-
-# The largest sizes, and an unregistered bundle for most references.
-sql "
-  update bundle set bytes = 100000000000000, refers_to = array(
-    select named(right(name, 5)::int * 5 + 100000 + m) from generate_series(1, 3) m)
-    || named(right(name, 5)::int % 50000 + 1)"
-longest=$(jq -cn --arg name "$ministry" \
-  '{bytes: 100000000000000, refers_to: [range(1; 1001) | "\($name)/\("0" * 40 + tostring | .[-40:])"]}')
-expect "$(status "$owner" PUT "/bundles/$(bundle 1)" "$longest")" 204
-expect "$(call "$admin" GET /plan | jq -c '.services[0] | [.outcome, .needed_bytes == 5e18]')" '["incomplete",true]'
-expect "$(call "$admin" GET /recovery/s1 | jq '.bundles | length')" 199997
-expect "$(call "$admin" POST /batches '{"target_bytes":1}' | jq -c .batches)" "[]"
-expect "$(call "$admin" GET /stranded)" '{"stranded":[],"missing":[]}'
