@@ -2,44 +2,50 @@
 
 ## Open questions about the spec
 
-- **Should an account remember who issued its earlier tokens?** Here `issued_by` is only about the
-  current one. If deputy adds a coordinator who then replaces their own token, the list no longer ties
-  them to deputy. So when shutting someone out, look at each self-issued token too. The list could
-  instead also say who added each account.
+- **Should an old copy serve a reference that was added later?** Here it goes by the batch alone, as
+  the ticket says. So if a `PUT` adds a forgotten reference to a sent bundle, any copy that was still
+  current when that bundle's batch was issued serves it. That's right if the records mentioned it all
+  along. Records that have changed need a new edition, and nothing can tell the two apart.
 
 ## Rules that must always hold
 
+A bundle means its current edition, unless a rule speaks of copies.
+
 1. A service is called recoverable only when everything it refers to, at any depth, is confirmed
-   abroad.
+   abroad: its `restore_from` is wholly confirmed, and serves everything that it refers to.
 2. Bundles that refer to each other in a circle travel in the same batch, so no circle is ever partly
    sent.
-3. The selected bundles never exceed the available bytes, with each counted exactly once.
+3. The selected bundles and the old copies never exceed the available bytes. Every copy in transit or
+   abroad, old or current, is counted exactly once.
 4. A service is selected with all that it needs or not at all, and is never passed over while it
    fits in the space that's left at its turn.
 5. No bundle is sent while it's already in transit or abroad, or before all that it then refers to
    has been sent.
 6. While a bundle is sent, its size stays fixed and its references can only grow, and no correction
-   splits a circle. The database refuses any other change to a sent bundle.
-7. Only a ministry's token changes its bundles, only a coordinator's ranks and sends, and only a
-   custodian's says what's abroad.
-8. A canceled or removed batch is final, and no bundle is recorded as in it. Any other batch counts
-   against the capacity as exactly the bundles that it holds.
+   splits a circle. A new edition leaves it in its batch as an old copy, which stays unchanged until
+   it's erased or the batch ends. The database refuses any other change to a copy that's sent.
+7. Only a ministry's token changes its bundles, except that another's new edition renews those in its
+   circle. Only a coordinator's token ranks and sends, and only a custodian's says what's abroad.
+8. A canceled or removed batch is final, and no copy is recorded as in it. Any other batch counts
+   against the capacity as exactly the copies that it still holds.
 9. Once a token has been replaced, nothing more is saved with it, even by a request that was under way.
 10. A sent bundle is listed as stranded exactly when something that it leads to, at any depth, is at
     home.
 11. Only a coordinator can list accounts, and the list shows no token or hash.
+12. Publishing an edition, confirming a batch or erasing spare copies never makes a recoverable
+    service unrecoverable.
 
 ## Other rules that a user would notice
 
 - A bundle may refer to one that isn't registered yet. A service that leads to such a bundle is
-  incomplete: it takes no space, and isn't recoverable.
+  incomplete: it takes no space, and isn't current.
 - A service needs at least one bundle. The order of references and needs, and repeats, are dropped.
 - A batch is for one service, and higher services' batches come first. A shared bundle goes with the
   highest selected service that needs it.
 - A bundle or a circle that's larger than `target_bytes` isn't refused. It travels by itself.
 - Batches may be confirmed in any order, and canceled or removed whatever refers to them.
 - Canceling or removing a batch is final, and frees its space. Its bundles are at home again, and are
-  sent in a new batch if the plan still selects them. Its manifest is kept.
+  sent in a new batch if the plan still selects them. Its old copies are gone. Its manifest is kept.
 - Confirming, canceling or removing a batch a second time succeeds, and changes nothing.
 - The capacity can't be set below what's in transit or abroad.
 - While a bundle is sent, or a sent one leads to it, it can't be deleted or lose a reference
@@ -51,11 +57,18 @@
 - A service that doesn't fit is passed over whole, and a smaller one of lower rank may have the space.
 - A new ranking pushes nothing out. What's sent keeps its space until its batch is canceled or removed.
 - The custodian confirms a deposit, on their word alone.
-- A bundle is one fixed copy, for now. A new edition is a new bundle, and what needs it has to name it.
+- Any registered bundle can have a new edition, even one that's at home or hasn't changed. It's refused
+  if it would lead to an unregistered bundle, whether or not anything has been sent.
+- A `PUT` never changes the edition. A bundle that's deleted and registered again starts at 1.
+- Each old copy counts as one bundle toward the quotas.
+- `is_erased` is only set by erasing that line. Removing a batch doesn't set it, and erasing every line
+  doesn't remove the batch or move its `changed_at`.
 - Ministries share one quota, and writes have no rate limit.
 - A coordinator may issue any account's token, and it goes on working after their own is replaced.
-- `GET /stranded` and `unregistered` order names by their bytes. The paged lists of bundles and
-  accounts go by the database's collation.
+- `issued_by` is only about an account's current token. So when shutting someone out, look at each
+  self-issued token too.
+- `GET /stranded`, `GET /old-copies`, `restore_from`, `renewed` and `unregistered` order names by their
+  bytes. The paged lists of bundles and accounts go by the database's collation.
 - Deleting a service leaves its batches as they are.
 - Every account can read every bundle's name, size and references, and every plan and batch.
 - An account can't be deleted. To shut someone out, replace its token, and any that they issued. A
