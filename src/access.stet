@@ -205,7 +205,7 @@ pub type Cargo {}
 
 Cargo is tables.Shared {
   name = "cargo"
-  fixed = ["batch_id", "name", "bytes"]
+  fixed = ["batch_id", "name", "edition", "bytes"]
 }
 
 pub fn cargo() -> sql.Rows<Cargo> { Cargo.rows().read_only() }
@@ -242,6 +242,7 @@ pub fn placed_bundles() -> sql.Rows<PlacedBundle> {
 pub data PlacedBundle is Json, Row {
   name: Text,
   ministry: Text,
+  edition: Int,
   bytes: Int,
   refers_to: List<Text>,
   place: Place,

@@ -33,14 +33,14 @@ fn list_batches(_: SignedIn<Bearer>, filter: Filter, paging: owned.Wanted<1000>)
   db.page<Batch>(rows, "id", paging.page())
 }
 
-data Item is Json, Row { name: Text, bytes: Int }
+data Item is Json, Row { name: Text, edition: Int, bytes: Int }
 data Manifest is Json { batch: Batch, bundles: List<Item> }
 
 fn show_batch(_: SignedIn<Bearer>, edit tx: Tx, id: Int) -> Manifest {
   Manifest {
     batch: error.found(tx.find<Batch>(access.batches(), id)),
     bundles: tx.all<Item>(
-      "select name, bytes from {access.cargo()} where batch_id = {id} order by name"
+      "select name, edition, bytes from {access.cargo()} where batch_id = {id} order by name"
     ),
   }
 }

@@ -105,6 +105,7 @@ pub spec fn has_no_repeats(listed: [Listed]) -> Bool {
 
 pub data NamedBundle is Row {
   name: Text,
+  edition: Int,
   bytes: BundleBytes,
   place: Place,
   batch_id: Int?,  // while it's sent

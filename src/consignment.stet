@@ -8,7 +8,7 @@ import ./packing
 import ./selection
 
 pub data NewBatch is Row { id: Int, service: Text, bytes: Int }
-pub data NewCargo is Row { batch_id: Int, name: Text, bytes: Int }
+pub data NewCargo is Row { batch_id: Int, name: Text, edition: Int, bytes: Int }
 pub data Consignment { batches: List<NewBatch>, cargo: List<NewCargo> }
 
 // The batches are numbered from `first_id`, in order of travel.
@@ -19,11 +19,10 @@ pub fn Consignment.of(now: Inventory, target_bytes: Int, first_id: Int) -> Consi
       == (now.selects(now.plan().1.verdicts, name) and not is_sent(now.bundles, name))
   }
 
-  // It travels once, in a new batch, at its registered size.
+  // It travels once, in a new batch, as its current edition and at its registered size.
   claim has_no_repeats(result.cargo)
   claim every item in result.cargo {
-    item.batch_id >= first_id
-      and any bundle in now.bundles { bundle.name == item.name and bundle.bytes == item.bytes }
+    item.batch_id >= first_id and is_as_registered(now.bundles, item)
   }
 
   // It follows all that it refers to, and shares its batch with its whole circle.
@@ -49,17 +48,29 @@ pub fn Consignment.of(now: Inventory, target_bytes: Int, first_id: Int) -> Consi
     })
   }
 
-  Consignment { batches, cargo: list_cargo(stock, shipment.batch_of, first_id) }
+  Consignment { batches, cargo: list_cargo(now.bundles, stock, shipment.batch_of, first_id) }
 }
 
-fn list_cargo(stock: Catalog, batch_of: [Size?], first_id: Int) -> List<NewCargo> {
+fn list_cargo(
+  registered: [NamedBundle],
+  stock: Catalog,
+  batch_of: [Size?],
+  first_id: Int,
+) -> List<NewCargo> {
   proved require batch_of.size == stock.bundles.size
+  proved require catalog.has_facts(stock.bundles, registered)
   claim is_cargo_of(stock, batch_of, first_id, result)
+  claim every item in result { is_as_registered(registered, item) }
 
   var cargo = List<NewCargo>()
   for at, bundle in stock.bundles {
     batch = batch_of[at] else continue
-    cargo.push(NewCargo { batch_id: first_id + batch, name: bundle.name, bytes: bundle.bytes })
+    cargo.push(NewCargo {
+      batch_id: first_id + batch,
+      name: bundle.name,
+      edition: registered[at].edition,
+      bytes: bundle.bytes,
+    })
   }
 
   cargo
@@ -69,6 +80,12 @@ fn list_cargo(stock: Catalog, batch_of: [Size?], first_id: Int) -> List<NewCargo
 
 pub spec fn travels(cargo: [NewCargo], name: Text) -> Bool {
   any item in cargo { item.name == name }
+}
+
+pub spec fn is_as_registered(registered: [NamedBundle], item: NewCargo) -> Bool {
+  any bundle in registered {
+    bundle.name == item.name and bundle.edition == item.edition and bundle.bytes == item.bytes
+  }
 }
 
 // Whether all of `cargo` is at home, and nothing that it refers to, at any depth, is left there or

@@ -4,7 +4,7 @@ test "batches are numbered on from the last, each with its service and the size 
   now = Inventory {
     capacity: 15,
     bundles: [
-      bundle("fish", 1, ["people"]),
+      NamedBundle { ..bundle("fish", 1, ["people"]), edition: 3 },
       bundle("births", 2, ["deaths", "people"]),
       bundle("deaths", 4, ["births"]),
       bundle("people", 8, [], :confirmed),
@@ -16,4 +16,5 @@ test "batches are numbered on from the last, each with its service and the size 
   expect new.batches.map(batch => "{batch.id} {batch.service} {batch.bytes}")
     == ["7 registry 6", "8 licences 1"]
   expect new.cargo.map(item => "{item.batch_id} {item.name}") == ["8 fish", "7 births", "7 deaths"]
+  expect new.cargo.map(item => item.edition) == [3, 1, 1]
 }

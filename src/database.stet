@@ -165,5 +165,21 @@ pub Migrations is db.Schema {
     // It's null for older tokens. An earlier build can't ignore this, since it would replace a
     // token and leave the last one's issuer.
     db.step("add_account_issued_by", "alter table account add issued_by text"),
+
+    // The wider key has a sent bundle be the edition that its manifest says.
+    db.step(
+      "add_editions",
+      """
+        alter table cargo
+          add edition bigint not null default 1,
+          add constraint cargo_by_edition unique (name, batch_id, bytes, edition);
+        alter table bundle
+          add edition bigint not null default 1 check (edition >= 1),
+          drop constraint bundle_batch_id_fkey,
+          add constraint bundle_batch_id_fkey foreign key (name, batch_id, bytes, edition)
+            references cargo (name, batch_id, bytes, edition);
+        alter table cargo drop constraint cargo_by_bundle
+        """,
+    ),
   ]
 }

@@ -18,7 +18,7 @@ pub fn load(edit tx: Tx) -> Inventory {
   Inventory {
     capacity: row.required(tx.one<Capacity>("select capacity_bytes from {access.embassy()}")),
     bundles: tx.all<NamedBundle>("""
-      select name, bytes, refers_to, place, batch_id from {access.placed_bundles()} placed
+      select name, edition, bytes, refers_to, place, batch_id from {access.placed_bundles()} placed
       order by name
       """),
     services: tx.all<NamedService>("select name, needs from {access.services()} order by rank"),

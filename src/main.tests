@@ -623,6 +623,8 @@ test "the rules on batches are added to a database that's already in use" {
 
   test_db.run(main, database.Migrations.steps[..10], inserts: rows, () => {
     expect recovery_list("is_recoverable") == "true"
+    expect coordinator().get("/bundles/health/people").int_at("edition") == 1
+    expect column(coordinator().get("/batches/1"), "bundles", "edition") == "1 1"
     expect try_status(1, "removed") == "batch_only_advances"
     expect mark(add_account("embassy", "custodian"), 2, "remove") == 204
     expect issue(1).json_at("batches") == "[3]"

@@ -8,7 +8,14 @@ pub fn bundle(
   place: Place = :at_home,
 ) -> NamedBundle {
   batch_id = if place.is_sent { some(1) } else { none }
-  NamedBundle { name, bytes, place, batch_id, refers_to: refers_to.map(each => copy each) }
+  NamedBundle {
+    name,
+    edition: 1,
+    bytes,
+    place,
+    batch_id,
+    refers_to: refers_to.map(each => copy each),
+  }
 }
 
 pub fn deposit(name: Str, refers_to: [Str], batch_id: Int) -> NamedBundle {
