@@ -231,6 +231,22 @@ pub fn release_if_ended(batch_id: Int) -> sql.Statement {
     """
 }
 
+// Forgets a batch's old copies, if it has been canceled or removed.
+pub fn drop_old_copies_if_ended(batch_id: Int) -> sql.Statement {
+  """
+    delete from {OldCopies.rows()}
+    where batch_id in (
+      select batch.id from {batches()}
+      where batch.id = {batch_id} and batch.status in ('canceled', 'removed'))
+    """
+}
+
+// Earlier editions that are still in transit or abroad.
+pub type OldCopies {}
+OldCopies is tables.Shared { name = "old_copy" }
+
+pub fn old_copies() -> sql.Rows<OldCopies> { OldCopies.rows().read_only() }
+
 // Each bundle, with where it is.
 pub fn placed_bundles() -> sql.Rows<PlacedBundle> {
   """

@@ -96,4 +96,5 @@ fn advance(
 
   tx.must_change("update {rows} set status = {to}, changed_at = now() where id = {id}")
   tx.execute(access.release_if_ended(id))
+  tx.execute(access.drop_old_copies_if_ended(id))
 }

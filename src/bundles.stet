@@ -124,8 +124,14 @@ fn unregister(owner: Ministry, edit tx: Tx, name: Name) {
 // again could close a circle that has one part abroad (circles.stet).
 fn check_not_relied_on(edit tx: Tx, name: Text) {
   claim if succeeds {
-    last inventory.load returned now and not by_name.is_relied_on(now.bundles, name)
+    last inventory.load returned now
+      and not by_name.is_relied_on(now.bundles, name)
+      and every each in now.old_copies { each.name != name and not each.refers_to.has(name) }
   }
 
-  if inventory.load(edit tx).is_relied_on(name) { fail in_use() }
+  now = inventory.load(edit tx)
+  if now.is_relied_on(name) { fail in_use() }
+  if now.old_copies.any(each => each.name == name or each.refers_to.has(name)) {
+    fail error.conflict("It has an old copy, or one refers to it.", code: "in_use")
+  }
 }

@@ -37,7 +37,7 @@ pub fn Consignment.of(now: Inventory, target_bytes: Int, first_id: Int) -> Consi
   shipment = packing.pack(stock, chosen, target_bytes)
   proof inventory.selects_by_name(now, stock, chosen.verdicts)
   proof by_name.references_agree(stock, now.bundles)
-  proof selection.nothing_is_left_behind(stock, now.capacity, chosen.verdicts)
+  proof selection.nothing_is_left_behind(stock, now.room(), chosen.verdicts)
 
   var batches = List<NewBatch>()
   for at, load in shipment.batches {

@@ -181,5 +181,114 @@ pub Migrations is db.Schema {
         alter table cargo drop constraint cargo_by_bundle
         """,
     ),
+
+    // An old copy serves the batches up to `serves_until`, the last that was issued before it
+    // became old. Its row is deleted when it's erased, or its batch ends.
+    db.step(
+      "create_old_copy",
+      """
+        create table old_copy (
+          name text not null references bundle,
+          edition bigint not null,
+          bytes bigint not null,
+          refers_to text[] not null,
+          batch_id bigint not null,
+          serves_until bigint not null,
+          primary key (name, edition),
+          foreign key (name, batch_id, bytes, edition)
+            references cargo (name, batch_id, bytes, edition));
+        create index old_copy_by_batch on old_copy (batch_id);
+        create table erasure (
+          batch_id bigint not null,
+          name text not null,
+          edition bigint not null,
+          bytes bigint not null,
+          primary key (batch_id, name),
+          foreign key (name, batch_id, bytes, edition)
+            references cargo (name, batch_id, bytes, edition))
+        """,
+    ),
+    db_rules.on_update(
+      "new_edition_leaves_an_old_copy",
+      "bundle",
+      """
+        new.edition = old.edition or (
+          new.edition = old.edition + 1 and new.batch_id is null
+          and (old.batch_id is null or (
+            select old_copy.batch_id = old.batch_id and old_copy.refers_to = old.refers_to
+            from old_copy where old_copy.name = old.name and old_copy.edition = old.edition)))
+        """,
+    ),
+    db_rules.on_insert(
+      "old_copy_serves_what_was_issued",
+      "old_copy",
+      "new.serves_until = (select max(id) from batch)",
+    ),
+    db_rules.on_update("old_copy_is_fixed", "old_copy", "false"),
+    db_rules.on_delete(
+      "old_copy_stays",
+      "old_copy",
+      """
+        (select status in ('canceled', 'removed') from batch where id = old.batch_id)
+        or exists (select 1 from erasure where batch_id = old.batch_id and name = old.name)
+        """,
+    ),
+    db_rules.on_insert(
+      "erasure_is_from_a_confirmed_batch",
+      "erasure",
+      "(select status = 'confirmed' from batch where id = new.batch_id)",
+    ),
+    db_rules.on_update("erasure_is_fixed", "erasure", "false"),
+    db_rules.on_delete("erasure_is_kept", "erasure", "false"),
+
+    // These four replace the rules that are dropped below, to allow for editions and erasures.
+    // Until a batch ends, each line of its cargo is a current edition, an old copy or erased.
+    db_rules.always(
+      "batch_holds_its_copies",
+      "batch",
+      """
+        (select sum(cargo.bytes) = batch.bytes
+           and (select count(*) from bundle where bundle.batch_id = batch.id)
+             + (select count(*) from old_copy where old_copy.batch_id = batch.id)
+             = case when batch.status in ('in_transit', 'confirmed')
+                 then count(*) - (select count(*) from erasure where erasure.batch_id = batch.id)
+                 else 0 end
+         from cargo where cargo.batch_id = batch.id)
+        """,
+    ),
+    db_rules.always(
+      "embassy_has_room_for_its_copies",
+      "embassy",
+      """
+        capacity_bytes >= (
+          select coalesce(sum(bytes), 0) from batch where status in ('in_transit', 'confirmed')
+        ) - (
+          select coalesce(sum(erasure.bytes), 0)
+          from erasure join batch on batch.id = erasure.batch_id where batch.status = 'confirmed')
+        """,
+      message: "More than that is in transit or abroad. Cancel or remove batches first.",
+    ),
+    db_rules.on_update(
+      "sent_edition_only_gains_references",
+      "bundle",
+      """
+        old.batch_id is null or new.edition <> old.edition or (
+          new.bytes = old.bytes and coalesce(new.batch_id, old.batch_id) = old.batch_id
+          and (new.refers_to = old.refers_to
+            or (new.refers_to @> old.refers_to and not old.refers_to @> new.refers_to)))
+        """,
+    ),
+    db_rules.on_update(
+      "edition_waits_for_its_batch",
+      "bundle",
+      """
+        old.batch_id is null or new.batch_id is not null or new.edition <> old.edition
+        or (select status in ('canceled', 'removed') from batch where id = old.batch_id)
+        """,
+    ),
+    db_rules.drop("sent_bundle_only_gains_references"),
+    db_rules.drop("bundle_waits_for_its_batch"),
+    db_rules.drop("batch_holds_its_cargo"),
+    db_rules.drop("embassy_has_room"),
   ]
 }

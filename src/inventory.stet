@@ -7,12 +7,18 @@ import server/slots
 import ./access
 import ./by_name
 import ./catalog { Catalog, NamedBundle, NamedService, has_bundles, has_services }
+import ./copies { BundleCopy }
 import ./selection { Capacity, Selection, Verdict }
 
 // The limits of a route that reads the inventory, which are enough for a full quota.
 pub const limits = http.Options { cpu: 20s, memory: 512 << 20 }
 
-pub data Inventory { capacity: Capacity, bundles: List<NamedBundle>, services: List<NamedService> }
+pub data Inventory {
+  capacity: Capacity,
+  bundles: List<NamedBundle>,
+  services: List<NamedService>,
+  old_copies: List<BundleCopy> = [],
+}
 
 pub fn load(edit tx: Tx) -> Inventory {
   Inventory {
@@ -22,6 +28,10 @@ pub fn load(edit tx: Tx) -> Inventory {
       order by name
       """),
     services: tx.all<NamedService>("select name, needs from {access.services()} order by rank"),
+    old_copies: tx.all<BundleCopy>("""
+      select old_copy.*, batch.status as place
+      from {access.old_copies()} join {access.batches()} on batch.id = old_copy.batch_id
+      """),
   }
 }
 
@@ -53,9 +63,19 @@ pub fn Inventory.is_relied_on(self, name: Text) -> Bool {
   stock.bundles.find_where(bundle => bundle.name == name) is some(at) and stock.gather(sent)[at]
 }
 
+pub fn Inventory.old_bytes(self) -> Int { @old_copies.sum(each => Int(each.bytes)) }
+
+// The space that the old copies leave for current editions.
+pub fn Inventory.room(self) -> Capacity {
+  claim result == @capacity - @old_copies.sum(each => Int(each.bytes))
+
+  Capacity.of(@capacity - @old_bytes())
+    else panic("the database keeps old copies within the capacity")
+}
+
 pub fn Inventory.plan(self) -> (Catalog, Selection) {
   stock = @catalog()
-  chosen = selection.select(stock, @capacity)
+  chosen = selection.select(stock, @room())
     else panic("the database keeps what's sent within the capacity")
   (stock, chosen)
 }

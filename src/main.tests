@@ -559,7 +559,7 @@ test "the database lets a sent bundle gain references, and change in no other wa
       "update bundle set refers_to = refers_to || refers_to where name = 'health/births'",
     ]
     for statement in refused {
-      expect try_sql([statement]) == "sent_bundle_only_gains_references"
+      expect try_sql([statement]) == "sent_edition_only_gains_references"
     }
 
     expect try_sql(["update bundle set refers_to = refers_to || name, bytes = 1"])
@@ -583,13 +583,13 @@ test "the database counts a batch against the capacity at its bundles' own sizes
     _ = mark(coordinator(), 3, "cancel")
     _ = set_capacity(84)
     expect try_resending(batch_bytes: 15, cargo_bytes: 15).contains("More than that")
-    expect try_resending(batch_bytes: 14, cargo_bytes: 15) == "batch_holds_its_cargo"
+    expect try_resending(batch_bytes: 14, cargo_bytes: 15) == "batch_holds_its_copies"
     expect try_resending(batch_bytes: 14, cargo_bytes: 14).contains("bundle_batch_id_fkey")
 
     _ = set_capacity(86)
-    expect try_resending(batch_bytes: 16, cargo_bytes: 15) == "batch_holds_its_cargo"
+    expect try_resending(batch_bytes: 16, cargo_bytes: 15) == "batch_holds_its_copies"
     expect try_sql(["insert into batch (id, service, bytes) values (4, 'empty', 0)"])
-      == "batch_holds_its_cargo"
+      == "batch_holds_its_copies"
     expect try_resending(batch_bytes: 15, cargo_bytes: 15) == "saved"
   })
 }
@@ -601,11 +601,12 @@ fn try_pointing_payments_at(batch: Int?) -> Text {
 test "the database has a bundle point at its batch until that ends, and at no other" {
   with_server(() => {
     _ = send_sample()
-    expect try_pointing_payments_at(none) == "batch_holds_its_cargo"
-    expect try_sql(["update batch set status = 'canceled' where id = 3"]) == "batch_holds_its_cargo"
+    expect try_pointing_payments_at(none) == "batch_holds_its_copies"
+    expect try_sql(["update batch set status = 'canceled' where id = 3"])
+      == "batch_holds_its_copies"
 
     _ = mark(coordinator(), 3, "cancel")
-    expect try_pointing_payments_at(3) == "batch_holds_its_cargo"
+    expect try_pointing_payments_at(3) == "batch_holds_its_copies"
     expect try_pointing_payments_at(1).contains("bundle_batch_id_fkey")
     expect try_sql(["delete from batch where id = 3"]).contains("cargo_batch_id_fkey")
   })
@@ -689,7 +690,71 @@ test "the database lets nothing join or leave a batch that's under way or abroad
       "update bundle set batch_id = null where name = 'health/payments'",
       "update bundle set batch_id = 3, refers_to = array[]::text[] where name = 'health/payments'",
     ])
-    expect "{added} {rewritten}" == "cargo_comes_with_its_batch bundle_waits_for_its_batch"
+    expect "{added} {rewritten}" == "cargo_comes_with_its_batch edition_waits_for_its_batch"
+  })
+}
+
+// Makes an old copy of payments, which is in batch 3, and gives the bundle this edition.
+fn try_superseding(edition: Int, refers_to: [Str], serves_until: Int) -> Text {
+  try_sql([
+    "insert into old_copy values ('health/payments', 1, 15, {refers_to}::text[], 3, {serves_until})",
+    "update bundle set edition = {edition}, batch_id = null, bytes = 9 where name = 'health/payments'",
+  ])
+}
+
+test "the database has a new edition leave the sent one in its batch, unchanged" {
+  with_server(() => {
+    (_, embassy) = send_sample()
+    if each(false, true) { _ = mark(embassy, 3, "confirm") }
+    expect try_sql(["update bundle set edition = 2"]).contains("bundle_batch_id_fkey")
+    expect try_sql(["update bundle set edition = 2, batch_id = null"])
+      == "new_edition_leaves_an_old_copy"
+    expect try_sql([
+      "insert into old_copy select name, 1, bytes, refers_to, batch_id, 3 from bundle",
+    ]) == "batch_holds_its_copies"
+
+    expect try_superseding(1, ["health/people"], 3) == "sent_edition_only_gains_references"
+    expect try_superseding(3, ["health/people"], 3) == "new_edition_leaves_an_old_copy"
+    expect try_superseding(2, [], 3) == "new_edition_leaves_an_old_copy"
+    for wrong in [2, 4] {
+      expect try_superseding(2, ["health/people"], wrong) == "old_copy_serves_what_was_issued"
+    }
+
+    expect try_superseding(2, ["health/people"], 3) == "saved"
+    expect try_sql(["update old_copy set refers_to = refers_to || name"]) == "old_copy_is_fixed"
+    expect try_sql(["delete from old_copy"]) == "old_copy_stays"
+    expect try_sql([
+      "delete from old_copy",
+      "insert into old_copy values ('health/payments', 1, 15, array[]::text[], 3, 3)",
+    ]) == "old_copy_stays"
+    expect try_sql(["delete from bundle where edition = 2"]).contains("old_copy_name_fkey")
+    expect set_capacity(84).status() == 409
+  })
+}
+
+test "the database frees a copy's space only once it's old, confirmed and erased for good" {
+  with_server(() => {
+    (_, embassy) = send_sample()
+    erase: List<sql.Statement> = [
+      "insert into erasure values (3, 'health/payments', 1, 15)",
+      "delete from old_copy",
+    ]
+    _ = mark(embassy, 1, "confirm")
+    expect try_sql(["insert into erasure values (1, 'health/people', 1, 40)"])
+      == "batch_holds_its_copies"
+
+    _ = try_superseding(2, ["health/people"], 3)
+    expect try_sql(erase) == "erasure_is_from_a_confirmed_batch"
+    expect try_status(3, "canceled") == "batch_holds_its_copies"
+
+    _ = mark(embassy, 3, "confirm")
+    expect try_sql(erase[..1]) == "batch_holds_its_copies" and try_sql(erase) == "saved"
+    expect try_sql(["update erasure set bytes = bytes"]) == "erasure_is_fixed"
+    expect set_capacity(69).status() == 409 and set_capacity(70).status() == 204
+
+    // Its space isn't freed a second time.
+    expect mark(embassy, 3, "remove") == 204 and set_capacity(69).status() == 409
+    expect try_sql(["delete from erasure"]) == "erasure_is_kept"
   })
 }
 
@@ -796,6 +861,34 @@ test "a lost batch strands what leads to it, and only a selected service repairs
 
     _ = mark(embassy, 2, "remove")
     expect stranded_report() == " | "
+  })
+}
+
+// ## Editions
+
+// The plan's `old_bytes` and `selected_bytes`.
+fn space_taken() -> (Int, Int) {
+  plan = coordinator().get("/plan")
+  (plan.int_at("old_bytes"), plan.int_at("selected_bytes"))
+}
+
+test "an old copy keeps its space, its bundle and what it refers to, until its batch ends" {
+  with_server(() => {
+    (health, _) = send_sample()
+    _ = try_superseding(2, ["health/people"], 3)
+    expect space_taken() == (15, 85) and planned("outcome") == "selected no_room"
+    _ = set_capacity(94)
+    expect space_taken() == (15, 94) and planned("free_bytes") == "9 9"
+
+    for batch in [1, 2] { _ = mark(coordinator(), batch, "cancel") }
+    for name in ["payments", "people"] {
+      expect conflict(health.delete("/bundles/health/{name}")) == "in_use"
+    }
+
+    expect mark(coordinator(), 3, "cancel") == 204 and space_taken() == (0, 79)
+    for name in ["payments", "people"] {
+      expect health.delete("/bundles/health/{name}").status() == 204
+    }
   })
 }
 

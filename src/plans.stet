@@ -24,6 +24,7 @@ fn set_capacity(coordinator: Coordinator, edit tx: Tx, space: Space) {
 data Plan is Json {
   capacity_bytes: Int,
   selected_bytes: Int,
+  old_bytes: Int,  // the part of that which old copies take
   services: List<Verdict>,
   bundles: List<Listed>,
 }
@@ -41,17 +42,21 @@ fn plan_of(now: Inventory) -> Plan {
   }
 
   claim by_name.is_true_list(now.bundles, result.bundles)
-  claim result.bundles.sum(item => item.bytes) == result.selected_bytes
+
+  // Those and the old copies are each counted once.
+  claim result.old_bytes == now.old_copies.sum(each => Int(each.bytes))
+  claim result.bundles.sum(item => item.bytes) + result.old_bytes == result.selected_bytes
 
   // Every service gets the verdict that it's due, in order of rank.
   claim result.services.size == now.services.size
-  claim selection.are_fair(now.catalog(), now.capacity, result.services)
+  claim selection.are_fair(now.catalog(), now.room(), result.services)
 
   (stock, chosen) = now.plan()
   proof inventory.selects_by_name(now, stock, chosen.verdicts)
   Plan {
     capacity_bytes: now.capacity,
-    selected_bytes: chosen.bytes,
+    selected_bytes: chosen.bytes + now.old_bytes(),
+    old_bytes: now.old_bytes(),
     bundles: stock.list(chosen.is_selected),
     services: chosen.verdicts,
   }
