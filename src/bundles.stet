@@ -3,13 +3,16 @@ import error
 import json { Json }
 import sql { Row }
 import server/db { Page, Tx }
-import server/http { SignedIn }
+import server/http { Created, SignedIn }
 import server/owned
+import server/row
+import server/row_ids
 import server/verbs { Verbs }
 import ./access { Bearer, Ministry, PlacedBundle }
 import ./by_name
 import ./catalog { BundleBytes }
 import ./corrections
+import ./editions
 import ./errors
 import ./inventory
 import ./names { Name, References }
@@ -21,6 +24,7 @@ pub fn add_routes(edit router: http.Router<Bearer>) {
   router.with(inventory.limits, group => {
     group.change("PUT /bundles/:ministry/:name", register)
     group.change("DELETE /bundles/:ministry/:name", unregister)
+    group.change("POST /bundles/:ministry/:name/editions", publish)
   })
 }
 
@@ -92,10 +96,7 @@ fn check_correction(edit tx: Tx, name: Text, refers_to: List<Text>) {
   refusal = corrections.refusal(inventory.load(edit tx), name, refers_to) else return
   fail match refusal {
     :drops_reference => in_use()
-    :unregistered(first) => errors.naming(
-      error.conflict("It would lead to a bundle that isn't registered", code: "unregistered"),
-      [first],
-    )
+    :unregistered(first) => unregistered(first)
     :split_circle(batches) => errors.naming(
       error.conflict(
         "It would split a circle. First cancel or remove these batches",
@@ -106,8 +107,40 @@ fn check_correction(edit tx: Tx, name: Text, refers_to: List<Text>) {
   }
 }
 
+fn unregistered(first: Text) -> error.Error {
+  errors.naming(
+    error.conflict("It would lead to a bundle that isn't registered", code: "unregistered"),
+    [first],
+  )
+}
+
 fn in_use() -> error.Error {
   error.conflict("It has been sent, or a bundle that leads to it has.", code: "in_use")
+}
+
+data Published is Json { edition: Int, renewed: List<Text> }
+
+// Any account may read these names in the manifests, even once their bundles are deleted.
+Published is row_ids.Searchable { skip renewed }
+
+fn publish(owner: Ministry, edit tx: Tx, name: Name, new: Description) -> Created<Published> {
+  full_name = names.of_bundle(owner.name, name)
+  refers_to = names.as_set(new.refers_to)
+  renewed = find_renewed(edit tx, full_name, refers_to)
+  access.supersede(owner, edit tx, renewed + [full_name])
+  edition = row.required(tx.execute_one<Int>("""
+    update {access.own_bundles(owner)} set bytes = {new.bytes}, refers_to = {refers_to}::text[]
+    where name = {full_name} returning edition
+    """))
+  quotas.check(edit tx)
+  Created(Published { edition, renewed })
+}
+
+fn find_renewed(edit tx: Tx, name: Text, refers_to: List<Text>) -> List<Text> {
+  match error.found(editions.outcome(inventory.load(edit tx).bundles, name, refers_to)) {
+    :unregistered(first) => fail unregistered(first)
+    :renews(renewed) => renewed
+  }
 }
 
 fn unregister(owner: Ministry, edit tx: Tx, name: Name) {

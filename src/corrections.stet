@@ -30,20 +30,37 @@ fn fault_at(after: [NamedBundle], corrected: Size) -> Refusal? {
   proved require corrected < after.size
   claim is_right_fault(after, after[corrected].name, result)
 
-  stock = Catalog.of(after, [])
-  proof by_name.references_agree(stock, after)
-  is_led_to = stock.gather([corrected])
-  if first_unregistered(stock, after.size, is_led_to) is some(name) { return :unregistered(name) }
-
-  leads_back = stock.leading_to([corrected])
-  circle = List.filled_by(after.size, at => is_led_to[at] and leads_back[at])
-  prove every at, bundle in after {
-    circle[at] == circles.share_one(after, after[corrected].name, bundle.name)
+  circle = match survey(after, corrected) {
+    :unregistered(name) => return :unregistered(name)
+    :circle(members) => members
   }
 
   is_split = any at, bundle in after { circle[at] and bundle.batch_id != after[corrected].batch_id }
   prove is_split == has_split_circle(after, after[corrected].name)
   if is_split { :split_circle(batches_of(after, circle)) } else { none }
+}
+
+// The first unregistered bundle that one leads to, or else the set of those in its circle.
+pub type Survey = unregistered(Text) | circle(List<Bool>)
+
+pub fn survey(after: [NamedBundle], changed: Size) -> Survey {
+  proved require changed < after.size
+  claim if result is :unregistered(first) { lacks_first(after, after[changed].name, first) }
+  claim if result is :circle(members) {
+    members.size == after.size
+      and (every other: Text { not lacks(after, after[changed].name, other) })
+      and every at, bundle in after {
+        members[at] == circles.share_one(after, after[changed].name, bundle.name)
+      }
+  }
+
+  stock = Catalog.of(after, [])
+  proof by_name.references_agree(stock, after)
+  is_led_to = stock.gather([changed])
+  if first_unregistered(stock, after.size, is_led_to) is some(name) { return :unregistered(name) }
+
+  leads_back = stock.leading_to([changed])
+  :circle(List.filled_by(after.size, at => is_led_to[at] and leads_back[at]))
 }
 
 fn batches_of(bundles: [NamedBundle], set: [Bool]) -> List<Int> {
@@ -133,9 +150,7 @@ pub spec fn with_references(
 
 pub spec fn is_right_fault(after: [NamedBundle], name: Text, answer: Refusal?) -> Bool {
   if any other: Text { lacks(after, name, other) } {
-    answer is some(:unregistered(first)) and lacks(after, name, first) and every other: Text {
-      if lacks(after, name, other) { first <= other }
-    }
+    answer is some(:unregistered(first)) and lacks_first(after, name, first)
   } else if has_split_circle(after, name) {
     answer is some(:split_circle(batches)) and every id: Int {
       batches.has(id) == any bundle in after {
@@ -149,6 +164,12 @@ pub spec fn is_right_fault(after: [NamedBundle], name: Text, answer: Refusal?) -
 
 pub spec fn lacks(after: [NamedBundle], name: Text, other: Text) -> Bool {
   is_needed(after, [name], other) and not is_registered(after, other)
+}
+
+pub spec fn lacks_first(after: [NamedBundle], name: Text, first: Text) -> Bool {
+  lacks(after, name, first) and every other: Text {
+    if lacks(after, name, other) { first <= other }
+  }
 }
 
 pub spec fn has_split_circle(after: [NamedBundle], name: Text) -> Bool {

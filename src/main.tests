@@ -9,7 +9,7 @@ import server/test_db
 import ./model { Model, Step, Steps }
 import ./scene {
   add_account, issue, manifest, mark, add_sample, set_capacity, admin_token, column, coordinator,
-  lines, put_service, rank, register, replace_token, with_token,
+  lines, publish, put_service, rank, register, replace_token, with_token,
 }
 
 with scenarios
@@ -892,6 +892,60 @@ test "an old copy keeps its space, its bundle and what it refers to, until its b
   })
 }
 
+// The new edition's number, and the others that were renewed.
+fn published(reply: Reply) -> Text {
+  expect reply.status() == 201
+  "{reply.int_at("edition")} {reply.json_at("renewed")}"
+}
+
+test "an edition of a bundle at home leaves no old copy, and a refused one changes nothing" {
+  with_server(() => {
+    health = add_sample()
+    expect published(publish(health, "births", 11, ["deaths"])) == "2 []"
+    expect register(health, "births", 12, ["deaths"]).status() == 204 and space_taken() == (0, 0)
+
+    expect conflict(publish(health, "births", 1, ["charts"])) == "unregistered health/charts."
+    expect publish(health, "charts", 1, ["maps"]).status() == 404
+    expect publish(health, "births", -1, []).status() == 400
+    expect publish(add_account("lands", "ministry"), "births", 1, []).status() == 403
+    expect lines(health.get("/bundles"), "items", "edition bytes")[..2] == ["2 12", "1 20"]
+  })
+}
+
+test "editions that are published at once each get a number, and leave one old copy of each" {
+  with_server(() => {
+    (health, _) = deposit_registry()
+    replies = tasks.map_index(3, _ => published(publish(health, "deaths", 20, ["births"])))
+    expect replies.sorted() == [`2 ["health/births"]`, "3 []", "4 []"]
+    expect space_taken() == (30, 100)
+  })
+}
+
+test "a bundle that's published while its batch is canceled leaves no old copy" {
+  with_server(() => {
+    (health, _) = send_sample()
+    replies = simulate(only: [], () => tasks.map_index(2, at => {
+      if at == 0 {
+        mark(coordinator(), 1, "cancel")
+      } else {
+        publish(health, "people", 39, []).status()
+      }
+    }))
+
+    expect replies == [204, 201] and space_taken() == (0, 84)
+  })
+}
+
+test "after a crash or a lost reply, a retry names the renewed bundles, and publishes nothing twice" {
+  set_time_limit(120s)
+  with_server(() => {
+    client = send_sample().0.with_header("idempotency-key", "k")
+    _ = simulate(() => publish(client, "deaths", 21, ["births"]))
+    expect published(publish(client, "deaths", 21, ["births"])) == `2 ["health/births"]`
+    expect column(coordinator().get("/bundles"), "items", "edition") == "2 2 1 1"
+  })
+}
+
 // ## The whole server
 
 fn compare_with_model(steps: [Step]) {
@@ -962,6 +1016,7 @@ const writes: List<(Str, Str, Str, Str)> = [
   ("coordinator", "POST", "/accounts/lands/token", ""),
   ("ministry", "PUT", "/bundles/health/new", `{"bytes":1,"refers_to":[]}`),
   ("ministry", "DELETE", "/bundles/health/new", ""),
+  ("ministry", "POST", "/bundles/health/deaths/editions", `{"bytes":1,"refers_to":[]}`),
   ("coordinator", "PUT", "/ranking", `{"services":["pensions","registry"]}`),
   ("coordinator", "PUT", "/services/new", `{"needs":["health/people"]}`),
   ("coordinator", "DELETE", "/services/new", ""),
@@ -1062,6 +1117,7 @@ fn set_up_ministry(name: Str) -> Customer {
   for each in ["one", "two"] { _ = register(ministry, "{name}/{each}", 1, []) }
   _ = register(add_account("{name}-other", "ministry"), "{name}-other/one", 1, [])
   _ = register(ministry, "{name}/spare", 1, ["{name}/one", "{name}/two"])
+  _ = publish(ministry, "{name}/spare", 1, ["{name}/one", "{name}/two"])
   _ = ministry.delete("/bundles/{name}/spare")
 
   // The ministries share the services that stay, since a ranking has to name them all.

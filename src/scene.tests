@@ -22,9 +22,16 @@ fn full_names(bundles: [Str]) -> List<Text> {
   bundles.map(name => if name.has('/') { copy name } else { "health/{name}" })
 }
 
+fn description(bytes: Int, refers_to: [Str]) -> Text {
+  json.object().put("bytes", bytes).put("refers_to", full_names(refers_to)).finish()
+}
+
 pub fn register(ministry: TestClient, name: Str, bytes: Int, refers_to: [Str]) -> Reply {
-  body = json.object().put("bytes", bytes).put("refers_to", full_names(refers_to)).finish()
-  ministry.put("/bundles/{full_names([name])[0]}", body)
+  ministry.put("/bundles/{full_names([name])[0]}", description(bytes, refers_to))
+}
+
+pub fn publish(ministry: TestClient, name: Str, bytes: Int, refers_to: [Str]) -> Reply {
+  ministry.post("/bundles/{full_names([name])[0]}/editions", description(bytes, refers_to))
 }
 
 pub fn put_service(name: Str, needs: [Str]) -> Reply {

@@ -1,0 +1,55 @@
+// Whether a bundle may have a new edition, and which others get one with it.
+import ./by_name { is_sent }
+import ./catalog { NamedBundle }
+import ./circles
+import ./corrections { with_references }
+
+pub type Outcome =
+  | renews(List<Text>)  // the other sent bundles in its new circle, by name
+  | unregistered(Text)  // the first such bundle by name
+
+pub fn outcome(before: [NamedBundle], name: Text, refers_to: List<Text>) -> Outcome? {
+  claim (result is none) == not by_name.is_registered(before, name)
+  claim if result is some(found) {
+    is_right_outcome(with_references(before, name, refers_to), name, found)
+  }
+
+  published = try before.find_where(bundle => bundle.name == name)
+  var after = copy before
+  after[published].refers_to = refers_to
+  match corrections.survey(after, published) {
+    :unregistered(first) => :unregistered(first)
+    :circle(members) => :renews(others_sent(after, members, name))
+  }
+}
+
+fn others_sent(bundles: [NamedBundle], set: [Bool], except: Text) -> List<Text> {
+  proved require set.size == bundles.size
+  claim every name: Text {
+    result.has(name)
+      == (name != except and any at, bundle in bundles {
+        set[at] and bundle.name == name and bundle.place is :in_transit | :confirmed
+      })
+  }
+
+  var names = List<Text>()
+  for at, bundle in bundles {
+    if set[at] and bundle.place.is_sent and bundle.name != except { names.push(bundle.name) }
+  }
+
+  names.sorted()
+}
+
+// ## The claims' terms
+
+// `after` has the new references, with every bundle still in its place.
+pub spec fn is_right_outcome(after: [NamedBundle], name: Text, found: Outcome) -> Bool {
+  match found {
+    :unregistered(first) => corrections.lacks_first(after, name, first)
+    :renews(renewed) => every other: Text {
+      not corrections.lacks(after, name, other)
+        and renewed.has(other)
+          == (other != name and is_sent(after, other) and circles.share_one(after, name, other))
+    }
+  }
+}
