@@ -63,6 +63,41 @@ pub fn Inventory.is_relied_on(self, name: Text) -> Bool {
   stock.bundles.find_where(bundle => bundle.name == name) is some(at) and stock.gather(sent)[at]
 }
 
+// The old copies, and the current editions that have been sent.
+pub fn Inventory.copies(self) -> List<BundleCopy> {
+  claim every one: BundleCopy {
+    result.has(one) == (@old_copies.has(one) or any bundle in @bundles { is_copy_of(bundle, one) })
+  }
+
+  var all = copy @old_copies
+  for bundle in @bundles {
+    if bundle.place.is_sent {
+      all.push(BundleCopy {
+        name: bundle.name,
+        edition: bundle.edition,
+        bytes: bundle.bytes,
+        place: bundle.place,
+        batch_id: bundle.batch_id else panic("a bundle's place comes from its batch"),
+        refers_to: bundle.refers_to,
+        serves_until: none,
+      })
+    }
+  }
+
+  all
+}
+
+pub spec fn is_copy_of(bundle: NamedBundle, one: BundleCopy) -> Bool {
+  bundle.place is :in_transit | :confirmed
+    and one.serves_until is none
+    and one.name == bundle.name
+    and one.edition == bundle.edition
+    and one.bytes == bundle.bytes
+    and one.place == bundle.place
+    and one.batch_id == bundle.batch_id
+    and one.refers_to == bundle.refers_to
+}
+
 pub fn Inventory.old_bytes(self) -> Int { @old_copies.sum(each => Int(each.bytes)) }
 
 // The space that the old copies leave for current editions.

@@ -5,6 +5,7 @@ import server/verbs { Verbs }
 import ./access { Bearer }
 import ./by_name { is_needed, is_relied_on }
 import ./catalog { Catalog }
+import ./copies
 import ./inventory { Inventory }
 import ./selection { Selection, Verdict }
 
@@ -12,7 +13,7 @@ pub fn add_routes(edit router: http.Router<Bearer>) {
   router.with(inventory.limits, group => group.read("GET /stranded", show_report))
 }
 
-data Stranded is Json { name: Text, bytes: Int, batch_id: Int, is_planned: Bool }
+data Stranded is Json { name: Text, bytes: Int, batch_id: Int, is_planned: Bool, is_usable: Bool }
 data Missing is Json { name: Text, bytes: Int, is_planned: Bool }
 data Report is Json { stranded: List<Stranded>, missing: List<Missing> }
 
@@ -47,6 +48,7 @@ fn find_stranded(now: Inventory, stock: Catalog, chosen: Selection) -> List<Stra
     stays_stranded[at] != is_repaired(now, chosen.verdicts, bundle.name)
   }
 
+  usable = usable_names(now)
   var stranded = List<Stranded>()
   for at, bundle in now.bundles {
     if bundle.place.is_sent and leads_home[at] {
@@ -55,11 +57,23 @@ fn find_stranded(now: Inventory, stock: Catalog, chosen: Selection) -> List<Stra
         bytes: bundle.bytes,
         batch_id: bundle.batch_id else panic("a bundle's place comes from its batch"),
         is_planned: not stays_stranded[at],
+        is_usable: usable.has(bundle.name),
       })
     }
   }
 
   stranded
+}
+
+fn usable_names(now: Inventory) -> Set<Text> {
+  claim every name: Text { result.has(name) == is_usable(now, name) }
+
+  var names = Set<Text>()
+  for each in copies.usable(now.copies()) {
+    if each.serves_until is none { names.add(each.name) }
+  }
+
+  names
 }
 
 fn at_home_except(stock: Catalog, is_excepted: [Bool]) -> List<Size> {
@@ -119,6 +133,13 @@ spec fn is_repaired(now: Inventory, verdicts: [Verdict], name: Text) -> Bool {
   }
 }
 
+// Whether a bundle's current copy is usable.
+spec fn is_usable(now: Inventory, name: Text) -> Bool {
+  any each in now.copies() {
+    each.name == name and each.serves_until is none and copies.is_usable(now.copies(), each)
+  }
+}
+
 spec fn lists_the_stranded(now: Inventory, verdicts: [Verdict], listed: [Stranded]) -> Bool {
   (every bundle in now.bundles {
     if bundle.place is :in_transit | :confirmed and lacks_any(now, bundle.name) {
@@ -128,6 +149,7 @@ spec fn lists_the_stranded(now: Inventory, verdicts: [Verdict], listed: [Strande
     and every item in listed {
       lacks_any(now, item.name)
         and item.is_planned == is_repaired(now, verdicts, item.name)
+        and item.is_usable == is_usable(now, item.name)
         and any bundle in now.bundles {
           bundle.place is :in_transit | :confirmed
             and bundle.name == item.name

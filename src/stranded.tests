@@ -1,4 +1,4 @@
-import ./worlds { Small, World, bundle, closure, deposit, service }
+import ./worlds { Small, World, bundle, closure, copy_of, deposit, service }
 
 test "a deposit is only planned if all that it lacks is, even beyond another deposit" {
   found = report(Inventory {
@@ -19,6 +19,26 @@ test "a deposit is only planned if all that it lacks is, even beyond another dep
   expect found.missing.map(item => "{item.name} {item.is_planned}") == ["base true", "other false"]
 }
 
+test "a stranded deposit is usable if an old copy serves it, but not because its own old copy is" {
+  found = report(Inventory {
+    capacity: 9,
+    bundles: [
+      bundle("base", 1, []),
+      deposit("early", ["base"], 2),
+      deposit("late", ["base"], 4),
+      bundle("moving", 1, ["base"], :in_transit),
+    ],
+    services: [],
+    old_copies: [
+      copy_of("base", 1, [], 1, serves_until: 2),
+      copy_of("late", 1, [], 2, serves_until: 2),
+    ],
+  })
+
+  expect found.stranded.map(item => "{item.name} {item.is_usable}")
+    == ["early true", "late false", "moving false"]
+}
+
 test "the report agrees with a plain search from each deposit" (world: World, spare: Small) {
   bundles = world.bundles()
   sent = bundles.filter(each => each.place.is_sent)
@@ -36,7 +56,7 @@ test "the report agrees with a plain search from each deposit" (world: World, sp
     lacks = at_home.filter(other => closure(bundles, [copy each.name]).has(other.name))
     if lacks.is_empty() { return none }
     is_planned = lacks.all(other => selected.has(other.name))
-    some(Stranded { name: each.name, bytes: each.bytes, batch_id: 1, is_planned })
+    some(Stranded { name: each.name, bytes: each.bytes, batch_id: 1, is_planned, is_usable: false })
   })
 
   missing = at_home

@@ -1,5 +1,6 @@
 // Small catalogs for tests, and a slow, plain way to follow their references.
 import ./catalog { Catalog, NamedBundle, NamedService, Place }
+import ./copies { BundleCopy }
 
 pub fn bundle(
   name: Str,
@@ -65,4 +66,58 @@ pub fn closure(bundles: [NamedBundle], needs: [Text]) -> List<Text> {
   }
 
   found.keys().sorted()
+}
+
+// ## Copies
+
+// It's confirmed, and is current unless it's given `serves_until`.
+pub fn copy_of(
+  name: Str,
+  edition: Int,
+  refers_to: [Str],
+  batch_id: Int,
+  serves_until: Int? = none,
+) -> BundleCopy {
+  BundleCopy {
+    name,
+    edition,
+    bytes: 1,
+    place: :confirmed,
+    batch_id,
+    refers_to: refers_to.map(to => copy to),
+    serves_until,
+  }
+}
+
+// A copy's batch is given by its position, and it stays current for a few more.
+pub data Sending { name: Letter, refers_to: Letters, stays_for: Small, luck: Small }
+pub type Sendings = List<Sending> where it.size <= 30
+pub data History { sendings: Sendings }
+
+// Most are confirmed, so that some are usable.
+pub fn History.copies(self) -> List<BundleCopy> {
+  List.filled_by(@sendings.size, at => {
+    sent = @sendings[at]
+    serves_until = if @sendings[at + 1..].find_where(next => next.name == sent.name) is some(gap) {
+      some(at + min(gap, sent.stays_for))
+    } else if at + sent.stays_for < @sendings.size {
+      some(at + sent.stays_for)
+    } else {
+      none
+    }
+
+    made = copy_of(sent.name.name, at + 1, sent.refers_to.map(to => to.name), at, serves_until)
+    BundleCopy { ..made, place: if sent.luck == 9 { :in_transit } else { :confirmed } }
+  })
+}
+
+pub fn has_all_it_needs(one: BundleCopy, among: [BundleCopy]) -> Bool {
+  one.place is :confirmed and one.refers_to.all(to => among.any(other => {
+    other.name == to and not (other.serves_until is some(last) and last < one.batch_id)
+  }))
+}
+
+pub fn usable_among(all: [BundleCopy]) -> List<BundleCopy> {
+  left = all.filter(each => has_all_it_needs(each, all))
+  if left.size == all.size { left } else { usable_among(left) }
 }

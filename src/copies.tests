@@ -1,0 +1,29 @@
+import ./worlds { History, copy_of, usable_among }
+
+fn usable_names(copies: [BundleCopy]) -> Text {
+  usable(copies).map(each => "{each.name}{each.edition}").join(" ")
+}
+
+test "an old copy serves the batches that were issued before it became old" {
+  copies = [
+    copy_of("a", 1, [], 1, serves_until: 2),
+    copy_of("b", 1, ["a"], 2),
+    copy_of("c", 1, ["a"], 3),
+  ]
+  expect usable_names(copies) == "a1 b1"
+  expect usable_names(copies + [copy_of("a", 2, [], 4)]) == "a1 b1 c1 a2"
+  expect usable_names(copies + [copy_of("a", 2, ["lost"], 4)]) == "a1 b1"
+}
+
+test "a circle serves itself, unless any of it lacks something" {
+  circle = [copy_of("a", 1, ["a", "b"], 2), copy_of("b", 1, ["a", "base"], 2)]
+  base = copy_of("base", 1, [], 1)
+  expect usable_names(circle + [base]) == "a1 b1 base1"
+  expect usable_names(circle + [BundleCopy { ..base, place: :in_transit }]) == ""
+  expect usable_names(circle) == "" and usable_names([]) == ""
+}
+
+test "the usable copies agree with a plain search" (history: History) {
+  copies = if each(false, true) { history.copies() } else { history.copies().reversed() }
+  expect usable(copies) == usable_among(copies)
+}
