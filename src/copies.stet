@@ -1,6 +1,7 @@
 // The copies that are in transit or abroad, old or current.
 import sql { Row }
-import ./catalog { BundleBytes, Place }
+import ./by_name
+import ./catalog { BundleBytes, Catalog, NamedBundle, NamedService, Place }
 
 pub data BundleCopy is Row {
   name: Text,
@@ -39,12 +40,21 @@ pub fn usable(copies: [BundleCopy]) -> List<BundleCopy> {
     }
   }
 
-  var left = List<BundleCopy>()
-  for at, each in copies {
-    if is_left[at] { left.push(each) }
+  picked(copies, is_left)
+}
+
+fn picked(copies: [BundleCopy], set: [Bool]) -> List<BundleCopy> {
+  proved require set.size >= copies.size
+  claim every one: BundleCopy {
+    result.has(one) == any at, each in copies { set[at] and each == one }
   }
 
-  left
+  var found = List<BundleCopy>()
+  for at, each in copies {
+    if set[at] { found.push(each) }
+  }
+
+  found
 }
 
 // Each bundle's copies, with the one that serves the most last.
@@ -109,6 +119,47 @@ pub fn newest_editions(copies: [BundleCopy]) -> Map<Text, Int> {
   editions
 }
 
+// ## Restoring a service
+
+// The newest usable copy of each need, and likewise of what those refer to, at any depth. It's none
+// if a need has no usable copy.
+pub fn to_restore(copies: [BundleCopy], service: NamedService) -> List<BundleCopy>? {
+  claim (result is not none) == is_recoverable(copies, service.needs)
+  claim if result is some(found) {
+    every one: BundleCopy {
+      found.has(one) == is_needed(newest_usable(copies), service.needs, one)
+    }
+  }
+
+  newest = newest_usable(copies)
+  stock = Catalog.of(newest.map(each => each.as_bundle()), [service])
+  needs = stock.services[0].needs
+  if needs.any(at => at >= newest.size) { return none }
+  picked(newest, stock.gather(needs))
+}
+
+pub fn newest_usable(copies: [BundleCopy]) -> List<BundleCopy> {
+  claim every one: BundleCopy {
+    result.has(one) == (is_usable(copies, one) and not is_spare(copies, one))
+  }
+
+  var found = usable(copies)
+  editions = newest_editions(found)
+  found.retain(each => editions.get(each.name) == each.edition)
+  found
+}
+
+fn BundleCopy.as_bundle(self) -> NamedBundle {
+  NamedBundle {
+    name: @name,
+    edition: @edition,
+    bytes: @bytes,
+    place: @place,
+    batch_id: @batch_id,
+    refers_to: @refers_to,
+  }
+}
+
 // ## The claims' terms
 
 pub spec fn serves(one: BundleCopy, referrer: BundleCopy) -> Bool {
@@ -135,6 +186,18 @@ pub spec fn is_usable(copies: [BundleCopy], one: BundleCopy) -> Bool {
 
 pub spec fn are_among(group: [BundleCopy], copies: [BundleCopy]) -> Bool {
   every each in group { copies.has(each) }
+}
+
+// Whether a later edition of the same bundle is usable.
+pub spec fn is_spare(copies: [BundleCopy], one: BundleCopy) -> Bool {
+  any later in copies {
+    later.name == one.name and later.edition > one.edition and is_usable(copies, later)
+  }
+}
+
+// Whether following these copies' references from `needs` reaches one of them.
+pub spec fn is_needed(group: [BundleCopy], needs: [Text], one: BundleCopy) -> Bool {
+  group.has(one) and by_name.is_needed(group.map(each => each.as_bundle()), needs, one.name)
 }
 
 pub spec fn is_recoverable(copies: [BundleCopy], needs: [Text]) -> Bool {

@@ -1,4 +1,4 @@
-import ./worlds { History, copy_of, usable_among }
+import ./worlds { History, copy_of, service, usable_among }
 
 fn usable_names(copies: [BundleCopy]) -> Text {
   usable(copies).map(each => "{each.name}{each.edition}").join(" ")
@@ -26,4 +26,16 @@ test "a circle serves itself, unless any of it lacks something" {
 test "the usable copies agree with a plain search" (history: History) {
   copies = if each(false, true) { history.copies() } else { history.copies().reversed() }
   expect usable(copies) == usable_among(copies)
+}
+
+test "a service is restored by the references of the copies that it's restored from" {
+  copies = [
+    copy_of("first", 1, [], 1),
+    copy_of("second", 1, [], 1),
+    copy_of("a", 1, ["first"], 1, serves_until: 1),
+    copy_of("a", 2, ["second"], 2, serves_until: 2),
+    copy_of("a", 3, ["lost"], 3),
+  ]
+  expect to_restore(copies, service("s", ["a"])) == [copies[1], copies[3]]
+  expect to_restore(copies, service("s", ["a", "lost"])) is none
 }

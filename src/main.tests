@@ -898,6 +898,59 @@ fn published(reply: Reply) -> Text {
   "{reply.int_at("edition")} {reply.json_at("renewed")}"
 }
 
+// Whether a service is recoverable and current, and the name, edition and batch of what restores
+// it.
+fn restoring(service: Str) -> Text {
+  reply = coordinator().get("/recovery/{service}")
+  sources = lines(reply, "restore_from", "name edition batch_id").join(", ").replace("health/", "")
+  "{reply.text_at("is_recoverable")} {reply.text_at("is_current")}: {sources}"
+}
+
+test "the old deposit protects a service while its new edition has no room" {
+  with_server(() => {
+    (health, _) = deposit_registry()
+    expect published(publish(health, "people", 45, [])) == "2 []"
+    expect lines(health.get("/recovery"), "services", "is_recoverable is_current confirmed lacking")
+      == ["true false 2 1"]
+    expect restoring("registry") == "true false: births 1 2, deaths 1 2, people 1 1"
+    expect lines(health.get("/plan"), "services", "outcome added_bytes free_bytes")
+      == ["no_room 45 30"]
+    expect space_taken() == (40, 70) and set_capacity(69).status() == 409
+    expect lines(health.get("/stranded"), "stranded", "name is_usable is_planned")
+      == ["health/births true false", "health/deaths true false"]
+  })
+}
+
+// Goes on from README.md's example, and sends people 2 as batch 3, and births 2 and deaths 2 as 4.
+fn send_second_editions() -> (TestClient, TestClient) {
+  (health, embassy) = deposit_registry()
+  _ = publish(health, "people", 45, [])
+  _ = set_capacity(200)
+  for _ in 0..2 {
+    reply = publish(health.with_header("idempotency-key", "k"), "births", 12, ["deaths", "people"])
+    expect published(reply) == `2 ["health/deaths"]`
+  }
+
+  expect issue(25).json_at("batches") == "[3,4]"
+  (health, embassy)
+}
+
+test "new editions take over once they can be used without the old ones" {
+  with_server(() => {
+    (health, embassy) = send_second_editions()
+    expect health.get("/bundles/health/births").int_at("edition") == 2
+    expect space_taken() == (70, 147)
+    expect lines(health.get("/batches/3"), "bundles", "name edition") == ["health/people 2"]
+    expect lines(health.get("/batches/4"), "bundles", "name edition")
+      == ["health/births 2", "health/deaths 2"]
+
+    _ = mark(embassy, 4, "confirm")
+    expect restoring("registry") == "true false: births 1 2, deaths 1 2, people 1 1"
+    _ = mark(embassy, 3, "confirm")
+    expect restoring("registry") == "true true: births 2 4, deaths 2 4, people 2 3"
+  })
+}
+
 test "an edition of a bundle at home leaves no old copy, and a refused one changes nothing" {
   with_server(() => {
     health = add_sample()
