@@ -20,6 +20,7 @@ import ./plans
 import ./services
 import ./bundles
 import ./stranded
+import ./old_copies
 
 // Every write follows the lock in its own transaction, on any route. To write by another method of
 // Tx, give it a claim like these, and add it to the list below.
@@ -48,6 +49,7 @@ fn add_routes(edit router: http.Router<Bearer>) {
   batches.add_routes(edit router)
   recovery.add_routes(edit router)
   stranded.add_routes(edit router)
+  old_copies.add_routes(edit router)
   router.health("/healthz", () => true)
 }
 

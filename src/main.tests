@@ -802,7 +802,7 @@ fn stall_reports(time: Duration) {
 
 test "four reports run at once, two for one account, and the rest wait a while" {
   (stall, waiter_gets) = each((5s, 200), (25s, 429))
-  waiter_asks = each("/recovery/registry", "/stranded")
+  waiter_asks = each("/recovery/registry", "/stranded", "/old-copies")
   with_server(() => {
     (health, embassy) = send_sample()
     callers = [health, health, health, embassy, embassy, coordinator()]
@@ -906,6 +906,10 @@ fn restoring(service: Str) -> Text {
   "{reply.text_at("is_recoverable")} {reply.text_at("is_current")}: {sources}"
 }
 
+fn listed_old_copies(fields: Str) -> Text {
+  lines(coordinator().get("/old-copies"), "copies", fields).join(", ").replace("health/", "")
+}
+
 test "the old deposit protects a service while its new edition has no room" {
   with_server(() => {
     (health, _) = deposit_registry()
@@ -918,6 +922,8 @@ test "the old deposit protects a service while its new edition has no room" {
     expect space_taken() == (40, 70) and set_capacity(69).status() == 409
     expect lines(health.get("/stranded"), "stranded", "name is_usable is_planned")
       == ["health/births true false", "health/deaths true false"]
+    expect health.get("/old-copies").body
+      == `{"copies":[{"name":"health/people","edition":1,"bytes":40,"batch_id":1,"is_spare":false}]}`
   })
 }
 
@@ -946,8 +952,25 @@ test "new editions take over once they can be used without the old ones" {
 
     _ = mark(embassy, 4, "confirm")
     expect restoring("registry") == "true false: births 1 2, deaths 1 2, people 1 1"
+    expect listed_old_copies("name is_spare") == "births false, deaths false, people false"
+
     _ = mark(embassy, 3, "confirm")
+    expect listed_old_copies("is_spare") == "true, true, true"
     expect restoring("registry") == "true true: births 2 4, deaths 2 4, people 2 3"
+  })
+}
+
+test "a bundle's old copies are listed by edition, and a later old one makes them spare" {
+  with_server(() => {
+    (health, embassy) = deposit_registry()
+    for _ in 0..10 {
+      _ = publish(health, "people", 1, [])
+      _ = issue(1)
+    }
+
+    _ = mark(embassy, 4, "confirm")
+    expect listed_old_copies("edition") == "1, 2, 3, 4, 5, 6, 7, 8, 9, 10"
+    expect listed_old_copies("is_spare") == "true, true" + ", false".repeat(8)
   })
 }
 
@@ -1092,7 +1115,7 @@ test "each write is for one role, and every read needs a token" {
       }
     }
 
-    reads = "bundles bundles/health/people services plan batches batches/1 recovery recovery/registry stranded"
+    reads = "bundles bundles/health/people services plan batches batches/1 recovery recovery/registry stranded old-copies"
     for path in reads.words() {
       expect anonymous().get("/{path}").status() == 401
       expect roles.all(((_, client)) => client.get("/{path}").status() == 200)
