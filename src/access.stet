@@ -260,6 +260,24 @@ pub fn supersede(_: Ministry, edit tx: Tx, names: [Text]) {
   )
 }
 
+// The lines of manifests whose copies have been erased.
+pub type Erasures {}
+Erasures is tables.Shared { name = "erasure" }
+
+// Records that a batch's old copy of a bundle is gone. It returns false if there's no such copy.
+pub fn erase(_: Custodian, edit tx: Tx, batch_id: Int, name: Str) -> Bool {
+  tx.execute("""
+    insert into {Erasures.rows()} (batch_id, name, edition, bytes)
+    select batch_id, name, edition, bytes from {old_copies()}
+    where batch_id = {batch_id} and name = {name}
+    """)
+  tx.execute_and_count(
+    "delete from {OldCopies.rows()} where batch_id = {batch_id} and name = {name}"
+  ) == 1
+}
+
+pub fn erasures() -> sql.Rows<Erasures> { Erasures.rows().read_only() }
+
 // Each bundle, with where it is.
 pub fn placed_bundles() -> sql.Rows<PlacedBundle> {
   """

@@ -10,6 +10,7 @@ import server/verbs { Verbs }
 import ./access { Batches, Bearer, Coordinator, Custodian }
 import ./consignment { Consignment }
 import ./inventory
+import ./names { BundleName }
 
 pub fn add_routes(edit router: http.Router<Bearer>) {
   router.with(inventory.limits, group => group.change("POST /batches", issue))
@@ -18,6 +19,7 @@ pub fn add_routes(edit router: http.Router<Bearer>) {
   router.change("POST /batches/:id/confirm", confirm)
   router.change("POST /batches/:id/cancel", cancel)
   router.change("POST /batches/:id/remove", remove)
+  router.change("POST /batches/:id/erase", erase)
 }
 
 type Status = in_transit | confirmed | canceled | removed
@@ -33,16 +35,23 @@ fn list_batches(_: SignedIn<Bearer>, filter: Filter, paging: owned.Wanted<1000>)
   db.page<Batch>(rows, "id", paging.page())
 }
 
-data Item is Json, Row { name: Text, edition: Int, bytes: Int }
+data Item is Json, Row { name: Text, edition: Int, bytes: Int, is_erased: Bool }
 data Manifest is Json { batch: Batch, bundles: List<Item> }
 
 fn show_batch(_: SignedIn<Bearer>, edit tx: Tx, id: Int) -> Manifest {
   Manifest {
     batch: error.found(tx.find<Batch>(access.batches(), id)),
-    bundles: tx.all<Item>(
-      "select name, edition, bytes from {access.cargo()} where batch_id = {id} order by name"
-    ),
+    bundles: tx.all<Item>("select * from {items_of(id)} item order by name"),
   }
+}
+
+fn items_of(id: Int) -> sql.Rows<Item> {
+  """
+    select cargo.name, cargo.edition, cargo.bytes, exists (
+      select 1 from {access.erasures()} where erasure.batch_id = {id} and erasure.name = cargo.name
+    ) as is_erased
+    from {access.cargo()} where cargo.batch_id = {id}
+    """
 }
 
 // ## Issuing
@@ -90,11 +99,26 @@ fn advance(
 ) {
   status = error.found(tx.find<Batch>(rows, id)).status
   if status == to { return }
-  if status != from {
-    fail error.conflict("That batch is {status}.", code: "wrong_status")
-  }
+  if status != from { fail wrong_status(status) }
 
   tx.must_change("update {rows} set status = {to}, changed_at = now() where id = {id}")
   tx.execute(access.release_if_ended(id))
   tx.execute(access.drop_old_copies_if_ended(id))
+}
+
+fn wrong_status(status: Status) -> error.Error {
+  error.conflict("That batch is {status}.", code: "wrong_status")
+}
+
+data Erased is Json { name: BundleName }
+
+// One old copy is gone. That's a fact too, so it's recorded whether or not the copy was spare.
+fn erase(custodian: Custodian, edit tx: Tx, id: Int, erased: Erased) {
+  item = error.found(tx.one<Item>("select * from {items_of(id)} item where name = {erased.name}"))
+  status = row.required(tx.find<Batch>(access.batches(), id)).status
+  if status != :confirmed { fail wrong_status(status) }
+  if item.is_erased { return }
+  if not access.erase(custodian, edit tx, id, erased.name) {
+    fail error.conflict("That's the bundle's current edition.", code: "not_old")
+  }
 }

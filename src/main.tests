@@ -9,7 +9,7 @@ import server/test_db
 import ./model { Model, Step, Steps }
 import ./scene {
   add_account, issue, manifest, mark, add_sample, set_capacity, admin_token, column, coordinator,
-  lines, publish, put_service, rank, register, replace_token, with_token,
+  erase, lines, publish, put_service, rank, register, replace_token, with_token,
 }
 
 with scenarios
@@ -960,6 +960,107 @@ test "new editions take over once they can be used without the old ones" {
   })
 }
 
+// Goes on to confirm the second editions.
+fn deposit_second_editions() -> (TestClient, TestClient) {
+  (health, embassy) = send_second_editions()
+  for batch in [4, 3] { _ = mark(embassy, batch, "confirm") }
+  (health, embassy)
+}
+
+test "erasing an old copy frees its space once, and leaves its batch as it was" {
+  with_server(() => {
+    (health, embassy) = deposit_second_editions()
+    batch = health.get("/batches/1").json_at("batch")
+    for _ in 0..2 {
+      expect erase(embassy, 1, "people").status() == 204 and space_taken() == (30, 107)
+    }
+
+    expect health.get("/batches/1").json_at("batch") == batch
+    expect health.get("/batches/1").json_at("bundles")
+      == `[{"name":"health/people","edition":1,"bytes":40,"is_erased":true}]`
+    expect conflict(erase(embassy, 3, "people")) == "not_old"
+    expect erase(embassy, 1, "births").status() == 404
+      and erase(embassy, 9, "people").status() == 404
+    expect erase(health, 2, "births").status() == 403
+    expect set_capacity(106).status() == 409 and set_capacity(107).status() == 204
+
+    expect mark(embassy, 1, "remove") == 204 and space_taken() == (30, 107)
+    expect conflict(erase(embassy, 1, "people")) == "wrong_status"
+    expect erase(embassy, 1, "births").status() == 404
+  })
+}
+
+test "a copy that's erased twice while its batch is removed frees its space once" {
+  with_server(() => {
+    (_, embassy) = deposit_second_editions()
+    replies = simulate(only: [], () => tasks.map_index(3, at => {
+      if at == 0 { mark(embassy, 2, "remove") } else { erase(embassy, 2, "births").status() }
+    }))
+
+    expect replies[0] == 204 and replies[1..].all(status => status is 204 | 409)
+    expect column(embassy.get("/batches/2"), "bundles", "is_erased")
+      == "{replies[1..].has(204)} false"
+    expect space_taken() == (40, 117) and set_capacity(116).status() == 409
+  })
+}
+
+// Goes on to erase people 1, and to lose births 2 and deaths 2 and deposit them again as batch 5.
+fn lose_and_resend() -> (TestClient, TestClient) {
+  (health, embassy) = deposit_second_editions()
+  _ = erase(embassy, 1, "people")
+  for batch in [1, 4] { _ = mark(embassy, batch, "remove") }
+  expect restoring("registry") == "true false: births 1 2, deaths 1 2, people 2 3"
+  expect listed_old_copies("is_spare") == "false, false"
+
+  expect issue(25).json_at("batches") == "[5]" and manifest(5) == "births deaths"
+  _ = mark(embassy, 5, "confirm")
+  (health, embassy)
+}
+
+test "old copies stand in for new editions that are lost, until those are sent again" {
+  with_server(() => {
+    _ = lose_and_resend()
+    expect restoring("registry") == "true true: births 2 5, deaths 2 5, people 2 3"
+  })
+}
+
+test "a new circle renews another ministry's bundle, whose old copy protects it until it's erased" {
+  with_server(() => {
+    (health, embassy) = lose_and_resend()
+    lands = add_account("lands", "ministry")
+    _ = register(lands, "lands/titles", 5, ["people"])
+    _ = put_service("land", ["lands/titles"])
+    expect issue(25).json_at("batches") == "[6]" and mark(embassy, 6, "confirm") == 204
+
+    expect published(publish(health, "people", 45, ["lands/titles"])) == `3 ["lands/titles"]`
+    expect recovery_list("is_recoverable") == "true true"
+      and recovery_list("is_current") == "false false"
+    expect restoring("land") == "true false: people 2 3, lands/titles 1 6"
+    expect space_taken() == (80, 162) and issue(25).json_at("batches") == "[7]"
+    expect lines(health.get("/batches/7"), "bundles", "name edition")
+      == ["health/people 3", "lands/titles 2"]
+
+    expect conflict(publish(health, "people", 45, ["charts"])) == "unregistered health/charts."
+    expect publish(health, "charts", 1, []).status() == 404
+    expect published(publish(health, "people", 46, [])) == "4 []" and space_taken().0 == 125
+    expect conflict(erase(embassy, 7, "people")) == "wrong_status"
+    expect mark(coordinator(), 7, "cancel") == 204 and space_taken().0 == 80
+    expect lands.get("/bundles/lands/titles").text_at("place") == "at_home"
+    expect recovery_list("is_recoverable") == "true true"
+
+    _ = coordinator().delete("/services/land")
+    expect conflict(lands.delete("/bundles/lands/titles")) == "in_use"
+    expect erase(embassy, 6, "lands/titles").status() == 204
+    expect lands.delete("/bundles/lands/titles").status() == 204
+    expect erase(embassy, 6, "lands/titles").status() == 204
+
+    expect erase(embassy, 3, "people").status() == 204
+    expect restoring("registry") == "false false: " and space_taken().0 == 30
+    expect lines(health.get("/stranded"), "stranded", "name is_usable")
+      == ["health/births false", "health/deaths false"]
+  })
+}
+
 test "a bundle's old copies are listed by edition, and a later old one makes them spare" {
   with_server(() => {
     (health, embassy) = deposit_registry()
@@ -1100,6 +1201,7 @@ const writes: List<(Str, Str, Str, Str)> = [
   ("coordinator", "POST", "/batches", `{"target_bytes":1}`),
   ("coordinator", "POST", "/batches/1/cancel", ""),
   ("custodian", "POST", "/batches/2/confirm", ""),
+  ("custodian", "POST", "/batches/2/erase", `{"name":"health/deaths"}`),
   ("custodian", "POST", "/batches/2/remove", ""),
 ]
 
@@ -1206,14 +1308,21 @@ fn set_up_ministry(name: Str) -> Customer {
   _ = set_capacity(10)
   _ = issue(1)
   _ = ministry.get("/batches?after={ministry.get("/batches?limit=1").text_at("next")}")
+
+  embassy = add_account("{name}-embassy", "custodian")
+  batch = ministry.get("/bundles/{name}/one").int_at("batch_id")
+  _ = mark(embassy, batch, "confirm")
+  _ = publish(ministry, "{name}/one", 1, [])
+  _ = erase(embassy, batch, "{name}/one")
   Customer {
     people: [copy ministry],
-    staff: [coordinator(), add_account("{name}-embassy", "custodian")],
+    staff: [coordinator(), embassy],
     staff_only: ["/accounts/*", "/services/:name", "/ranking", "/capacity", "POST /batches/*"],
     never_changes: [
       ([copy ministry], "select * from bundle where ministry <> {name}"),
       ([copy ministry], "select * from service"),
       ([copy ministry], "select * from batch"),
+      ([copy ministry], "select * from erasure"),
       ([copy ministry], "select * from embassy"),
       ([copy ministry], "select name, role, token_hash::text, issued_by from account"),
     ],

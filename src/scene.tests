@@ -82,3 +82,7 @@ pub fn manifest(batch: Int) -> Text {
 pub fn mark(client: TestClient, batch: Int, action: Str) -> Int {
   client.post("/batches/{batch}/{action}", "").status()
 }
+
+pub fn erase(client: TestClient, batch: Int, name: Str) -> Reply {
+  client.post("/batches/{batch}/erase", json.object().put("name", full_names([name])[0]).finish())
+}
