@@ -1132,6 +1132,8 @@ fn compare_with_model(steps: [Step]) {
       plain.take_step(step)
       plain.compare()
     }
+
+    plain.compare_manifests()
   })
 }
 
@@ -1184,6 +1186,29 @@ test "the model agrees when references are added to bundles abroad and back at h
     :add_references(:f, [:e]),
     :resize(9),
     :send(0),
+  ])
+}
+
+test "the model agrees when editions pile up, are corrected, lost and erased" {
+  compare_with_model([
+    :mark(1, :confirm),
+    :refresh(:c),
+    :refresh(:b),
+    :publish(:c, 1, [:a]),
+    :put_bundle(:f, 1, []),
+    :add_references(:e, [:f]),
+    :refresh(:f),
+    :refresh(:d),
+    :erase_old(1),
+    :mark(0, :remove),
+    :delete_bundle(:a),
+    :publish(:c, 0, []),
+    :send(0),
+    :erase(0, :a),
+    :erase_old(0),
+    :delete_bundle(:a),
+    :put_bundle(:a, 2, [:b]),
+    :refresh(:c),
   ])
 }
 

@@ -2,10 +2,12 @@
 import json
 import server/scenarios { Reply, TestClient }
 import ./catalog { NamedBundle, NamedService, Place }
+import ./copies { BundleCopy }
 import ./scene {
-  add_account, column, coordinator, issue, lines, mark, put_service, rank, register, set_capacity,
+  add_account, column, coordinator, erase, issue, lines, mark, publish, put_service, rank, register,
+  set_capacity,
 }
-import ./worlds { Letter, Letters, Small, closure }
+import ./worlds { Letter, Letters, Small, closure, has_all_it_needs, usable_among }
 
 pub type Pick = Int where 0 <= it <= 3
 pub type ServiceName = tax | births | land
@@ -21,6 +23,10 @@ pub type Step =
   | resize(Small)
   | send(Small)
   | mark(Pick, Action)
+  | publish(Letter, Small, Letters)
+  | refresh(Letter)
+  | erase(Pick, Letter)
+  | erase_old(Pick)
 
 pub type Steps = List<Step> where it.size <= 14
 
@@ -40,7 +46,15 @@ fn full_names(letters: Letters) -> List<Str> {
 
 type Status = in_transit | confirmed | canceled | removed
 
-data Batch { service: Text, names: List<Text>, bytes: Int, status: Status }
+data Line { name: Text, edition: Int, bytes: Int, is_erased: Bool = false }
+
+data Batch {
+  service: Text,
+  manifest: List<Line>,
+  names: List<Text>,  // those that have had no new edition since
+  bytes: Int,
+  status: Status,
+}
 
 // A service's turn at the space.
 data Turn { service: Text, outcome: Text, needed: List<Text>, added: List<Text>, free_bytes: Int }
@@ -53,6 +67,7 @@ pub type Model {
   bundles: List<NamedBundle> = [],    // in order of name
   services: List<NamedService> = [],  // in order of rank
   batches: List<Batch> = [],
+  old_copies: List<BundleCopy> = [],  // in order of name and edition
 }
 
 // It begins with batches under way, a circle across both ministries and a service that has no room,
@@ -102,6 +117,47 @@ fn Model.size_of(self, names: [Text]) -> Int {
   @bundles.filter(each => names.has(each.name)).sum(each => each.bytes)
 }
 
+fn Model.old_bytes(self) -> Int { @old_copies.sum(each => Int(each.bytes)) }
+
+fn Model.edition_of(self, name: Str) -> Int {
+  @bundles.first_where(each => each.name == name)?.edition else 1
+}
+
+fn Model.current_copy(self, bundle: NamedBundle) -> BundleCopy? {
+  at = try @batch_of(bundle.name)
+  made = worlds.copy_of(bundle.name, bundle.edition, bundle.refers_to.map(to => to[..]), at + 1)
+  BundleCopy { ..made, bytes: bundle.bytes, place: @place(bundle.name) }
+}
+
+fn Model.usable(self) -> List<BundleCopy> {
+  usable_among(@old_copies + @bundles.filter_map(each => @current_copy(each)))
+}
+
+fn Model.is_spare(self, one: BundleCopy) -> Bool {
+  @usable().any(each => each.name == one.name and each.edition > one.edition)
+}
+
+fn Model.recoverable(self) -> Set<Text> {
+  names = @usable().map(each => copy each.name)
+  Set.of(
+    @services.filter(each => each.needs.all(need => names.has(need))).map(each => copy each.name)
+  )
+}
+
+fn Model.restore_from(self, service: NamedService) -> List<BundleCopy> {
+  if not @recoverable().has(service.name) { return [] }
+  var found = List<BundleCopy>(), wanted = copy service.needs
+  while wanted.pop() is some(name) {
+    if found.any(each => each.name == name) { continue }
+    editions = @usable().filter(each => each.name == name)
+    newest = editions.max_by(each => each.edition) else panic("a usable copy lacks something")
+    wanted.extend(newest.refers_to)
+    found.push(newest)
+  }
+
+  found.sorted_by(each => each.name[..])
+}
+
 fn circle_of(bundles: [NamedBundle], name: Text) -> List<Text> {
   closure(bundles, [copy name]).filter(other => closure(bundles, [copy other]).has(name))
 }
@@ -112,7 +168,7 @@ fn Model.plan(self) -> (List<Turn>, List<Text>) {
   for each in @services {
     needed = closure(@bundles, each.needs)
     added = needed.filter(name => not kept.has(name))
-    free_bytes = @capacity - @size_of(kept)
+    free_bytes = @capacity - @old_bytes() - @size_of(kept)
     outcome = if needed.any(name => @place(name) is :unregistered) {
       "incomplete"
     } else if @size_of(added) > free_bytes {
@@ -131,6 +187,7 @@ fn Model.plan(self) -> (List<Turn>, List<Text>) {
 // ## Steps
 
 pub fn Model.take_step(edit self, step: Step) {
+  was_recoverable = @recoverable()
   match step {
     :put_bundle(letter, bytes, letters) =>
       @put_bundle(full_name(letter), bytes, full_names(letters))
@@ -142,6 +199,14 @@ pub fn Model.take_step(edit self, step: Step) {
     :resize(third) => @resize(third * 3)
     :send(target) => @send(target + 1)
     :mark(back, action) => @mark(max(@batches.size - back, 1), action)
+    :publish(letter, bytes, letters) => @publish(full_name(letter), bytes, full_names(letters))
+    :refresh(letter) => @refresh(full_name(letter))
+    :erase(back, letter) => @erase(max(@batches.size - back, 1), full_name(letter))
+    :erase_old(at) => if copy @old_copies.get(at) is some(each) { @erase(each.batch_id, each.name) }
+  }
+
+  if step is :publish(_, _, _) | :refresh(_) | :mark(_, :confirm) {
+    expect @recoverable().has_all(was_recoverable)
   }
 }
 
@@ -175,7 +240,7 @@ fn Model.refusal(self, new: NamedBundle, after: [NamedBundle]) -> (Text, Text)? 
 }
 
 fn Model.put_bundle(edit self, name: Str, bytes: catalog.BundleBytes, refers_to: [Str]) {
-  new = worlds.bundle(name, bytes, refers_to)
+  new = NamedBundle { ..worlds.bundle(name, bytes, refers_to), edition: @edition_of(name) }
   after = (@bundles.filter(each => each.name != name) + [new]).sorted_by(each => each.name[..])
   reply = register(@owner_of(name), name, bytes, refers_to)
   if @refusal(new, after) is some((code, ending)) {
@@ -193,9 +258,51 @@ fn Model.add_references(edit self, name: Str, added: [Str]) {
   @put_bundle(name, was.bytes, was.refers_to.map(to => to[..]) + added)
 }
 
+fn Model.publish(edit self, name: Str, bytes: catalog.BundleBytes, refers_to: [Str]) {
+  reply = publish(@owner_of(name), name, bytes, refers_to)
+  if @place(name) is :unregistered {
+    expect reply.status() == 404
+    return
+  }
+
+  new = NamedBundle { ..worlds.bundle(name, bytes, refers_to), edition: @edition_of(name) }
+  var after = @bundles.map(each => if each.name == name { copy new } else { copy each })
+  if closure(after, new.refers_to).first_where(to => @place(to) is :unregistered) is some(first) {
+    expect reply.status() == 409 and reply.text_at("code") == "unregistered"
+    expect reply.text_at("error").ends_with(": {first}.")
+    return
+  }
+
+  renewed = circle_of(after, new.name).filter(other => other != name and @sent().has(other))
+  for at, was in copy @bundles {
+    if was.name != name and not renewed.has(was.name) { continue }
+    after[at].edition += 1
+    if @current_copy(was) is some(sent) {
+      @old_copies.push(BundleCopy { ..sent, serves_until: @batches.size })
+      @batches[sent.batch_id - 1].names.retain(other => other != sent.name)
+    }
+  }
+
+  @old_copies.sort_by(each => (each.name[..], each.edition))
+  @bundles = after
+  expect reply.status() == 201 and reply.int_at("edition") == @edition_of(name)
+  expect reply.json_at("renewed") == json.encode(renewed)
+}
+
+// Few random steps would get a new edition abroad.
+fn Model.refresh(edit self, name: Str) {
+  was = copy (@bundles.first_where(each => each.name == name) else return)
+  @publish(name, was.bytes, was.refers_to.map(to => to[..]))
+  @resize(@capacity + 5)
+  earlier = @batches.size
+  @send(3)
+  for at in earlier..@batches.size { @mark(at + 1, :confirm) }
+}
+
 fn Model.delete_bundle(edit self, name: Str) {
   is_known = @place(name) is not :unregistered
   is_refused = closure(@bundles, @sent()).has(name)
+    or @old_copies.any(each => each.name == name or each.refers_to.has(name))
   status = @owner_of(name).delete("/bundles/{name}").status()
   expect status == if is_refused { 409 } else if is_known { 204 } else { 404 }
   if not is_refused { @bundles.retain(each => each.name != name) }
@@ -230,7 +337,7 @@ fn Model.move_service(edit self, name: Str, to: Pick) {
 }
 
 fn Model.resize(edit self, bytes: Int) {
-  fits = @size_of(@sent()) <= bytes
+  fits = @old_bytes() + @size_of(@sent()) <= bytes
   expect set_capacity(bytes).status() == if fits { 204 } else { 409 }
   if fits { @capacity = bytes }
 }
@@ -255,6 +362,11 @@ fn Model.send(edit self, target_bytes: Int) {
     ranks.push(turn)
     @batches.push(Batch {
       service: turns[turn].service,
+      manifest: names.map(name => Line {
+        name,
+        edition: @edition_of(name),
+        bytes: @size_of([copy name]),
+      }),
       names: copy names,
       bytes,
       status: :in_transit,
@@ -277,7 +389,34 @@ fn Model.mark(edit self, id: Int, action: Action) {
   client = if action is :cancel { coordinator() } else { copy @embassy }
   next = status_after(@batches[id - 1].status, action)
   expect mark(client, id, action.name) == if next is none { 409 } else { 204 }
-  if next is some(status) { @batches[id - 1].status = status }
+  status = next else return
+  @batches[id - 1].status = status
+  @old_copies.retain(each => each.batch_id != id or status is :confirmed)
+  for edit each in @old_copies {
+    if each.batch_id == id { each.place = :confirmed }
+  }
+}
+
+fn Model.erase(edit self, id: Int, name: Str) {
+  reply = erase(@embassy, id, name)
+  batch = @batches[id - 1]
+  line = batch.manifest.find_where(each => each.name == name) else {
+    expect reply.status() == 404
+    return
+  }
+
+  if batch.status is not :confirmed or batch.names.has(name) {
+    code = if batch.status is :confirmed { "not_old" } else { "wrong_status" }
+    expect reply.status() == 409 and reply.text_at("code") == code
+    return
+  }
+
+  expect reply.status() == 204
+  @batches[id - 1].manifest[line].is_erased = true
+  at = @old_copies.find_where(each => each.batch_id == id and each.name == name) else return
+  (was_spare, was_recoverable) = (@is_spare(@old_copies[at]), @recoverable())
+  _ = @old_copies.remove(at)
+  if was_spare { expect @recoverable() == was_recoverable }
 }
 
 // ## Comparing
@@ -303,6 +442,7 @@ fn Model.compare_lists(self) {
   expect lines(listed, "items", "name bytes place")
     == @describe(@bundles.map(each => copy each.name))
   for at, each in @bundles {
+    expect listed.int_at("items.{at}.edition") == each.edition
     expect listed.json_at("items.{at}.refers_to")
       == json.encode(Set.of(each.refers_to).keys().sorted())
   }
@@ -311,13 +451,25 @@ fn Model.compare_lists(self) {
     == List.filled_by(@services.size, at => "{at + 1} {@services[at].name}")
   expect lines(@lands.get("/batches"), "items", "service status bytes")
     == @batches.map(batch => "{batch.service} {batch.status} {batch.bytes}")
+  expect lines(@lands.get("/old-copies"), "copies", "name edition bytes batch_id is_spare")
+    == @old_copies.map(
+      each => "{each.name} {each.edition} {each.bytes} {each.batch_id} {@is_spare(each)}"
+    )
+}
+
+pub fn Model.compare_manifests(self) {
+  for at, batch in @batches {
+    expect lines(@lands.get("/batches/{at + 1}"), "bundles", "name edition bytes is_erased")
+      == batch.manifest.map(line => "{line.name} {line.edition} {line.bytes} {line.is_erased}")
+  }
 }
 
 fn Model.compare_plan(self) {
   (turns, selected) = @plan()
   plan = @health.get("/plan")
   expect lines(plan, "bundles", "name bytes place") == @describe(selected)
-  expect plan.int_at("selected_bytes") == @size_of(selected) <= @capacity
+  expect plan.int_at("selected_bytes") == @old_bytes() + @size_of(selected) <= @capacity
+  expect plan.int_at("old_bytes") == @old_bytes()
   expect plan.int_at("capacity_bytes") == @capacity
   expect lines(plan, "services", "service outcome needed_bytes added_bytes free_bytes")
     == turns.map(turn => {
@@ -331,15 +483,23 @@ fn Model.compare_recovery(self) {
   for each in @services {
     needed = closure(@bundles, each.needs)
     lacking = needed.count(name => @place(name) is not :confirmed)
-    standings.push("{each.name} {lacking == 0} {needed.size - lacking} {lacking}")
+    is_recoverable = @recoverable().has(each.name)
+    standings.push("{each.name} {is_recoverable} {lacking == 0} {needed.size - lacking} {lacking}")
 
     detail = @embassy.get("/recovery/{each.name}")
-    expect detail.text_at("is_recoverable") == "{lacking == 0}"
+    expect detail.text_at("is_recoverable") == "{is_recoverable}"
+    expect detail.text_at("is_current") == "{lacking == 0}"
     expect lines(detail, "bundles", "name bytes place").sorted() == @describe(needed)
+
+    sources = @restore_from(each)
+    expect sources.all(source => has_all_it_needs(source, sources))
+    expect lines(detail, "restore_from", "name edition batch_id")
+      == sources.map(source => "{source.name} {source.edition} {source.batch_id}")
   }
 
   report = @embassy.get("/recovery")
-  expect lines(report, "services", "service is_recoverable confirmed lacking") == standings
+  expect lines(report, "services", "service is_recoverable is_current confirmed lacking")
+    == standings
 }
 
 fn Model.compare_stranded(self) {
@@ -349,12 +509,13 @@ fn Model.compare_stranded(self) {
     lacks = closure(@bundles, [copy name]).filter(other => @place(other) is :at_home)
     if @batch_of(name) is some(at) and not lacks.is_empty() {
       is_planned = lacks.all(other => selected.has(other))
-      stranded.push("{name} {@size_of([copy name])} {at + 1} {is_planned}")
+      is_usable = @usable().any(each => each.name == name and each.edition == @edition_of(name))
+      stranded.push("{name} {@size_of([copy name])} {at + 1} {is_planned} {is_usable}")
     }
   }
 
   report = @lands.get("/stranded")
-  expect lines(report, "stranded", "name bytes batch_id is_planned") == stranded
+  expect lines(report, "stranded", "name bytes batch_id is_planned is_usable") == stranded
   expect lines(report, "missing", "name bytes is_planned")
     == closure(@bundles, @sent())
       .filter(name => @place(name) is :at_home)
