@@ -247,17 +247,10 @@ OldCopies is tables.Shared { name = "old_copy" }
 
 pub fn old_copies() -> sql.Rows<OldCopies> { OldCopies.rows().read_only() }
 
-// Gives these bundles a new edition at home, and leaves an old copy of each that was sent. This is
-// the only way for a ministry to change another's bundles, and it keeps their sizes and references.
-pub fn supersede(_: Ministry, edit tx: Tx, names: [Text]) {
-  tx.execute("""
-    insert into {OldCopies.rows()} (name, edition, bytes, refers_to, batch_id, serves_until)
-    select name, edition, bytes, refers_to, batch_id, (select max(batch.id) from {batches()})
-    from {bundles()} where name = any({names}) and batch_id is not null
-    """)
-  tx.execute(
-    "update {Bundles.rows()} set edition = edition + 1, batch_id = null where name = any({names})"
-  )
+// Gives these bundles a new edition at home, and the database keeps an old copy of each that was
+// sent. This is the only way for a ministry to change another's bundles.
+pub fn supersede(_: Ministry, names: [Text]) -> sql.Statement {
+  "update {Bundles.rows()} set edition = edition + 1, batch_id = null where name = any({names})"
 }
 
 // The lines of manifests whose copies have been erased.

@@ -24,7 +24,7 @@ type Index = Map<Text, List<Size>>
 // Copies in a circle may serve each other, so this begins with all that are confirmed, and rules
 // out each that lacks something. Its lists are sorted and only shrink, so a bundle with many
 // editions and many referrers costs their sum, and not their product.
-pub fn usable(copies: [BundleCopy]) -> List<BundleCopy> {
+pub fn usable(take copies: List<BundleCopy>) -> List<BundleCopy> {
   claim every one: BundleCopy { result.has(one) == is_usable(copies, one) }
 
   var is_left = copies.map(each => each.place is :confirmed)
@@ -43,14 +43,14 @@ pub fn usable(copies: [BundleCopy]) -> List<BundleCopy> {
   picked(copies, is_left)
 }
 
-fn picked(copies: [BundleCopy], set: [Bool]) -> List<BundleCopy> {
+fn picked(take copies: List<BundleCopy>, set: [Bool]) -> List<BundleCopy> {
   proved require set.size >= copies.size
   claim every one: BundleCopy {
     result.has(one) == any at, each in copies { set[at] and each == one }
   }
 
   var found = List<BundleCopy>()
-  for at, each in copies {
+  for at, each in take copies {
     if set[at] { found.push(each) }
   }
 
@@ -123,7 +123,7 @@ pub fn newest_editions(copies: [BundleCopy]) -> Map<Text, Int> {
 
 // The newest usable copy of each need, and likewise of what those refer to, at any depth. It's none
 // if a need has no usable copy.
-pub fn to_restore(copies: [BundleCopy], service: NamedService) -> List<BundleCopy>? {
+pub fn to_restore(take copies: List<BundleCopy>, service: NamedService) -> List<BundleCopy>? {
   claim (result is not none) == is_recoverable(copies, service.needs)
   claim if result is some(found) {
     every one: BundleCopy {
@@ -138,7 +138,7 @@ pub fn to_restore(copies: [BundleCopy], service: NamedService) -> List<BundleCop
   picked(newest, stock.gather(needs))
 }
 
-pub fn newest_usable(copies: [BundleCopy]) -> List<BundleCopy> {
+pub fn newest_usable(take copies: List<BundleCopy>) -> List<BundleCopy> {
   claim every one: BundleCopy {
     result.has(one) == (is_usable(copies, one) and not is_spare(copies, one))
   }

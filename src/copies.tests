@@ -39,3 +39,15 @@ test "a service is restored by the references of the copies that it's restored f
   expect to_restore(copies, service("s", ["a"])) == [copies[1], copies[3]]
   expect to_restore(copies, service("s", ["a", "lost"])) is none
 }
+
+test "a loss passes through every edition of a bundle, and all that each one serves" {
+  count = 5_000
+  var copies = List<BundleCopy>()
+  for n in 1..=count {
+    copies.push(copy_of("register", n, ["{n + 1}"], n, serves_until: n))
+    copies.push(copy_of("{n}", 1, ["register"], n))
+  }
+
+  expect usable(copies).is_empty()
+  expect usable(copies + [copy_of("{count + 1}", 1, [], 1)]).size == 2 * count + 1
+}

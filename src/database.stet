@@ -208,41 +208,39 @@ pub Migrations is db.Schema {
             references cargo (name, batch_id, bytes, edition))
         """,
     ),
-    db_rules.on_update(
+
+    // The database makes each old copy itself, so it's just what was sent. A rule that compared the
+    // two would slow issuing, which pays for every rule with a subquery on a bundle or a batch.
+    db.step(
       "new_edition_leaves_an_old_copy",
-      "bundle",
       """
-        new.edition = old.edition or (
-          new.edition = old.edition + 1 and new.batch_id is null
-          and (old.batch_id is null or (
-            select old_copy.batch_id = old.batch_id and old_copy.refers_to = old.refers_to
-            from old_copy where old_copy.name = old.name and old_copy.edition = old.edition)))
+        create function leave_old_copy() returns trigger language plpgsql as $$ begin
+          insert into old_copy (name, edition, bytes, refers_to, batch_id, serves_until) values (
+            old.name, old.edition, old.bytes, old.refers_to, old.batch_id, (select max(id) from batch));
+          return null;
+        end $$;
+        create trigger leave_old_copy after update of edition on bundle for each row
+          when (new.edition <> old.edition and old.batch_id is not null)
+          execute function leave_old_copy()
         """,
     ),
-    db_rules.on_insert(
-      "old_copy_serves_what_was_issued",
-      "old_copy",
-      "new.serves_until = (select max(id) from batch)",
+    db_rules.on_update(
+      "new_edition_starts_at_home",
+      "bundle",
+      "new.edition = old.edition or (new.edition = old.edition + 1 and new.batch_id is null)",
     ),
     db_rules.on_update("old_copy_is_fixed", "old_copy", "false"),
     db_rules.on_delete(
-      "old_copy_stays",
+      "old_copy_is_not_replaced",
       "old_copy",
-      """
-        (select status in ('canceled', 'removed') from batch where id = old.batch_id)
-        or exists (select 1 from erasure where batch_id = old.batch_id and name = old.name)
-        """,
-    ),
-    db_rules.on_insert(
-      "erasure_is_from_a_confirmed_batch",
-      "erasure",
-      "(select status = 'confirmed' from batch where id = new.batch_id)",
+      "not exists (select 1 from old_copy where name = old.name and edition = old.edition)",
     ),
     db_rules.on_update("erasure_is_fixed", "erasure", "false"),
     db_rules.on_delete("erasure_is_kept", "erasure", "false"),
 
     // These four replace the rules that are dropped below, to allow for editions and erasures.
-    // Until a batch ends, each line of its cargo is a current edition, an old copy or erased.
+    // Until a batch ends, each line of its cargo is a current edition, an old copy or erased. An
+    // erasure in transit makes the last count null, which breaks the rule.
     db_rules.always(
       "batch_holds_its_copies",
       "batch",
@@ -250,12 +248,16 @@ pub Migrations is db.Schema {
         (select sum(cargo.bytes) = batch.bytes
            and (select count(*) from bundle where bundle.batch_id = batch.id)
              + (select count(*) from old_copy where old_copy.batch_id = batch.id)
-             = case when batch.status in ('in_transit', 'confirmed')
-                 then count(*) - (select count(*) from erasure where erasure.batch_id = batch.id)
-                 else 0 end
+             = case when batch.status in ('in_transit', 'confirmed') then count(*) - (
+                 select count(*) from erasure where erasure.batch_id = batch.id
+                 having count(*) = 0 or batch.status = 'confirmed')
+               else 0 end
          from cargo where cargo.batch_id = batch.id)
         """,
     ),
+
+    // Without the `+ 0`, the join ties this to each batch, and it's checked once for every one
+    // that's issued.
     db_rules.always(
       "embassy_has_room_for_its_copies",
       "embassy",
@@ -264,7 +266,7 @@ pub Migrations is db.Schema {
           select coalesce(sum(bytes), 0) from batch where status in ('in_transit', 'confirmed')
         ) - (
           select coalesce(sum(erasure.bytes), 0)
-          from erasure join batch on batch.id = erasure.batch_id where batch.status = 'confirmed')
+          from erasure join batch on batch.id = erasure.batch_id + 0 where batch.status = 'confirmed')
         """,
       message: "More than that is in transit or abroad. Cancel or remove batches first.",
     ),

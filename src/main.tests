@@ -694,11 +694,13 @@ test "the database lets nothing join or leave a batch that's under way or abroad
   })
 }
 
-// Makes an old copy of payments, which is in batch 3, and gives the bundle this edition.
-fn try_superseding(edition: Int, refers_to: [Str], serves_until: Int) -> Text {
+// Gives payments, which is in batch 3, this edition and 9 bytes.
+fn try_superseding(edition: Int) -> Text {
   try_sql([
-    "insert into old_copy values ('health/payments', 1, 15, {refers_to}::text[], 3, {serves_until})",
-    "update bundle set edition = {edition}, batch_id = null, bytes = 9 where name = 'health/payments'",
+    """
+      update bundle set edition = {edition}, batch_id = null, bytes = 9, refers_to = array[]::text[]
+      where name = 'health/payments'
+      """,
   ])
 }
 
@@ -707,26 +709,22 @@ test "the database has a new edition leave the sent one in its batch, unchanged"
     (_, embassy) = send_sample()
     if each(false, true) { _ = mark(embassy, 3, "confirm") }
     expect try_sql(["update bundle set edition = 2"]).contains("bundle_batch_id_fkey")
-    expect try_sql(["update bundle set edition = 2, batch_id = null"])
-      == "new_edition_leaves_an_old_copy"
     expect try_sql([
       "insert into old_copy select name, 1, bytes, refers_to, batch_id, 3 from bundle",
     ]) == "batch_holds_its_copies"
 
-    expect try_superseding(1, ["health/people"], 3) == "sent_edition_only_gains_references"
-    expect try_superseding(3, ["health/people"], 3) == "new_edition_leaves_an_old_copy"
-    expect try_superseding(2, [], 3) == "new_edition_leaves_an_old_copy"
-    for wrong in [2, 4] {
-      expect try_superseding(2, ["health/people"], wrong) == "old_copy_serves_what_was_issued"
-    }
+    expect try_superseding(1) == "batch_holds_its_copies"
+    expect try_superseding(3) == "new_edition_starts_at_home"
+    expect try_superseding(2) == "saved" and try_superseding(1) == "new_edition_starts_at_home"
+    expect test_db.rows("select old_copy::text from old_copy")
+      == [[`(health/payments,1,15,{health/people},3,3)`]]
 
-    expect try_superseding(2, ["health/people"], 3) == "saved"
     expect try_sql(["update old_copy set refers_to = refers_to || name"]) == "old_copy_is_fixed"
-    expect try_sql(["delete from old_copy"]) == "old_copy_stays"
+    expect try_sql(["delete from old_copy"]) == "batch_holds_its_copies"
     expect try_sql([
       "delete from old_copy",
       "insert into old_copy values ('health/payments', 1, 15, array[]::text[], 3, 3)",
-    ]) == "old_copy_stays"
+    ]) == "old_copy_is_not_replaced"
     expect try_sql(["delete from bundle where edition = 2"]).contains("old_copy_name_fkey")
     expect set_capacity(84).status() == 409
   })
@@ -743,8 +741,8 @@ test "the database frees a copy's space only once it's old, confirmed and erased
     expect try_sql(["insert into erasure values (1, 'health/people', 1, 40)"])
       == "batch_holds_its_copies"
 
-    _ = try_superseding(2, ["health/people"], 3)
-    expect try_sql(erase) == "erasure_is_from_a_confirmed_batch"
+    _ = try_superseding(2)
+    expect try_sql(erase) == "batch_holds_its_copies"
     expect try_status(3, "canceled") == "batch_holds_its_copies"
 
     _ = mark(embassy, 3, "confirm")
@@ -875,7 +873,7 @@ fn space_taken() -> (Int, Int) {
 test "an old copy keeps its space, its bundle and what it refers to, until its batch ends" {
   with_server(() => {
     (health, _) = send_sample()
-    _ = try_superseding(2, ["health/people"], 3)
+    _ = try_superseding(2)
     expect space_taken() == (15, 85) and planned("outcome") == "selected no_room"
     _ = set_capacity(94)
     expect space_taken() == (15, 94) and planned("free_bytes") == "9 9"

@@ -11,9 +11,10 @@ start_server() {
 }
 
 # call TOKEN METHOD PATH [BODY] prints the reply, and leaves its status and time in the file last.
+# If $key is set, it's sent as the Idempotency-Key.
 call() {
   curl -sS -m 60 -X "$2" "$URL$3" -H "Authorization: Bearer $1" ${4:+--json "$4"} \
-    -w '%{stderr}%{http_code} %{time_total}s\n' 2> last
+    ${key:+-H "Idempotency-Key: $key"} -w '%{stderr}%{http_code} %{time_total}s\n' 2> last
   echo "$2 $3 $(cat last)" >&2
 }
 
