@@ -30,17 +30,49 @@ pub fn usable(take copies: List<BundleCopy>) -> List<BundleCopy> {
   var is_left = copies.map(each => each.place is :confirmed)
   var editions = index_editions(copies), referrers = index_referrers(copies)
   var unchecked = referrers.keys()
+  proof usable_ones_are_served(copies)
   while unchecked.pop() is some(name) {
-    last_served = last_served_by(copies, is_left, edit editions.get_or_insert(name, []))
-    for at in take_unserved(copies, last_served, edit referrers.get_or_insert(name, [])) {
-      if is_left[at] {
-        is_left[at] = false
-        unchecked.push(copies[at].name)
+    // No usable copy is ruled out, and once nothing is left to check, the rest stand alone.
+    invariant keeps_the_usable(copies, is_left) and is_checking(copies, is_left, unchecked)
+    invariant has_editions(copies, is_left, editions) and has_referrers(copies, is_left, referrers)
+
+    last_served = last_served_by(copies, is_left, edit editions, name)
+    unserved = take_unserved(copies, last_served, edit referrers, name)
+    prove every at in unserved { not is_served(copies, is_left, copies[at], name) }
+    prove every at in unserved { not is_usable(copies, copies[at]) }
+    prove every at, each in copies {
+      if is_left[at] and not unserved.has(at) and each.refers_to.has(name) {
+        is_served(copies, is_left, each, name)
       }
     }
+
+    rule_out(copies, unserved, edit is_left, edit unchecked)
   }
 
-  picked(copies, is_left)
+  found = picked(copies, is_left)
+  proof finds_the_usable(old copies, is_left, found)
+  found
+}
+
+fn rule_out(
+  copies: [BundleCopy],
+  unserved: [Size],
+  edit is_left: List<Bool>,
+  edit unchecked: List<Text>,
+) {
+  proved require is_left.size == copies.size and catalog.are_below(unserved, copies.size)
+  claim is_left.size == copies.size and every name in old unchecked { unchecked.has(name) }
+  claim every at, each in copies {
+    is_left[at] == ((old is_left)[at] and not unserved.has(at))
+      and if is_left[at] != (old is_left)[at] { unchecked.has(each.name) }
+  }
+
+  for at in unserved {
+    if is_left[at] {
+      is_left[at] = false
+      unchecked.push(copies[at].name)
+    }
+  }
 }
 
 fn picked(take copies: List<BundleCopy>, set: [Bool]) -> List<BundleCopy> {
@@ -59,25 +91,111 @@ fn picked(take copies: List<BundleCopy>, set: [Bool]) -> List<BundleCopy> {
 
 // Each bundle's copies, with the one that serves the most last.
 fn index_editions(copies: [BundleCopy]) -> Index {
+  claim lists_editions(copies, result)
+  claim every at, each in copies { is_under(result, each.name, at) }
+
   var index = Index()
-  for at, each in copies { index.get_or_insert(each.name, []).push(at) }
-  for _, edit positions in index { positions.sort_by_int(at => copies[at].last_served()) }
+  for at, each in copies {
+    invariant every name: Text {
+      every other: Size {
+        is_under(index, name, other) == (other < at and copies[other].name == name)
+      }
+    }
+
+    add_under(edit index, each.name, at)
+  }
+
+  sort_each(edit index, copies.map(each => each.last_served()))
+  prove every name, positions in index {
+    every at in positions { is_under(index, name, at) }
+  }
+
   index
 }
 
 // The copies that refer to each bundle, with the latest batch's last.
 fn index_referrers(copies: [BundleCopy]) -> Index {
-  var index = Index()
-  for at, each in copies {
-    for to in each.refers_to { index.get_or_insert(to, []).push(at) }
+  claim lists_referrers(copies, result)
+  claim every at, each in copies {
+    every to in each.refers_to { is_under(result, to, at) }
   }
 
-  for _, edit positions in index { positions.sort_by_int(at => copies[at].batch_id) }
+  var index = Index()
+  for at, each in copies {
+    invariant every name: Text {
+      every other: Size {
+        is_under(index, name, other) == (other < at and copies[other].refers_to.has(name))
+      }
+    }
+
+    for done, to in each.refers_to {
+      invariant every name: Text {
+        every other: Size {
+          is_under(index, name, other)
+            == ((other < at and copies[other].refers_to.has(name))
+              or (other == at and each.refers_to[..done].has(name)))
+        }
+      }
+
+      add_under(edit index, to, at)
+    }
+  }
+
+  sort_each(edit index, copies.map(each => each.batch_id))
+  prove every name, positions in index {
+    every at in positions { is_under(index, name, at) }
+  }
+
   index
 }
 
+fn add_under(edit index: Index, name: Text, at: Size) {
+  claim every key: Text {
+    every other: Size {
+      is_under(index, key, other)
+        == (is_under(old index, key, other) or (key == name and other == at))
+    }
+  }
+
+  index.get_or_insert(name, []).push(at)
+}
+
+fn sort_each(edit index: Index, keys: [Int]) {
+  proved require every name: Text {
+    every at: Size {
+      if is_under(index, name, at) { at < keys.size }
+    }
+  }
+
+  claim has_the_same(index, old index)
+  claim every _, positions in index { is_sorted_by(positions, keys) }
+
+  names = index.keys()
+  for done, name in names {
+    invariant has_the_same(index, old index)
+    invariant every other, positions in index {
+      names[done..].has(other) or is_sorted_by(positions, keys)
+    }
+
+    index[name].sort_by_int(at => keys[at])
+  }
+}
+
 // The last batch that a bundle's remaining copies serve, or none if it has none left.
-fn last_served_by(copies: [BundleCopy], is_left: [Bool], edit editions: List<Size>) -> Int? {
+fn last_served_by(copies: [BundleCopy], is_left: [Bool], edit index: Index, name: Text) -> Int? {
+  proved require has_editions(copies, is_left, index)
+  claim has_editions(copies, is_left, index)
+  claim every at, each in copies {
+    if is_left[at] and each.name == name { result is some(last) and each.last_served() <= last }
+  }
+
+  claim if result is some(last) {
+    any at, each in copies {
+      is_left[at] and each.name == name and each.last_served() == last
+    }
+  }
+
+  edit editions = index.get(name) else return none
   while editions.last() is some(at) {
     if is_left[at] { return copies[at].last_served() }
     _ = editions.pop()
@@ -86,13 +204,34 @@ fn last_served_by(copies: [BundleCopy], is_left: [Bool], edit editions: List<Siz
   none
 }
 
+// Removes and returns the copies that refer to a bundle from a batch after `last_served`.
 fn take_unserved(
   copies: [BundleCopy],
   last_served: Int?,
-  edit referrers: List<Size>,
+  edit index: Index,
+  name: Text,
 ) -> List<Size> {
+  proved require lists_referrers(copies, index)
+  claim lists_referrers(copies, index)
+  claim every at in result {
+    at < copies.size and copies[at].refers_to.has(name) and not is_within(copies[at], last_served)
+  }
+
+  claim every at, each in copies {
+    every to in each.refers_to {
+      if is_under(old index, to, at) and not result.has(at) {
+        is_under(index, to, at) and if to == name { is_within(each, last_served) }
+      }
+    }
+  }
+
+  edit referrers = index.get(name) else return []
   var unserved = List<Size>()
+  spec before = referrers
   while referrers.last() is some(at) {
+    invariant referrers.is_prefix_of(before)
+    invariant every was in before { referrers.has(was) or unserved.has(was) }
+
     if last_served is some(last) and copies[at].batch_id <= last { break }
     unserved.push(at)
     _ = referrers.pop()
@@ -102,7 +241,7 @@ fn take_unserved(
 }
 
 // Each bundle's highest edition among these copies.
-pub fn newest_editions(copies: [BundleCopy]) -> Map<Text, Int> {
+fn newest_editions(copies: [BundleCopy]) -> Map<Text, Int> {
   claim every each in copies {
     result.get(each.name) is some(newest) and each.edition <= newest
   }
@@ -119,6 +258,38 @@ pub fn newest_editions(copies: [BundleCopy]) -> Map<Text, Int> {
   editions
 }
 
+// The newest usable edition of each bundle that has one.
+pub fn usable_editions(take copies: List<BundleCopy>) -> Map<Text, Int> {
+  claim every name: Text { result.has(name) == has_usable(copies, name) }
+  claim every one: BundleCopy {
+    is_spare(copies, one) == (result.get(one.name) is some(newest) and newest > one.edition)
+  }
+
+  proof usable_ones_are_served(copies)
+  newest_editions(usable(copies))
+}
+
+// The bundles whose current copies are usable.
+pub fn usable_now(take copies: List<BundleCopy>) -> Set<Text> {
+  claim every name: Text { result.has(name) == is_usable_now(copies, name) }
+
+  proof usable_ones_are_served(copies)
+  current_names(usable(copies))
+}
+
+fn current_names(copies: [BundleCopy]) -> Set<Text> {
+  claim every name: Text {
+    result.has(name) == any each in copies { each.name == name and each.serves_until is none }
+  }
+
+  var names = Set<Text>()
+  for each in copies {
+    if each.serves_until is none { names.add(each.name) }
+  }
+
+  names
+}
+
 // ## Restoring a service
 
 // The newest usable copy of each need, and likewise of what those refer to, at any depth. It's none
@@ -131,11 +302,33 @@ pub fn to_restore(take copies: List<BundleCopy>, service: NamedService) -> List<
     }
   }
 
-  newest = newest_usable(copies)
-  stock = Catalog.of(newest.map(each => each.as_bundle()), [service])
+  proof usable_ones_are_served(copies)
+  needed_by(newest_usable(copies), service)
+}
+
+fn needed_by(take group: List<BundleCopy>, service: NamedService) -> List<BundleCopy>? {
+  claim (result is not none) == every need in service.needs {
+    any each in group { each.name == need }
+  }
+
+  claim if result is some(found) {
+    every one: BundleCopy { found.has(one) == is_needed(group, service.needs, one) }
+  }
+
+  bundles = group.map(each => each.as_bundle())
+  stock = Catalog.of(bundles, [service])
   needs = stock.services[0].needs
-  if needs.any(at => at >= newest.size) { return none }
-  picked(newest, stock.gather(needs))
+  prove every at, each in group { stock.bundles[at].name == each.name }
+  prove every at, need in service.needs {
+    (needs[at] < group.size) == any each in group { each.name == need }
+  }
+
+  if needs.any(at => at >= group.size) { return none }
+
+  proof by_name.needs_agree(stock, bundles, needs, service.needs)
+  is_found = stock.gather(needs)
+  prove every at, each in group { is_found[at] == is_needed(group, service.needs, each) }
+  picked(group, is_found)
 }
 
 pub fn newest_usable(take copies: List<BundleCopy>) -> List<BundleCopy> {
@@ -143,6 +336,13 @@ pub fn newest_usable(take copies: List<BundleCopy>) -> List<BundleCopy> {
     result.has(one) == (is_usable(copies, one) and not is_spare(copies, one))
   }
 
+  claim every each in copies {
+    if is_usable(copies, each) {
+      any one in result { one.name == each.name }
+    }
+  }
+
+  proof usable_ones_are_served(copies)
   var found = usable(copies)
   editions = newest_editions(found)
   found.retain(each => editions.get(each.name) == each.edition)
@@ -179,6 +379,7 @@ pub spec data Group { members: List<BundleCopy> }
 
 // A copy is usable if it's one of some that stand alone, which lets a circle serve itself.
 pub spec fn is_usable(copies: [BundleCopy], one: BundleCopy) -> Bool {
+  opaque
   any group: Group {
     group.members.has(one) and stand_alone(group.members) and are_among(group.members, copies)
   }
@@ -186,6 +387,13 @@ pub spec fn is_usable(copies: [BundleCopy], one: BundleCopy) -> Bool {
 
 pub spec fn are_among(group: [BundleCopy], copies: [BundleCopy]) -> Bool {
   every each in group { copies.has(each) }
+}
+
+// Whether a bundle's current copy is usable.
+pub spec fn is_usable_now(copies: [BundleCopy], name: Text) -> Bool {
+  any each in copies {
+    each.name == name and each.serves_until is none and is_usable(copies, each)
+  }
 }
 
 // Whether a later edition of the same bundle is usable.
@@ -201,7 +409,129 @@ pub spec fn is_needed(group: [BundleCopy], needs: [Text], one: BundleCopy) -> Bo
 }
 
 pub spec fn is_recoverable(copies: [BundleCopy], needs: [Text]) -> Bool {
-  every need in needs {
-    any each in copies { each.name == need and is_usable(copies, each) }
+  every need in needs { has_usable(copies, need) }
+}
+
+pub spec fn has_usable(copies: [BundleCopy], name: Text) -> Bool {
+  any each in copies { each.name == name and is_usable(copies, each) }
+}
+
+// The next two lemmas are all that other proofs need to know of `is_usable`.
+pub proof fn all_are_usable(copies: [BundleCopy], group: Group) {
+  require stand_alone(group.members), are_among(group.members, copies)
+  claim every each in group.members { is_usable(copies, each) }
+}
+
+pub proof fn usable_ones_are_served(copies: [BundleCopy]) {
+  claim every one: BundleCopy {
+    if is_usable(copies, one) {
+      copies.has(one) and one.place is :confirmed and every to in one.refers_to {
+        any other in copies {
+          other.name == to and serves(other, one) and is_usable(copies, other)
+        }
+      }
+    }
   }
+}
+
+// ## Proof of the search
+
+spec fn is_under(index: Index, name: Text, at: Size) -> Bool {
+  index.get(name) is some(positions) and positions.has(at)
+}
+
+spec fn has_the_same(index: Index, other: Index) -> Bool {
+  every name: Text {
+    every at: Size { is_under(index, name, at) == is_under(other, name, at) }
+  }
+}
+
+spec fn is_sorted_by(positions: [Size], keys: [Int]) -> Bool {
+  catalog.are_below(positions, keys.size) and every one in 0..positions.size {
+    every other in 0..one { keys[positions[other]] <= keys[positions[one]] }
+  }
+}
+
+spec fn is_within(one: BundleCopy, last_served: Int?) -> Bool {
+  last_served is some(last) and one.batch_id <= last
+}
+
+spec fn lists_editions(copies: [BundleCopy], index: Index) -> Bool {
+  every name, positions in index {
+    (every at in positions { at < copies.size and copies[at].name == name })
+      and every one in 0..positions.size {
+        every other in 0..one {
+          copies[positions[other]].last_served() <= copies[positions[one]].last_served()
+        }
+      }
+  }
+}
+
+spec fn lists_referrers(copies: [BundleCopy], index: Index) -> Bool {
+  every name, positions in index {
+    (every at in positions { at < copies.size and copies[at].refers_to.has(name) })
+      and every one in 0..positions.size {
+        every other in 0..one {
+          copies[positions[other]].batch_id <= copies[positions[one]].batch_id
+        }
+      }
+  }
+}
+
+spec fn has_editions(copies: [BundleCopy], is_left: [Bool], index: Index) -> Bool {
+  is_left.size == copies.size and lists_editions(copies, index) and every at, each in copies {
+    if is_left[at] { is_under(index, each.name, at) }
+  }
+}
+
+spec fn has_referrers(copies: [BundleCopy], is_left: [Bool], index: Index) -> Bool {
+  is_left.size == copies.size and lists_referrers(copies, index) and every at, each in copies {
+    every to in each.refers_to {
+      if is_left[at] { is_under(index, to, at) }
+    }
+  }
+}
+
+spec fn keeps_the_usable(copies: [BundleCopy], is_left: [Bool]) -> Bool {
+  is_left.size == copies.size and every at, each in copies {
+    if is_left[at] { each.place is :confirmed } else { not is_usable(copies, each) }
+  }
+}
+
+spec fn is_served(copies: [BundleCopy], is_left: [Bool], one: BundleCopy, to: Text) -> Bool {
+  is_left.size == copies.size
+    and any at, other in copies { is_left[at] and other.name == to and serves(other, one) }
+}
+
+// Whether each reference of a copy that's left is served, or is waiting to be checked.
+spec fn is_checking(copies: [BundleCopy], is_left: [Bool], unchecked: [Text]) -> Bool {
+  is_left.size == copies.size and every at, each in copies {
+    every to in each.refers_to {
+      if is_left[at] and not unchecked.has(to) { is_served(copies, is_left, each, to) }
+    }
+  }
+}
+
+proof fn finds_the_usable(copies: [BundleCopy], is_left: [Bool], found: [BundleCopy]) {
+  require keeps_the_usable(copies, is_left), is_checking(copies, is_left, [])
+  require every one: BundleCopy {
+    found.has(one) == any at, each in copies { is_left[at] and each == one }
+  }
+
+  claim every one: BundleCopy { found.has(one) == is_usable(copies, one) }
+
+  prove every at, each in copies {
+    if is_left[at] { found.has(each) }
+  }
+
+  prove every one in found {
+    any at, each in copies { is_left[at] and each == one }
+  }
+
+  prove every one in found {
+    every to in one.refers_to { is_served(copies, is_left, one, to) }
+  }
+
+  all_are_usable(copies, Group { members: found })
+  usable_ones_are_served(copies)
 }

@@ -27,7 +27,7 @@ fn report(now: Inventory) -> Report {
     any each in now.old_copies { shows(now.copies(), item, each) }
   }
 
-  usable = copies.newest_editions(copies.usable(now.copies()))
+  usable = copies.usable_editions(now.copies())
   var listed = now.old_copies.map(each => Item {
     name: each.name,
     edition: each.edition,
@@ -36,6 +36,7 @@ fn report(now: Inventory) -> Report {
     is_spare: usable.get(each.name) is some(newest) and newest > each.edition,
   })
 
+  prove every at, each in now.old_copies { shows(now.copies(), listed[at], each) }
   listed.sort_by(item => (item.name[..], item.edition))
   Report { copies: listed }
 }

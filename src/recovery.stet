@@ -64,7 +64,7 @@ fn report(now: Inventory) -> Report {
 
   stock = now.catalog()
   proof restores_by_name(now, stock)
-  usable = copies.newest_editions(copies.usable(now.copies()))
+  usable = copies.usable_editions(now.copies())
   var services = List<Standing>()
   for at, service in now.services {
     (confirmed, lacking) = count_needed(stock, stock.services[at])

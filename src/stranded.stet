@@ -48,7 +48,7 @@ fn find_stranded(now: Inventory, stock: Catalog, chosen: Selection) -> List<Stra
     stays_stranded[at] != is_repaired(now, chosen.verdicts, bundle.name)
   }
 
-  usable = usable_names(now)
+  usable = copies.usable_now(now.copies())
   var stranded = List<Stranded>()
   for at, bundle in now.bundles {
     if bundle.place.is_sent and leads_home[at] {
@@ -63,17 +63,6 @@ fn find_stranded(now: Inventory, stock: Catalog, chosen: Selection) -> List<Stra
   }
 
   stranded
-}
-
-fn usable_names(now: Inventory) -> Set<Text> {
-  claim every name: Text { result.has(name) == is_usable(now, name) }
-
-  var names = Set<Text>()
-  for each in copies.usable(now.copies()) {
-    if each.serves_until is none { names.add(each.name) }
-  }
-
-  names
 }
 
 fn at_home_except(stock: Catalog, is_excepted: [Bool]) -> List<Size> {
@@ -133,13 +122,6 @@ spec fn is_repaired(now: Inventory, verdicts: [Verdict], name: Text) -> Bool {
   }
 }
 
-// Whether a bundle's current copy is usable.
-spec fn is_usable(now: Inventory, name: Text) -> Bool {
-  any each in now.copies() {
-    each.name == name and each.serves_until is none and copies.is_usable(now.copies(), each)
-  }
-}
-
 spec fn lists_the_stranded(now: Inventory, verdicts: [Verdict], listed: [Stranded]) -> Bool {
   (every bundle in now.bundles {
     if bundle.place is :in_transit | :confirmed and lacks_any(now, bundle.name) {
@@ -149,7 +131,7 @@ spec fn lists_the_stranded(now: Inventory, verdicts: [Verdict], listed: [Strande
     and every item in listed {
       lacks_any(now, item.name)
         and item.is_planned == is_repaired(now, verdicts, item.name)
-        and item.is_usable == is_usable(now, item.name)
+        and item.is_usable == copies.is_usable_now(now.copies(), item.name)
         and any bundle in now.bundles {
           bundle.place is :in_transit | :confirmed
             and bundle.name == item.name
