@@ -302,13 +302,24 @@ pub fn to_restore(take copies: List<BundleCopy>, service: NamedService) -> List<
     }
   }
 
-  proof usable_ones_are_served(copies)
-  needed_by(newest_usable(copies), service)
+  // They have every need, are wholly confirmed, and serve everything that they refer to.
+  claim if result is some(found) and are_in_order(copies) {
+    has_each(found, service.needs) and stand_alone(found)
+  }
+
+  newest = newest_usable(copies)
+  proof usable_ones_are_served(old copies)
+  prove if are_in_order(old copies) { stand_alone(newest) } by {
+    newest_stand_alone(old copies, newest)
+  }
+
+  needed_by(newest, service)
 }
 
 fn needed_by(take group: List<BundleCopy>, service: NamedService) -> List<BundleCopy>? {
-  claim (result is not none) == every need in service.needs {
-    any each in group { each.name == need }
+  claim (result is not none) == has_each(group, service.needs)
+  claim if result is some(found) and stand_alone(group) {
+    has_each(found, service.needs) and stand_alone(found)
   }
 
   claim if result is some(found) {
@@ -328,7 +339,9 @@ fn needed_by(take group: List<BundleCopy>, service: NamedService) -> List<Bundle
   proof by_name.needs_agree(stock, bundles, needs, service.needs)
   is_found = stock.gather(needs)
   prove every at, each in group { is_found[at] == is_needed(group, service.needs, each) }
-  picked(group, is_found)
+  found = picked(group, is_found)
+  proof needed_stand_alone(old group, service.needs, found)
+  found
 }
 
 pub fn newest_usable(take copies: List<BundleCopy>) -> List<BundleCopy> {
@@ -416,6 +429,24 @@ pub spec fn has_usable(copies: [BundleCopy], name: Text) -> Bool {
   any each in copies { each.name == name and is_usable(copies, each) }
 }
 
+spec fn has_each(group: [BundleCopy], names: [Text]) -> Bool {
+  every name in names {
+    any each in group { each.name == name }
+  }
+}
+
+// Whether a bundle's editions became old in order, so that a later one serves all that an earlier
+// one does.
+pub spec fn are_in_order(copies: [BundleCopy]) -> Bool {
+  every earlier in copies {
+    every later in copies {
+      if earlier.name == later.name and earlier.edition <= later.edition {
+        earlier.last_served() <= later.last_served()
+      }
+    }
+  }
+}
+
 // The next two lemmas are all that other proofs need to know of `is_usable`.
 pub proof fn all_are_usable(copies: [BundleCopy], group: Group) {
   require stand_alone(group.members), are_among(group.members, copies)
@@ -431,6 +462,50 @@ pub proof fn usable_ones_are_served(copies: [BundleCopy]) {
         }
       }
     }
+  }
+}
+
+// ## Proof that what's restored stands alone
+
+pub proof fn newest_stand_alone(copies: [BundleCopy], newest: [BundleCopy]) {
+  require are_in_order(copies)
+  require every one in newest { is_usable(copies, one) and not is_spare(copies, one) }
+  require every each in copies {
+    if is_usable(copies, each) {
+      any one in newest { one.name == each.name }
+    }
+  }
+
+  claim stand_alone(newest)
+
+  usable_ones_are_served(copies)
+  prove every each in copies {
+    if is_usable(copies, each) {
+      any one in newest {
+        one.name == each.name and each.last_served() <= one.last_served()
+      }
+    }
+  }
+}
+
+proof fn needed_stand_alone(group: [BundleCopy], needs: [Text], found: [BundleCopy]) {
+  require has_each(group, needs)
+  require every one: BundleCopy { found.has(one) == is_needed(group, needs, one) }
+  claim has_each(found, needs)
+  claim if stand_alone(group) { stand_alone(found) }
+
+  bundles = group.map(each => each.as_bundle())
+  prove every need in needs { by_name.is_needed(bundles, needs, need) } by {
+    by_name.needed_at(bundles, needs, need, catalog.Depth { references: 0 })
+  }
+
+  by_name.references_are_needed(bundles, needs)
+  prove every at, each in group {
+    every to in each.refers_to {
+      if by_name.is_needed(bundles, needs, each.name) { by_name.is_needed(bundles, needs, to) }
+    }
+  } by {
+    prove bundles[at].name == each.name and bundles[at].refers_to.has(to)
   }
 }
 
