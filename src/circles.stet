@@ -231,3 +231,37 @@ proof fn new_chains_go_through(
     }
   }
 }
+
+// ## Publishing an edition
+
+// Its new circle is wholly at home. Any other circle was one before, or part of one.
+pub proof fn publishing_keeps_them_whole(
+  before: [NamedBundle],
+  after: [NamedBundle],
+  published: Text,
+  batch_of: Map<Text, Int>,
+  left: Map<Text, Int>,
+) {
+  require are_whole(before, batch_of), is_registered(after, published)
+  require every name: Text {
+    if name != published { keeps_references(before, after, name) }
+  }
+
+  require every other: Text {
+    (if is_needed(after, [published], other) { is_registered(after, other) })
+      and left.get(other)
+        == if share_one(after, published, other) { none } else { batch_of.get(other) }
+  }
+
+  claim are_whole(after, left)
+
+  prove every from: Text {
+    every depth: Depth {
+      has_new_chains_through(before, after, published, from, depth.references)
+    }
+  } by {
+    new_chains_go_through(before, after, published, from, depth.references)
+  }
+
+  by_name.chains_join(after)
+}

@@ -1,6 +1,6 @@
 // Whether a bundle may have a new edition, and which others get one with it.
 import ./by_name { is_sent }
-import ./catalog { NamedBundle }
+import ./catalog { Depth, NamedBundle }
 import ./circles
 import ./corrections { with_references }
 
@@ -38,6 +38,32 @@ fn others_sent(bundles: [NamedBundle], set: [Bool], except: Text) -> List<Text> 
   }
 
   names.sorted()
+}
+
+// ## Harm that never happens
+
+// `left` has the batches that bundles are still in, once this one and the renewed ones are at home.
+pub proof fn no_edition_splits_a_circle(
+  before: [NamedBundle],
+  name: Text,
+  refers_to: List<Text>,
+  renewed: List<Text>,
+  batch_of: Map<Text, Int>,
+  left: Map<Text, Int>,
+) {
+  require by_name.is_registered(before, name)
+  require is_right_outcome(with_references(before, name, refers_to), name, :renews(renewed))
+  require circles.lists_the_sent(before, batch_of), circles.are_whole(before, batch_of)
+  require every other: Text {
+    left.get(other) == if other == name or renewed.has(other) { none } else { batch_of.get(other) }
+  }
+
+  claim circles.are_whole(with_references(before, name, refers_to), left)
+
+  after = with_references(before, name, refers_to)
+  by_name.needed_at(after, [name], name, Depth { references: 0 })
+  prove every other: Text { is_sent(after, other) == is_sent(before, other) }
+  circles.publishing_keeps_them_whole(before, after, name, batch_of, left)
 }
 
 // ## The claims' terms
