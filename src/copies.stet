@@ -1,4 +1,4 @@
-// The copies that are in transit or abroad, old or current.
+// The copies that are in transit or abroad, old or current, and which of them can be used.
 import sql { Row }
 import ./by_name
 import ./catalog { BundleBytes, Catalog, NamedBundle, NamedService, Place }
@@ -106,10 +106,6 @@ fn index_editions(copies: [BundleCopy]) -> Index {
   }
 
   sort_each(edit index, copies.map(each => each.last_served()))
-  prove every name, positions in index {
-    every at in positions { is_under(index, name, at) }
-  }
-
   index
 }
 
@@ -122,12 +118,6 @@ fn index_referrers(copies: [BundleCopy]) -> Index {
 
   var index = Index()
   for at, each in copies {
-    invariant every name: Text {
-      every other: Size {
-        is_under(index, name, other) == (other < at and copies[other].refers_to.has(name))
-      }
-    }
-
     for done, to in each.refers_to {
       invariant every name: Text {
         every other: Size {
@@ -142,10 +132,6 @@ fn index_referrers(copies: [BundleCopy]) -> Index {
   }
 
   sort_each(edit index, copies.map(each => each.batch_id))
-  prove every name, positions in index {
-    every at in positions { is_under(index, name, at) }
-  }
-
   index
 }
 
@@ -229,7 +215,6 @@ fn take_unserved(
   var unserved = List<Size>()
   spec before = referrers
   while referrers.last() is some(at) {
-    invariant referrers.is_prefix_of(before)
     invariant every was in before { referrers.has(was) or unserved.has(was) }
 
     if last_served is some(last) and copies[at].batch_id <= last { break }
@@ -265,7 +250,6 @@ pub fn usable_editions(take copies: List<BundleCopy>) -> Map<Text, Int> {
     is_spare(copies, one) == (result.get(one.name) is some(newest) and newest > one.edition)
   }
 
-  proof usable_ones_are_served(copies)
   newest_editions(usable(copies))
 }
 
@@ -273,7 +257,6 @@ pub fn usable_editions(take copies: List<BundleCopy>) -> Map<Text, Int> {
 pub fn usable_now(take copies: List<BundleCopy>) -> Set<Text> {
   claim every name: Text { result.has(name) == is_usable_now(copies, name) }
 
-  proof usable_ones_are_served(copies)
   current_names(usable(copies))
 }
 
@@ -308,7 +291,6 @@ pub fn to_restore(take copies: List<BundleCopy>, service: NamedService) -> List<
   }
 
   newest = newest_usable(copies)
-  proof usable_ones_are_served(old copies)
   prove if are_in_order(old copies) { stand_alone(newest) } by {
     newest_stand_alone(old copies, newest)
   }
@@ -329,16 +311,10 @@ fn needed_by(take group: List<BundleCopy>, service: NamedService) -> List<Bundle
   bundles = group.map(each => each.as_bundle())
   stock = Catalog.of(bundles, [service])
   needs = stock.services[0].needs
-  prove every at, each in group { stock.bundles[at].name == each.name }
-  prove every at, need in service.needs {
-    (needs[at] < group.size) == any each in group { each.name == need }
-  }
-
   if needs.any(at => at >= group.size) { return none }
 
   proof by_name.needs_agree(stock, bundles, needs, service.needs)
   is_found = stock.gather(needs)
-  prove every at, each in group { is_found[at] == is_needed(group, service.needs, each) }
   found = picked(group, is_found)
   proof needed_stand_alone(old group, service.needs, found)
   found
@@ -477,15 +453,6 @@ pub proof fn newest_stand_alone(copies: [BundleCopy], newest: [BundleCopy]) {
   }
 
   claim stand_alone(newest)
-
-  usable_ones_are_served(copies)
-  prove every each in copies {
-    if is_usable(copies, each) {
-      any one in newest {
-        one.name == each.name and each.last_served() <= one.last_served()
-      }
-    }
-  }
 }
 
 proof fn needed_stand_alone(group: [BundleCopy], needs: [Text], found: [BundleCopy]) {
@@ -495,10 +462,6 @@ proof fn needed_stand_alone(group: [BundleCopy], needs: [Text], found: [BundleCo
   claim if stand_alone(group) { stand_alone(found) }
 
   bundles = group.map(each => each.as_bundle())
-  prove every need in needs { by_name.is_needed(bundles, needs, need) } by {
-    by_name.needed_at(bundles, needs, need, catalog.Depth { references: 0 })
-  }
-
   by_name.references_are_needed(bundles, needs)
   prove every at, each in group {
     every to in each.refers_to {
@@ -599,14 +562,6 @@ proof fn finds_the_usable(copies: [BundleCopy], is_left: [Bool], found: [BundleC
     if is_left[at] { found.has(each) }
   }
 
-  prove every one in found {
-    any at, each in copies { is_left[at] and each == one }
-  }
-
-  prove every one in found {
-    every to in one.refers_to { is_served(copies, is_left, one, to) }
-  }
-
+  // What's left stands alone, so it's the group that shows each of its members to be usable.
   all_are_usable(copies, Group { members: found })
-  usable_ones_are_served(copies)
 }

@@ -61,8 +61,6 @@ pub proof fn no_edition_splits_a_circle(
   claim circles.are_whole(with_references(before, name, refers_to), left)
 
   after = with_references(before, name, refers_to)
-  by_name.needed_at(after, [name], name, Depth { references: 0 })
-  prove every other: Text { is_sent(after, other) == is_sent(before, other) }
   circles.publishing_keeps_them_whole(before, after, name, batch_of, left)
 }
 

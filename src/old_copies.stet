@@ -36,7 +36,6 @@ fn report(now: Inventory) -> Report {
     is_spare: usable.get(each.name) is some(newest) and newest > each.edition,
   })
 
-  prove every at, each in now.old_copies { shows(now.copies(), listed[at], each) }
   listed.sort_by(item => (item.name[..], item.edition))
   Report { copies: listed }
 }

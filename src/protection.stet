@@ -68,6 +68,7 @@ pub proof fn erasing_spares_keeps_it(before: [BundleCopy], after: [BundleCopy], 
     has_a_highest(editions)
   }
 
+  // The newest usable copies are never spare, and need no others.
   copies.newest_stand_alone(before, newest)
   copies.all_are_usable(after, Group { members: newest })
 }

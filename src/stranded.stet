@@ -5,7 +5,7 @@ import server/verbs { Verbs }
 import ./access { Bearer }
 import ./by_name { is_needed, is_relied_on }
 import ./catalog { Catalog }
-import ./copies
+import ./copies { BundleCopy }
 import ./inventory { Inventory }
 import ./selection { Selection, Verdict }
 
@@ -24,9 +24,10 @@ fn show_report(_: SignedIn<Bearer>, request: http.Request) -> Report {
 fn report(now: Inventory) -> Report {
   claim lists_the_stranded(now, now.plan().1.verdicts, result.stranded)
   claim lists_the_missing(now, now.plan().1.verdicts, result.missing)
+  claim marks_the_usable(now.copies(), result.stranded)
 
   (stock, chosen) = now.plan()
-  var stranded = find_stranded(now, stock, chosen)
+  var stranded = find_stranded(now, stock, chosen, copies.usable_now(now.copies()))
   var missing = find_missing(now, stock, chosen)
   stranded.sort_by(item => item.name[..])
   missing.sort_by(item => item.name[..])
@@ -34,10 +35,16 @@ fn report(now: Inventory) -> Report {
 }
 
 // It searches backward from home twice, and not forward from each deposit.
-fn find_stranded(now: Inventory, stock: Catalog, chosen: Selection) -> List<Stranded> {
+fn find_stranded(
+  now: Inventory,
+  stock: Catalog,
+  chosen: Selection,
+  usable: Set<Text>,
+) -> List<Stranded> {
   proved require now.is_held_in(stock)
   proved require selection.is_kept_set(stock, chosen.verdicts, chosen.is_selected)
   claim lists_the_stranded(now, chosen.verdicts, result)
+  claim every item in result { item.is_usable == usable.has(item.name) }
 
   proof inventory.selects_by_name(now, stock, chosen.verdicts)
   proof by_name.references_agree(stock, now.bundles)
@@ -48,7 +55,6 @@ fn find_stranded(now: Inventory, stock: Catalog, chosen: Selection) -> List<Stra
     stays_stranded[at] != is_repaired(now, chosen.verdicts, bundle.name)
   }
 
-  usable = copies.usable_now(now.copies())
   var stranded = List<Stranded>()
   for at, bundle in now.bundles {
     if bundle.place.is_sent and leads_home[at] {
@@ -131,7 +137,6 @@ spec fn lists_the_stranded(now: Inventory, verdicts: [Verdict], listed: [Strande
     and every item in listed {
       lacks_any(now, item.name)
         and item.is_planned == is_repaired(now, verdicts, item.name)
-        and item.is_usable == copies.is_usable_now(now.copies(), item.name)
         and any bundle in now.bundles {
           bundle.place is :in_transit | :confirmed
             and bundle.name == item.name
@@ -139,6 +144,10 @@ spec fn lists_the_stranded(now: Inventory, verdicts: [Verdict], listed: [Strande
             and bundle.batch_id == item.batch_id
         }
     }
+}
+
+spec fn marks_the_usable(all: [BundleCopy], listed: [Stranded]) -> Bool {
+  every item in listed { item.is_usable == copies.is_usable_now(all, item.name) }
 }
 
 spec fn lists_the_missing(now: Inventory, verdicts: [Verdict], listed: [Missing]) -> Bool {
