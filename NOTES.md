@@ -6,6 +6,9 @@
   the ticket says. So if a `PUT` adds a forgotten reference to a sent bundle, any copy that was still
   current when that bundle's batch was issued serves it. That's right if the records mentioned it all
   along. Records that have changed need a new edition, and nothing can tell the two apart.
+- **Must a retry repeat a very long `renewed`?** The server library keeps no reply of over 1 MiB, which
+  takes over 12,000 renewed bundles. Such a retry publishes nothing, but gets 409 `already_done` in
+  place of the first reply. Repeating it would take a table of renewals.
 
 ## Rules that must always hold
 
@@ -60,8 +63,6 @@ A bundle means its current edition, unless a rule speaks of copies.
 - Any registered bundle can have a new edition, even one that's at home or hasn't changed. It's refused
   if it would lead to an unregistered bundle, whether or not anything has been sent.
 - A `PUT` never changes the edition. A bundle that's deleted and registered again starts at 1.
-- A retry of a new edition under its `Idempotency-Key` never publishes twice. If the first reply was
-  over 1 MiB, which takes over 12,000 renewed bundles, the retry gets 409 `already_done` in its place.
 - Each old copy counts as one bundle toward the quotas.
 - `is_erased` is only set by erasing that line. Removing a batch doesn't set it, and erasing every line
   doesn't remove the batch or move its `changed_at`.

@@ -10,7 +10,7 @@ the records, and never holds them.
 
 Build it with `stet build`, and give it a Postgres database (14 or later), whose tables it creates.
 It listens on 127.0.0.1:8080, unless HOST or PORT is set. Several copies can share a database. Stop
-any from before `GET /accounts` when you upgrade, since they replace a token without recording who did.
+any from before editions when you upgrade, since their plans and reports leave out old copies.
 
     export ADMIN_TOKEN=$(openssl rand -hex 16)   # the first coordinator's token
     DATABASE_URL=postgres://localhost/embassy tmp/main &
@@ -34,6 +34,40 @@ To try it on a development database, start it with `kit/bin/with-database tmp/ma
     call $embassy POST /batches/1/confirm
     call $ADMIN_TOKEN GET /recovery                        # recoverable
 
+## A monthly refresh
+
+A new edition travels while the old deposit still protects you. Going on from above:
+
+    call $health POST /bundles/health/people/editions '{"bytes":45,"refers_to":[]}'  # edition 2
+    call $ADMIN_TOKEN GET /recovery/registry               # recoverable from people 1, but not current
+    call $ADMIN_TOKEN GET /plan                            # no_room, since people 1 keeps its 40 bytes
+    call $ADMIN_TOKEN PUT /capacity '{"bytes":115}'
+    call $ADMIN_TOKEN POST /batches '{"target_bytes":25}'  # 3 is people 2
+    call $embassy POST /batches/3/confirm                  # the registry is current again
+    call $embassy GET /old-copies                          # people 1 is spare
+    call $embassy POST /batches/1/erase '{"name":"health/people"}'  # frees its 40 bytes
+
+**Publishing.** The new, *current* edition is at home. If the last one was sent, it stays in its batch
+as an *old copy*, until it's erased or that batch ends. Every other sent bundle that now shares a circle
+with it is `renewed`, whoever owns it: it gets a new edition with the same size and references. If the
+references lead to an unregistered bundle, the reply is 409 `unregistered`.
+
+**Recovery.** A copy is *usable* if it's confirmed, and each bundle that it refers to has a usable copy
+that serves it. Copies in a circle may serve each other. A current copy serves any copy, and an old one
+only those whose batches were issued before it became old. A service `is_recoverable` when each of its
+needs has a usable copy. Its `restore_from` has the `name`, `edition` and `batch_id` of the newest usable
+copy of each, and likewise of all that those refer to. It `is_current` when the current edition of
+everything that it needs, at any depth, is confirmed. Selection, circles, places, counts and what's
+stranded go by current editions.
+
+**Erasing.** An old copy `is_spare` when a later edition of its bundle is usable. **Check that before
+you erase it,** since an erasure is recorded either way. It gets 404 if the manifest lacks that name,
+409 `wrong_status` unless the batch is confirmed, and 409 `not_old` for a current edition. A bundle
+can't be deleted while it has an old copy, or one refers to it.
+
+**Old copies can't be corrected.** `PUT` only changes the current edition. If an old copy lacks a
+forgotten reference, a service may still be called recoverable from it until it's erased.
+
 ## Routes
 
 | Who | Route | What it does |
@@ -47,26 +81,32 @@ To try it on a development database, start it with `kit/bin/with-database tmp/ma
 | | `POST /batches` `{target_bytes}` | Puts each selected bundle that's still at home in a batch, and lists the new batches' numbers in order of travel |
 | | `POST /batches/:id/cancel` | Says that a batch in transit won't arrive |
 | That ministry | `PUT /bundles/:ministry/:name` `{bytes, refers_to}`, `DELETE` of the same | Registers, corrects or removes a bundle |
+| | `POST /bundles/:ministry/:name/editions` `{bytes, refers_to}` | Publishes its next `edition`, and lists the others that were `renewed` |
 | Custodian | `POST /batches/:id/confirm` | Says that a batch has arrived whole |
 | | `POST /batches/:id/remove` | Says that a confirmed batch was erased or lost |
-| Any account | `GET /plan` | The selected bundles, and whether each service is `selected`, has `no_room` or is `incomplete`. It fits if its `added_bytes` are within its `free_bytes` |
-| | `GET /recovery` | Whether each service is recoverable, and how many of its bundles are `confirmed` or `lacking` |
-| | `GET /recovery/:service` | Each bundle that it needs, and whether that's `unregistered`, `at_home`, `in_transit` or `confirmed` |
+| | `POST /batches/:id/erase` `{name}` | Says that one old copy in it is gone |
+| Any account | `GET /plan` | The selected bundles, and whether each service is `selected`, has `no_room` or is `incomplete`. It fits if its `added_bytes` are within its `free_bytes`. `selected_bytes` includes the old copies' `old_bytes` |
+| | `GET /recovery` | Whether each service is recoverable and current, and how many of its bundles are `confirmed` or `lacking` |
+| | `GET /recovery/:service` | Each bundle that it needs, and whether that's `unregistered`, `at_home`, `in_transit` or `confirmed`, and the copies to `restore_from` |
 | | `GET /stranded` | The sent bundles that are `stranded`, since they lead to one at home, and those at home that they're `missing` |
+| | `GET /old-copies` | All the old `copies`, with each one's `name`, `edition`, `bytes`, `batch_id` and `is_spare` |
 | | `GET /bundles?ministry=`, `GET /bundles/:ministry/:name`, `GET /services` | What's registered |
-| | `GET /batches?status=`, `GET /batches/:id` | The batches, and one's manifest |
+| | `GET /batches?status=`, `GET /batches/:id` | The batches, and one's manifest, whose lines show their `edition` and `is_erased` |
 
 The lists of accounts, bundles and batches come in pages: pass a reply's `next` as `?after=`. Send an
-`Idempotency-Key` header with `POST /batches` to have a retry get the first reply.
+`Idempotency-Key` header with `POST /batches` or a new edition to have a retry get the first reply. A
+reply of over 1 MiB, which takes over 12,000 renewed bundles, isn't kept. Its retry gets 409
+`already_done`, and publishes nothing.
 
 A name is 1 to 40 lower-case letters, digits or hyphens. A bundle may be 100 TB, and the capacity
 1 PB. There can be 50,000 bundles, 500 services and 250,000 references and needs in all, with 1,000
-in one list. At those limits a plan takes 2 s and about 100 MB, and issuing takes 5 s, or about 12 s
-if each bundle gets a batch of its own. Other writes wait for that. `GET /stranded` takes about as
-long as a plan, and a correction under a second.
+in one list. Old copies and their references count too. At those limits a plan takes 2 s and about
+100 MB, and issuing takes 7 s, or about 15 s if each bundle gets a batch of its own. Other writes wait
+for that. The other reports take about as long as a plan, and up to 200 MB. A correction or a new
+edition takes under a second, but renewing a circle of 25,000 takes 4 s or more.
 
-Each copy of the server works out four plans, recovery reports or stranded reports at once, and at
-most two for one account. Another waits up to 20 s for its turn, and then gets 429.
+Each copy of the server works out four plans or other reports at once, and at most two for one
+account. Another waits up to 20 s for its turn, and then gets 429.
 
 ## Forgotten references and stranded deposits
 
@@ -84,9 +124,10 @@ changes nothing if one of these applies, with the first as its `code`:
 the ministry knows that it isn't. So tell a coordinator, and send it again once the cause is mended.
 
 In `GET /stranded`, both lists are whole and sorted by name. Each item has its `name`, `bytes` and
-`is_planned`, and a stranded one its `batch_id`. A missing bundle is planned if today's plan selects it,
-and a stranded one if the plan selects every bundle at home that it leads to. The plan repairs nothing
-by itself, so rank a service that needs the deposit, or have it erased.
+`is_planned`, and a stranded one its `batch_id` and whether it still `is_usable`, thanks to old copies.
+A missing bundle is planned if today's plan selects it, and a stranded one if the plan selects every
+bundle at home that it leads to. The plan repairs nothing by itself, so rank a service that needs the
+deposit, or have it erased.
 
 ## What's proved, checked and tested
 
@@ -95,24 +136,35 @@ reply that it builds or the rows that it's about to save. They cover the calls t
 
 **Proved:**
 - Sorting a request's references or needs, before they're saved, loses none and adds none.
-- A service is reported recoverable exactly when everything it refers to, at any depth, is confirmed.
-  Its own report lists just those bundles, each once, with its size and place.
+- A service is reported recoverable exactly when each of its needs has a usable copy, and current
+  exactly when everything it refers to, at any depth, is confirmed in its current edition. Its own
+  report lists just those bundles, each once, with its size and place.
+- `restore_from` has just the newest usable copies of a recoverable service's needs and of all that
+  those refer to, and is otherwise empty. `GET /old-copies` lists just the old copies, and each field
+  is right. The order of both lists, and that `restore_from` has no repeats, are only tested.
+- Given that a bundle's editions became old in order, `restore_from` is wholly confirmed and serves
+  everything that it refers to, and erasing spare copies never makes a service unrecoverable. Nor does
+  publishing an edition or confirming a batch. That's proved of a description of each write, in
+  src/protection.stet. That order, and that the SQL does what's described, are only tested.
+- The check on a new edition names the first unregistered bundle that it would lead to, or else just
+  the other sent bundles in its new circle.
 - The plan lists what has been sent, plus all that the selected services need at any depth, and no
-  more. Each is there once, at its registered size. They add up to `selected_bytes`, which is within
-  the capacity.
-- A service is selected exactly when all that it needs is registered, and fits beside what was sent
-  and what higher services took. Its `added_bytes` and `free_bytes` are right. One that's told there's
-  no room wouldn't fit in the final plan either.
+  more. Each is there once, at its registered size. With the old copies' `old_bytes` they add up to
+  `selected_bytes`, which is within the capacity.
+- A service is selected exactly when all that it needs is registered, and fits beside the old copies,
+  what was sent and what higher services took. Its `added_bytes` and `free_bytes` are right. One that's
+  told there's no room wouldn't fit in the final plan either.
 - A sent bundle is listed as stranded exactly when it leads, at any depth, to one at home, and one at
   home as missing exactly when a sent one leads to it. Each item's fields are right. That the lists
   are sorted, with no bundle twice, is only tested.
-- Deleting a bundle is refused while it or any bundle that leads to it is sent.
+- Deleting a bundle is refused while it or any bundle that leads to it is sent, and while it has an
+  old copy or one refers to it.
 - The check on a change to the references that were found for such a bundle refuses it exactly when
   one is dropped, it would lead to an unregistered bundle, or its circle would be split. It gives the
   first of those reasons, with the right bundle or batches. Turning that into a code and a message,
   with the lowest ten batches, is only tested.
-- No circle becomes partly sent by an edit that's allowed, by the end of a batch, or by issuing
-  batches that pass the check below. That's proved of a description of each write, in
+- No circle becomes partly sent by an edit that's allowed, by a new edition, by the end of a batch, or
+  by issuing batches that pass the check below. That's proved of a description of each write, in
   src/circles.stet. That the SQL does just what's described is only tested.
 - Every write, on any route, comes after the calls that take the lock and then check the caller's
   token again, in the same transaction. That the lock makes others wait, and that the check refuses a
@@ -124,17 +176,20 @@ reply that it builds or the rows that it's about to save. They cover the calls t
   are only tested.
 
 **Checked on every call** that issues batches, by a check that's proved to imply these:
-- A bundle gets a batch exactly if it's selected and hasn't been sent. It's in the cargo once, at its
-  registered size.
+- A bundle gets a batch exactly if it's selected and hasn't been sent. It's in the cargo once, as its
+  current edition and at its registered size.
 - All that it refers to, at any depth, has been sent, or is in the same batch or an earlier one.
 - Its whole circle is in its batch, given that no circle was partly sent before.
 
 **Checked by the database** at each commit:
-- The batches in transit or abroad fit the capacity, and each batch is the size of its manifest.
-- Until a batch is canceled or removed, just the bundles of its manifest point at it, and they have
-  the manifest's sizes. After that, none does.
+- The batches in transit or abroad, less what's been erased from them, fit the capacity, and each batch
+  is the size of its manifest.
+- Until a batch is canceled or removed, each line of its manifest is a current edition, an old copy or
+  erased, at the manifest's edition and size. After that, no copy is in it.
 - A sent bundle can gain references, but can't otherwise be changed, deleted or taken out of its batch
-  until that ends. The database doesn't look at where those references lead.
+  until that ends or it has a new edition. The database doesn't look at where those references lead.
+- An edition only rises by one, and starts at home. The database itself keeps the sent one as an old
+  copy, which can't be changed, and only goes when its batch ends or it's erased from a confirmed one.
 - A batch starts in transit, and can only be canceled, or confirmed and then removed. Neither it nor
   a line of its manifest can be deleted, and such a line can't be changed, or added later.
 
@@ -145,5 +200,5 @@ figures in replies, the quotas, who issued a token, and that the list of account
 
 The tests compare the server with a plain model of two ministries and three services, send the
 database writes that break its rules, hold the lock against each route that writes and replace its
-token meanwhile, race callers, and crash the server while it issues batches. Scripts run the built
-program at its limits, with a crowd of reports, and as two copies.
+token meanwhile, race callers, and crash the server while it issues batches or publishes. Scripts run
+the built program at its limits, with a crowd of reports, and as two copies.
