@@ -51,14 +51,14 @@ A bundle means its current edition, unless a rule speaks of copies.
   sent in a new batch if the plan still selects them. Its old copies are gone. Its manifest is kept.
 - Confirming, canceling or removing a batch a second time succeeds, and changes nothing.
 - The capacity can't be set below what's in transit or abroad.
-- While a bundle is sent, or a sent one leads to it, it can't be deleted or lose a reference
+- While a bundle is sent, or a sent one leads to it, it can't be deleted or lose a reference by `PUT`
   (`in_use`). It can gain one, unless that leads to a bundle that isn't registered (`unregistered`), or
   makes a circle that's neither wholly at home nor wholly in one batch (`split_circle`).
 - The circle whose batches `split_circle` names is all that the corrected bundle would lead to and that
   would lead back to it.
 - The plan repairs no stranded deposit by itself, since only the ranking gives out space.
 - A service that doesn't fit is passed over whole, and a smaller one of lower rank may have the space.
-- A new ranking pushes nothing out. What's sent keeps its space until its batch is canceled or removed.
+- A new ranking pushes nothing out. What's sent keeps its space until it's erased or its batch ends.
 - The custodian confirms a deposit, on their word alone.
 - Any registered bundle can have a new edition, even one that's at home or hasn't changed. It's refused
   if it would lead to an unregistered bundle, whether or not anything has been sent.
