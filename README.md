@@ -101,7 +101,7 @@ reply of over 1 MiB, which takes over 12,000 renewed bundles, isn't kept. Its re
 A name is 1 to 40 lower-case letters, digits or hyphens. A bundle may be 100 TB, and the capacity
 1 PB. There can be 50,000 bundles, 500 services and 250,000 references and needs in all, with 1,000
 in one list. Old copies and their references count too. At those limits a plan takes 2 s and about
-100 MB, and issuing takes 7 s, or about 15 s if each bundle gets a batch of its own. Other writes wait
+100 MB, and issuing takes 7 s, or 15 to 20 s if each bundle gets a batch of its own. Other writes wait
 for that. The other reports take about as long as a plan, and up to 200 MB. A correction or a new
 edition takes under a second, but renewing a circle of 25,000 takes 4 s or more.
 
