@@ -2,13 +2,11 @@
 
 ## Open questions about the spec
 
-- **Should an old copy serve a reference that was added later?** Here it goes by the batch alone, as
-  the ticket says. So if a `PUT` adds a forgotten reference to a sent bundle, any copy that was still
-  current when that bundle's batch was issued serves it. That's right if the records mentioned it all
-  along. Records that have changed need a new edition, and nothing can tell the two apart.
-- **Must a retry repeat a very long `renewed`?** The server library keeps no reply of over 1 MiB, which
-  takes over 12,000 renewed bundles. Such a retry publishes nothing, but gets 409 `already_done` in
-  place of the first reply. Repeating it would take a table of renewals.
+- **Should there be a way to give up a whole circle?** The ticket lets any current edition be erased,
+  but erasing one member of a circle would leave that partly sent, and the member would later travel
+  alone. SPEC.md and rule 2 forbid that, so it gets 409 `split_circle`. Erasing the other members with
+  it would free more than the one copy's bytes, and record as gone what the custodian never named. For
+  now, remove the batch, or publish a new edition and erase the circle's old copies.
 
 ## Rules that must always hold
 
@@ -26,7 +24,8 @@ A bundle means its current edition, unless a rule speaks of copies.
    has been sent.
 6. While a bundle is sent, its size stays fixed and its references can only grow, and no correction
    splits a circle. A new edition leaves it in its batch as an old copy, which stays unchanged until
-   it's erased or the batch ends. The database refuses any other change to a copy that's sent.
+   it's erased or the batch ends. A current edition that's erased is at home again, unchanged, and
+   leaves no old copy. The database refuses any other change to a copy that's sent.
 7. Only a ministry's token changes its bundles, except that another's new edition renews those in its
    circle. Only a coordinator's token ranks and sends, and only a custodian's says what's abroad.
 8. A canceled or removed batch is final, and no copy is recorded as in it. Any other batch counts
@@ -37,6 +36,8 @@ A bundle means its current edition, unless a rule speaks of copies.
 11. Only a coordinator can list accounts, and the list shows no token or hash.
 12. Publishing an edition, confirming a batch or erasing spare copies never makes a recoverable
     service unrecoverable.
+13. An erasure frees exactly the erased copy's bytes, once, even if its batch is later removed.
+14. An erased copy is never offered to restore from, and never makes a service recoverable.
 
 ## Other rules that a user would notice
 
@@ -63,9 +64,13 @@ A bundle means its current edition, unless a rule speaks of copies.
 - Any registered bundle can have a new edition, even one that's at home or hasn't changed. It's refused
   if it would lead to an unregistered bundle, whether or not anything has been sent.
 - A `PUT` never changes the edition. A bundle that's deleted and registered again starts at 1.
+- An old copy serves by its batch alone, even for a reference that a `PUT` added later.
 - Each old copy counts as one bundle toward the quotas.
 - `is_erased` is only set by erasing that line. Removing a batch doesn't set it, and erasing every line
   doesn't remove the batch or move its `changed_at`.
+- `even_if_current` can't be null. Without it, a circle's member gets `not_old` like any other.
+- Only current editions' references make a circle that stops an erasure, and a bundle that refers to
+  itself isn't stopped by that.
 - Ministries share one quota, and writes have no rate limit.
 - A coordinator may issue any account's token, and it goes on working after their own is replaced.
 - `issued_by` is only about an account's current token. So when shutting someone out, look at each
