@@ -292,5 +292,28 @@ pub Migrations is db.Schema {
     db_rules.drop("bundle_waits_for_its_batch"),
     db_rules.drop("batch_holds_its_cargo"),
     db_rules.drop("embassy_has_room"),
+
+    // A current edition may now leave its batch by being erased. To the last build, it's then a
+    // bundle at home like any other.
+    db_rules.on_update(
+      "edition_stays_until_ended_or_erased",
+      "bundle",
+      """
+        old.batch_id is null or new.batch_id is not null or new.edition <> old.edition
+        or (select status in ('canceled', 'removed') from batch where id = old.batch_id)
+        or exists (select 1 from erasure where batch_id = old.batch_id and name = old.name)
+        """,
+    ).ignorable(),
+    db_rules.drop("edition_waits_for_its_batch").ignorable(),
+
+    // `batch_holds_its_copies` only counts, so it would let another copy go in this one's place.
+    db_rules.on_insert(
+      "erasure_takes_its_own_copy",
+      "erasure",
+      """
+        not exists (select 1 from bundle where name = new.name and batch_id = new.batch_id)
+        and not exists (select 1 from old_copy where name = new.name and batch_id = new.batch_id)
+        """,
+    ).ignorable(),
   ]
 }

@@ -594,9 +594,7 @@ test "the database counts a batch against the capacity at its bundles' own sizes
   })
 }
 
-fn try_pointing_payments_at(batch: Int?) -> Text {
-  try_sql(["update bundle set batch_id = {batch} where name = 'health/payments'"])
-}
+fn try_pointing_payments_at(batch: Int?) -> Text { try_sql([point_at(batch, "payments")]) }
 
 test "the database has a bundle point at its batch until that ends, and at no other" {
   with_server(() => {
@@ -690,7 +688,7 @@ test "the database lets nothing join or leave a batch that's under way or abroad
       "update bundle set batch_id = null where name = 'health/payments'",
       "update bundle set batch_id = 3, refers_to = array[]::text[] where name = 'health/payments'",
     ])
-    expect "{added} {rewritten}" == "cargo_comes_with_its_batch edition_waits_for_its_batch"
+    expect "{added} {rewritten}" == "cargo_comes_with_its_batch edition_stays_until_ended_or_erased"
   })
 }
 
@@ -730,7 +728,7 @@ test "the database has a new edition leave the sent one in its batch, unchanged"
   })
 }
 
-test "the database frees a copy's space only once it's old, confirmed and erased for good" {
+test "the database frees an old copy's space only once it's confirmed and erased for good" {
   with_server(() => {
     (_, embassy) = send_sample()
     erase: List<sql.Statement> = [
@@ -753,6 +751,49 @@ test "the database frees a copy's space only once it's old, confirmed and erased
     // Its space isn't freed a second time.
     expect mark(embassy, 3, "remove") == 204 and set_capacity(69).status() == 409
     expect try_sql(["delete from erasure"]) == "erasure_is_kept"
+  })
+}
+
+fn record_erasure(batch: Int, name: Str) -> sql.Statement {
+  """
+    insert into erasure select batch_id, name, edition, bytes from cargo
+    where batch_id = {batch} and name = 'health/' || {name}
+    """
+}
+
+fn point_at(batch: Int?, name: Str) -> sql.Statement {
+  "update bundle set batch_id = {batch} where name = 'health/' || {name}"
+}
+
+test "the database lets a current edition be erased from a confirmed batch, and never put back" {
+  with_server(() => {
+    (_, embassy) = send_sample()
+    erasing: List<sql.Statement> = [record_erasure(3, "payments"), point_at(none, "payments")]
+    expect try_sql(erasing) == "batch_holds_its_copies"
+
+    _ = mark(embassy, 3, "confirm")
+    expect try_sql(erasing[1..]) == "batch_holds_its_copies" and try_sql(erasing) == "saved"
+    expect try_pointing_payments_at(3) == "batch_holds_its_copies"
+    expect set_capacity(69).status() == 409 and set_capacity(70).status() == 204
+    expect mark(embassy, 3, "remove") == 204 and set_capacity(69).status() == 409
+  })
+}
+
+test "the database lets no other copy go in place of the one that's erased" {
+  with_server(() => {
+    (health, embassy) = send_sample()
+    _ = mark(embassy, 2, "confirm")
+    expect try_sql([point_at(none, "deaths"), record_erasure(2, "births")])
+      == "edition_stays_until_ended_or_erased"
+
+    // Births is current the first time, and old the second.
+    for name in ["deaths", "births"] {
+      expect published(publish(health, name, 1, [])) == "2 []"
+      expect try_sql([
+        record_erasure(2, "births"),
+        "delete from old_copy where name = 'health/deaths'",
+      ]) == "erasure_takes_its_own_copy"
+    }
   })
 }
 
