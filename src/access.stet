@@ -257,16 +257,18 @@ pub fn supersede(_: Ministry, names: [Text]) -> sql.Statement {
 pub type Erasures {}
 Erasures is tables.Shared { name = "erasure" }
 
-// Records that a batch's old copy of a bundle is gone. It returns false if there's no such copy.
-pub fn erase(_: Custodian, edit tx: Tx, batch_id: Int, name: Str) -> Bool {
-  tx.execute("""
+// Records that a batch's copy of a bundle is gone. If that was current, the bundle is at home
+// again.
+pub fn erase(_: Custodian, edit tx: Tx, batch_id: Int, name: Str) {
+  tx.must_change("""
     insert into {Erasures.rows()} (batch_id, name, edition, bytes)
-    select batch_id, name, edition, bytes from {old_copies()}
+    select batch_id, name, edition, bytes from {cargo()}
     where batch_id = {batch_id} and name = {name}
     """)
-  tx.execute_and_count(
-    "delete from {OldCopies.rows()} where batch_id = {batch_id} and name = {name}"
-  ) == 1
+  tx.execute("delete from {OldCopies.rows()} where batch_id = {batch_id} and name = {name}")
+  tx.execute(
+    "update {Bundles.rows()} set batch_id = null where batch_id = {batch_id} and name = {name}"
+  )
 }
 
 pub fn erasures() -> sql.Rows<Erasures> { Erasures.rows().read_only() }

@@ -9,6 +9,8 @@ import server/row
 import server/verbs { Verbs }
 import ./access { Batches, Bearer, Coordinator, Custodian }
 import ./consignment { Consignment }
+import ./erasures
+import ./errors
 import ./inventory
 import ./names { BundleName }
 
@@ -19,7 +21,7 @@ pub fn add_routes(edit router: http.Router<Bearer>) {
   router.change("POST /batches/:id/confirm", confirm)
   router.change("POST /batches/:id/cancel", cancel)
   router.change("POST /batches/:id/remove", remove)
-  router.change("POST /batches/:id/erase", erase)
+  router.with(inventory.limits, group => group.change("POST /batches/:id/erase", erase))
 }
 
 type Status = in_transit | confirmed | canceled | removed
@@ -110,15 +112,39 @@ fn wrong_status(status: Status) -> error.Error {
   error.conflict("That batch is {status}.", code: "wrong_status")
 }
 
-data Erased is Json { name: BundleName }
+data Erased is Json { name: BundleName, even_if_current: Bool = false }
 
-// One old copy is gone. That's a fact too, so it's recorded whether or not the copy was spare.
+// One copy is gone. That's recorded whether or not it was spare, or a service needs it.
 fn erase(custodian: Custodian, edit tx: Tx, id: Int, erased: Erased) {
   item = error.found(tx.one<Item>("select * from {items_of(id)} item where name = {erased.name}"))
   status = row.required(tx.find<Batch>(access.batches(), id)).status
   if status != :confirmed { fail wrong_status(status) }
   if item.is_erased { return }
-  if not access.erase(custodian, edit tx, id, erased.name) {
-    fail error.conflict("That's the bundle's current edition.", code: "not_old")
+
+  if holds_current(edit tx, id, erased.name) {
+    if not erased.even_if_current {
+      fail error.conflict("That's the bundle's current edition.", code: "not_old")
+    }
+
+    check_splits_no_circle(edit tx, id, erased.name)
+  }
+
+  access.erase(custodian, edit tx, id, erased.name)
+}
+
+fn holds_current(edit tx: Tx, id: Int, name: Str) -> Bool {
+  tx.one<Int>("select 1 from {access.bundles()} where name = {name} and batch_id = {id}")
+    is not none
+}
+
+fn check_splits_no_circle(edit tx: Tx, id: Int, name: Text) {
+  if erasures.would_split_a_circle(inventory.load(edit tx).bundles, name) {
+    fail errors.naming(
+      error.conflict(
+        "It would split a circle. To give that up, remove its batch",
+        code: "split_circle",
+      ),
+      ["{id}"],
+    )
   }
 }

@@ -9,7 +9,7 @@ import server/test_db
 import ./model { Model, Step, Steps }
 import ./scene {
   add_account, issue, manifest, mark, add_sample, set_capacity, admin_token, column, coordinator,
-  erase, lines, publish, put_service, rank, register, replace_token, with_token,
+  erase, give_up, lines, publish, put_service, rank, register, replace_token, with_token,
 }
 
 with scenarios
@@ -1159,6 +1159,183 @@ test "after a crash or a lost reply, a retry names the renewed bundles, and publ
     _ = simulate(() => publish(client, "deaths", 21, ["births"]))
     expect published(publish(client, "deaths", 21, ["births"])) == `2 ["health/births"]`
     expect column(coordinator().get("/bundles"), "items", "edition") == "2 2 1 1"
+  })
+}
+
+// ## Giving up a deposit
+
+// Issues what the plan selects and confirms it, and returns the new batches.
+fn deposit_plan(embassy: TestClient) -> Text {
+  issued = issue(200)
+  for at in 0..issued.int_at("batches.size") {
+    expect mark(embassy, issued.int_at("batches.{at}"), "confirm") == 204
+  }
+
+  issued.json_at("batches")
+}
+
+// A bundle's edition, size and place.
+fn standing_of(name: Str) -> Text {
+  bundle = coordinator().get("/bundles/{name}")
+  "{bundle.int_at("edition")} {bundle.int_at("bytes")} {bundle.text_at("place")}"
+}
+
+fn verdicts() -> List<Text> {
+  lines(coordinator().get("/plan"), "services", "service outcome added_bytes free_bytes")
+}
+
+// Goes on from README.md's monthly refresh, until photos in batch 4 leave the hospital no room. It
+// returns health, tourism and the custodian.
+fn crowd_out_the_hospital() -> (TestClient, TestClient, TestClient) {
+  (health, embassy) = deposit_registry()
+  _ = publish(health, "people", 45, [])
+  _ = set_capacity(115)
+  expect deposit_plan(embassy) == "[3]" and erase(embassy, 1, "people").status() == 204
+
+  _ = set_capacity(200)
+  tourism = add_account("tourism", "ministry")
+  _ = register(tourism, "tourism/photos", 100, [])
+  _ = register(tourism, "tourism/places", 5, [])
+  _ = put_service("visitors", ["tourism/photos", "tourism/places"])
+  expect deposit_plan(embassy) == "[4]" and manifest(4) == "tourism/photos tourism/places"
+
+  _ = register(health, "patients", 10, ["tourism/places"])
+  _ = put_service("clinic", ["patients"])
+  expect deposit_plan(embassy) == "[5]"
+
+  _ = register(health, "charts", 50, [])
+  _ = put_service("hospital", ["charts"])
+  _ = rank(["registry", "clinic", "hospital", "visitors"])
+  (health, tourism, embassy)
+}
+
+test "a current edition is only erased by a custodian who says so" {
+  with_server(() => {
+    (_, tourism, embassy) = crowd_out_the_hospital()
+    expect conflict(erase(embassy, 4, "tourism/photos")) == "not_old"
+
+    body = `{"name":"tourism/photos","even_if_current":false}`
+    expect conflict(embassy.post("/batches/4/erase", body)) == "not_old"
+    for wrong in [`"yes"`, `"true"`, "1", "null"] {
+      expect embassy.post("/batches/4/erase", body.replace("false", wrong)).status() == 400
+    }
+
+    for other in [coordinator(), tourism] {
+      expect give_up(other, 4, "tourism/photos").status() == 403
+    }
+
+    for batch in [5, 6] {
+      expect give_up(embassy, batch, "tourism/photos").status() == 404
+    }
+
+    expect space_taken() == (0, 190) and verdicts()[2] == "hospital no_room 50 10"
+    expect column(embassy.get("/batches/4"), "bundles", "is_erased") == "false false"
+  })
+}
+
+test "giving up a deposit makes room for a higher service, and the rest of its batch still serves" {
+  with_server(() => {
+    (_, _, embassy) = crowd_out_the_hospital()
+    batch = embassy.get("/batches/4").json_at("batch")
+    wait(1m)
+    for _ in 0..2 { expect give_up(embassy, 4, "tourism/photos").status() == 204 }
+    expect standing_of("tourism/photos") == "1 100 at_home"
+    expect embassy.get("/batches/4").json_at("batch") == batch
+    expect batch.contains(`"status":"confirmed","bytes":105,`)
+    expect column(embassy.get("/batches/4"), "bundles", "is_erased") == "true false"
+
+    expect verdicts()[2..] == ["hospital selected 50 110", "visitors no_room 100 60"]
+    expect space_taken() == (0, 140)
+    expect restoring("clinic") == "true true: patients 1 5, tourism/places 1 4"
+    expect restoring("visitors") == "false false: "
+    expect set_capacity(89).status() == 409 and set_capacity(90).status() == 204
+  })
+}
+
+// Goes on to give up photos, and to deposit charts as batch 6 and photos again as 7.
+fn give_up_and_resend() -> (TestClient, TestClient) {
+  (health, _, embassy) = crowd_out_the_hospital()
+  _ = give_up(embassy, 4, "tourism/photos")
+  _ = set_capacity(240)
+  expect issue(200).json_at("batches") == "[6,7]" and manifest(6) == "charts"
+  expect conflict(give_up(embassy, 7, "tourism/photos")) == "wrong_status"
+  for batch in [6, 7] { _ = mark(embassy, batch, "confirm") }
+  (health, embassy)
+}
+
+test "a bundle that was given up travels again, and a repeat leaves its new copy alone" {
+  with_server(() => {
+    (_, embassy) = give_up_and_resend()
+    expect give_up(embassy, 4, "tourism/photos").status() == 204
+    expect erase(embassy, 4, "tourism/photos").status() == 204
+    expect standing_of("tourism/photos") == "1 100 confirmed" and space_taken() == (0, 240)
+    expect embassy.get("/bundles/tourism/photos").int_at("batch_id") == 7
+    expect lines(embassy.get("/batches/7"), "bundles", "name edition is_erased")
+      == ["tourism/photos 1 false"]
+  })
+}
+
+// Goes on to give up places, deposit it again as batch 8, and remove batch 4.
+fn empty_the_batch() -> (TestClient, TestClient) {
+  (health, embassy) = give_up_and_resend()
+  expect give_up(embassy, 4, "tourism/places").status() == 204
+  expect recovery_list("is_recoverable") == "true false true false"
+  expect stranded_report() == "patients 10 5 true | tourism/places 5 true"
+  expect column(health.get("/stranded"), "stranded", "is_usable") == "false"
+
+  expect deposit_plan(embassy) == "[8]" and manifest(8) == "tourism/places"
+  expect health.get("/batches/8").text_at("batch.service") == "clinic"
+  expect mark(embassy, 4, "remove") == 204
+  (health, embassy)
+}
+
+test "removing a batch whose bundles were given up frees nothing more, and spares their new copies" {
+  with_server(() => {
+    (_, embassy) = empty_the_batch()
+    expect recovery_list("is_current") == "true true true true"
+    expect restoring("visitors") == "true true: tourism/photos 1 7, tourism/places 1 8"
+    expect set_capacity(239).status() == 409
+    expect conflict(give_up(embassy, 4, "tourism/places")) == "wrong_status"
+  })
+}
+
+test "an old copy stands in for an edition that's given up, until it's given up too" {
+  with_server(() => {
+    (health, embassy) = empty_the_batch()
+    _ = set_capacity(300)
+    _ = publish(health, "charts", 55, [])
+    expect deposit_plan(embassy) == "[9]" and listed_old_copies("name is_spare") == "charts true"
+
+    expect give_up(embassy, 9, "charts").status() == 204
+    expect standing_of("health/charts") == "2 55 at_home" and space_taken() == (50, 295)
+    expect restoring("hospital") == "true false: charts 1 6"
+    expect listed_old_copies("name edition is_spare") == "charts 1 false"
+
+    expect give_up(embassy, 6, "charts").status() == 204
+    expect space_taken() == (0, 245) and restoring("hospital") == "false false: "
+    expect health.delete("/bundles/health/charts").status() == 204 and space_taken() == (0, 190)
+    expect give_up(embassy, 9, "charts").status() == 204
+    expect lines(health.get("/batches/9"), "bundles", "name edition is_erased")
+      == ["health/charts 2 true"]
+  })
+}
+
+test "a circle's member can't be given up, but what's beside it can, and so can its old copies" {
+  with_server(() => {
+    (health, embassy) = (add_sample(), add_account("embassy", "custodian"))
+    _ = set_capacity(70)
+    expect deposit_plan(embassy) == "[1]" and manifest(1) == "births deaths people"
+    for name in ["births", "deaths"] {
+      expect conflict(erase(embassy, 1, name)) == "not_old"
+      expect conflict(give_up(embassy, 1, name)) == "split_circle 1."
+    }
+
+    expect restoring("registry") == "true true: births 1 1, deaths 1 1, people 1 1"
+    expect give_up(embassy, 1, "people").status() == 204
+
+    expect published(publish(health, "deaths", 20, ["births"])) == `2 ["health/births"]`
+    for name in ["births", "deaths"] { expect give_up(embassy, 1, name).status() == 204 }
+    expect set_capacity(0).status() == 204
   })
 }
 

@@ -86,3 +86,8 @@ pub fn mark(client: TestClient, batch: Int, action: Str) -> Int {
 pub fn erase(client: TestClient, batch: Int, name: Str) -> Reply {
   client.post("/batches/{batch}/erase", json.object().put("name", full_names([name])[0]).finish())
 }
+
+pub fn give_up(client: TestClient, batch: Int, name: Str) -> Reply {
+  body = json.object().put("name", full_names([name])[0]).put("even_if_current", true).finish()
+  client.post("/batches/{batch}/erase", body)
+}
