@@ -1350,6 +1350,7 @@ fn compare_with_model(steps: [Step]) {
     }
 
     plain.compare_manifests()
+    plain.shrink_to_fit()
   })
 }
 
@@ -1425,6 +1426,32 @@ test "the model agrees when editions pile up, are corrected, lost and erased" {
     :delete_bundle(:a),
     :put_bundle(:a, 2, [:b]),
     :refresh(:c),
+  ])
+}
+
+test "the model agrees when deposits are given up, corrected, sent again and lost" {
+  compare_with_model([
+    :delete_service(:births),
+    :give_up_current(:b),
+    :give_up_current(:c),
+    :add_references(:c, [:a]),
+    :delete_bundle(:c),
+    :put_bundle(:c, 0, [:c]),
+    :send(9),
+    :give_up(3, :c),
+    :give_up_current(:c),
+    :refresh(:c),
+
+    // This opens the circle, so only an old copy leads back to the member that's given up.
+    :publish(:b, 3, []),
+    :give_up_current(:d),
+    :give_up(3, :b),
+    :mark(3, :remove),
+    :give_up_current(:a),
+    :publish(:a, 1, [:b]),
+    :delete_bundle(:a),
+    :put_bundle(:a, 2, [:d]),
+    :send(9),
   ])
 }
 

@@ -4,8 +4,8 @@ import server/scenarios { Reply, TestClient }
 import ./catalog { NamedBundle, NamedService, Place }
 import ./copies { BundleCopy }
 import ./scene {
-  add_account, column, coordinator, erase, issue, lines, mark, publish, put_service, rank, register,
-  set_capacity,
+  add_account, column, coordinator, erase, give_up, issue, lines, mark, publish, put_service, rank,
+  register, set_capacity,
 }
 import ./worlds { Letter, Letters, Small, closure, has_all_it_needs, usable_among }
 
@@ -27,6 +27,8 @@ pub type Step =
   | refresh(Letter)
   | erase(Pick, Letter)
   | erase_old(Pick)
+  | give_up(Pick, Letter)
+  | give_up_current(Letter)
 
 pub type Steps = List<Step> where it.size <= 14
 
@@ -51,7 +53,7 @@ data Line { name: Text, edition: Int, bytes: Int, is_erased: Bool = false }
 data Batch {
   service: Text,
   manifest: List<Line>,
-  names: List<Text>,  // those that have had no new edition since
+  names: List<Text>,  // those that haven't been erased, or had a new edition since
   bytes: Int,
   status: Status,
 }
@@ -203,6 +205,9 @@ pub fn Model.take_step(edit self, step: Step) {
     :refresh(letter) => @refresh(full_name(letter))
     :erase(back, letter) => @erase(max(@batches.size - back, 1), full_name(letter))
     :erase_old(at) => if copy @old_copies.get(at) is some(each) { @erase(each.batch_id, each.name) }
+    :give_up(back, letter) =>
+      @erase(max(@batches.size - back, 1), full_name(letter), even_if_current: true)
+    :give_up_current(letter) => @give_up_current(full_name(letter))
   }
 
   if step is :publish(_, _, _) | :refresh(_) | :mark(_, :confirm) {
@@ -397,26 +402,40 @@ fn Model.mark(edit self, id: Int, action: Action) {
   }
 }
 
-fn Model.erase(edit self, id: Int, name: Str) {
-  reply = erase(@embassy, id, name)
+fn Model.erase(edit self, id: Int, name: Str, even_if_current: Bool = false) {
+  reply = if even_if_current { give_up(@embassy, id, name) } else { erase(@embassy, id, name) }
   batch = @batches[id - 1]
   line = batch.manifest.find_where(each => each.name == name) else {
     expect reply.status() == 404
     return
   }
 
-  if batch.status is not :confirmed or batch.names.has(name) {
-    code = if batch.status is :confirmed { "not_old" } else { "wrong_status" }
+  if @erasure_refusal(batch, name, even_if_current) is some(code) {
     expect reply.status() == 409 and reply.text_at("code") == code
     return
   }
 
   expect reply.status() == 204
   @batches[id - 1].manifest[line].is_erased = true
+  @batches[id - 1].names.retain(other => other != name)
   at = @old_copies.find_where(each => each.batch_id == id and each.name == name) else return
   (was_spare, was_recoverable) = (@is_spare(@old_copies[at]), @recoverable())
   _ = @old_copies.remove(at)
   if was_spare { expect @recoverable() == was_recoverable }
+}
+
+fn Model.erasure_refusal(self, batch: Batch, name: Text, even_if_current: Bool) -> Text? {
+  if batch.status is not :confirmed { return "wrong_status" }
+  if not batch.names.has(name) { return none }
+  if not even_if_current { return "not_old" }
+  if circle_of(@bundles, name).size > 1 { "split_circle" } else { none }
+}
+
+// Few random steps would name a confirmed batch and a current edition in it.
+fn Model.give_up_current(edit self, name: Str) {
+  at = @batch_of(name) else return
+  @mark(at + 1, :confirm)
+  @erase(at + 1, name, even_if_current: true)
 }
 
 // ## Comparing
@@ -464,6 +483,16 @@ pub fn Model.compare_manifests(self) {
   }
 }
 
+// This goes by the manifests alone, so an erasure that freed too much or too little would show.
+pub fn Model.shrink_to_fit(edit self) {
+  held = @batches
+    .filter(batch => batch.status is :in_transit | :confirmed)
+    .sum(batch => batch.manifest.filter(line => not line.is_erased).sum(line => line.bytes))
+  if held > 0 { expect set_capacity(held - 1).status() == 409 }
+  expect set_capacity(held).status() == 204
+  @capacity = held
+}
+
 fn Model.compare_plan(self) {
   (turns, selected) = @plan()
   plan = @health.get("/plan")
@@ -493,6 +522,11 @@ fn Model.compare_recovery(self) {
 
     sources = @restore_from(each)
     expect sources.all(source => has_all_it_needs(source, sources))
+    expect sources.all(
+      source => @batches[source.batch_id - 1].manifest.any(
+        line => line.name == source.name and not line.is_erased
+      )
+    )
     expect lines(detail, "restore_from", "name edition batch_id")
       == sources.map(source => "{source.name} {source.edition} {source.batch_id}")
   }
