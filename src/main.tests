@@ -1339,6 +1339,53 @@ test "a circle's member can't be given up, but what's beside it can, and so can 
   })
 }
 
+test "a bundle that's given up while a circle is closed through it never splits that circle" {
+  with_server(() => {
+    (health, embassy) = (add_sample(), add_account("embassy", "custodian"))
+    _ = set_capacity(70)
+    _ = deposit_plan(embassy)
+    replies = simulate(only: [], () => tasks.map_index(2, at => {
+      if at == 0 { return give_up(embassy, 1, "people").status() }
+      register(health, "people", 40, ["births"]).status()
+    }))
+
+    expect replies.sorted() == [204, 409]
+    expect standing_of("health/people")
+      == if replies[0] == 204 { "1 40 at_home" } else { "1 40 confirmed" }
+  })
+}
+
+test "a bundle that's given up twice while it's published leaves no old copy, and frees its space once" {
+  with_server(() => {
+    (health, embassy) = deposit_registry()
+    replies = simulate(only: [], () => tasks.map_index(3, at => {
+      (if at == 0 {
+        publish(health, "people", 45, [])
+      } else {
+        give_up(embassy, 1, "people")
+      }).status()
+    }))
+
+    expect replies == [201, 204, 204] and standing_of("health/people") == "2 45 at_home"
+    expect space_taken() == (0, 75) and restoring("registry") == "false false: "
+    expect set_capacity(29).status() == 409 and set_capacity(30).status() == 204
+  })
+}
+
+test "after a crash or a lost reply, a deposit is wholly given up or not at all, and a retry succeeds" {
+  set_time_limit(120s)
+  with_server(() => {
+    (_, embassy) = deposit_registry()
+    _ = simulate(() => give_up(embassy, 1, "people"))
+    is_erased = column(embassy.get("/batches/1"), "bundles", "is_erased") == "true"
+    expect recovery_list("is_recoverable") == "{not is_erased}"
+
+    expect give_up(embassy, 1, "people").status() == 204
+    expect standing_of("health/people") == "1 40 at_home"
+    expect set_capacity(29).status() == 409 and set_capacity(30).status() == 204
+  })
+}
+
 // ## The whole server
 
 fn compare_with_model(steps: [Step]) {
