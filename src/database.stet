@@ -294,25 +294,44 @@ pub Migrations is db.Schema {
     db_rules.drop("embassy_has_room"),
 
     // A current edition may now leave its batch by being erased. To the last build, it's then a
-    // bundle at home like any other.
-    db_rules.on_update(
+    // bundle at home like any other. These two are plain triggers, since a rule that read a
+    // bundle's name would be checked for every bundle that's issued. Their setting stops a plan
+    // that was made for small tables from scanning large ones.
+    db.step(
       "edition_stays_until_ended_or_erased",
-      "bundle",
       """
-        old.batch_id is null or new.batch_id is not null or new.edition <> old.edition
-        or (select status in ('canceled', 'removed') from batch where id = old.batch_id)
-        or exists (select 1 from erasure where batch_id = old.batch_id and name = old.name)
+        create function check_departure() returns trigger language plpgsql
+        set enable_seqscan = off as $$ begin
+          if (select status in ('canceled', 'removed') from batch where id = old.batch_id) then
+            return null;
+          elsif exists (select 1 from erasure where batch_id = old.batch_id and name = old.name) then
+            return null;
+          end if;
+          raise check_violation using constraint = tg_name, message = tg_name;
+        end $$;
+        create constraint trigger edition_stays_until_ended_or_erased after update on bundle
+          initially deferred for each row
+          when (old.batch_id is not null and new.batch_id is null and new.edition = old.edition)
+          execute function check_departure()
         """,
     ).ignorable(),
     db_rules.drop("edition_waits_for_its_batch").ignorable(),
 
     // `batch_holds_its_copies` only counts, so it would let another copy go in this one's place.
-    db_rules.on_insert(
+    db.step(
       "erasure_takes_its_own_copy",
-      "erasure",
       """
-        not exists (select 1 from bundle where name = new.name and batch_id = new.batch_id)
-        and not exists (select 1 from old_copy where name = new.name and batch_id = new.batch_id)
+        create function check_erasure() returns trigger language plpgsql
+        set enable_seqscan = off as $$ begin
+          if exists (select 1 from bundle where name = new.name and batch_id = new.batch_id)
+            or exists (select 1 from old_copy where name = new.name and batch_id = new.batch_id)
+          then
+            raise check_violation using constraint = tg_name, message = tg_name;
+          end if;
+          return null;
+        end $$;
+        create constraint trigger erasure_takes_its_own_copy after insert on erasure
+          initially deferred for each row execute function check_erasure()
         """,
     ).ignorable(),
   ]

@@ -526,7 +526,12 @@ test "of two corrections at once that would split a circle between them, one is 
 fn try_sql(statements: [sql.Statement]) -> Text {
   with db.Pool = db.new_pool(), Db = test_db.of_scene() {
     db.transaction(tx => for statement in statements { tx.execute(statement) }) catch e {
-      return copy "{e.detail()}".trim_prefix("it broke the rule ")
+      detail = "{e.detail()}"
+      if detail.strip_prefix("a value is invalid (violates ") is some(trigger) {
+        return copy trigger.trim_suffix(")")
+      }
+
+      return copy detail.trim_prefix("it broke the rule ")
     }
   }
 
@@ -599,7 +604,7 @@ fn try_pointing_payments_at(batch: Int?) -> Text { try_sql([point_at(batch, "pay
 test "the database has a bundle point at its batch until that ends, and at no other" {
   with_server(() => {
     _ = send_sample()
-    expect try_pointing_payments_at(none) == "batch_holds_its_copies"
+    expect try_pointing_payments_at(none) == "edition_stays_until_ended_or_erased"
     expect try_sql(["update batch set status = 'canceled' where id = 3"])
       == "batch_holds_its_copies"
 
@@ -711,7 +716,7 @@ test "the database has a new edition leave the sent one in its batch, unchanged"
       "insert into old_copy select name, 1, bytes, refers_to, batch_id, 3 from bundle",
     ]) == "batch_holds_its_copies"
 
-    expect try_superseding(1) == "batch_holds_its_copies"
+    expect try_superseding(1) == "edition_stays_until_ended_or_erased"
     expect try_superseding(3) == "new_edition_starts_at_home"
     expect try_superseding(2) == "saved" and try_superseding(1) == "new_edition_starts_at_home"
     expect test_db.rows("select old_copy::text from old_copy")
@@ -737,14 +742,14 @@ test "the database frees an old copy's space only once it's confirmed and erased
     ]
     _ = mark(embassy, 1, "confirm")
     expect try_sql(["insert into erasure values (1, 'health/people', 1, 40)"])
-      == "batch_holds_its_copies"
+      == "erasure_takes_its_own_copy"
 
     _ = try_superseding(2)
     expect try_sql(erase) == "batch_holds_its_copies"
     expect try_status(3, "canceled") == "batch_holds_its_copies"
 
     _ = mark(embassy, 3, "confirm")
-    expect try_sql(erase[..1]) == "batch_holds_its_copies" and try_sql(erase) == "saved"
+    expect try_sql(erase[..1]) == "erasure_takes_its_own_copy" and try_sql(erase) == "saved"
     expect try_sql(["update erasure set bytes = bytes"]) == "erasure_is_fixed"
     expect set_capacity(69).status() == 409 and set_capacity(70).status() == 204
 
@@ -772,7 +777,8 @@ test "the database lets a current edition be erased from a confirmed batch, and 
     expect try_sql(erasing) == "batch_holds_its_copies"
 
     _ = mark(embassy, 3, "confirm")
-    expect try_sql(erasing[1..]) == "batch_holds_its_copies" and try_sql(erasing) == "saved"
+    expect try_sql(erasing[1..]) == "edition_stays_until_ended_or_erased"
+    expect try_sql(erasing) == "saved"
     expect try_pointing_payments_at(3) == "batch_holds_its_copies"
     expect set_capacity(69).status() == 409 and set_capacity(70).status() == 204
     expect mark(embassy, 3, "remove") == 204 and set_capacity(69).status() == 409

@@ -37,6 +37,16 @@ expect "$(correct 1 1)" "There can be 250000 references at most."
 expect "$(status "$embassy" POST /batches/1/remove)" 204
 expect "$(call "$owner" GET /stranded | jq -c 'map(map(select(.is_planned)) | length)')" "[49999,1]"
 
+# give_up BATCH N prints the refusal's code, if there is one.
+give_up() {
+  call "$embassy" POST "/batches/$1/erase" "{\"name\":\"$(bundle "$2")\",\"even_if_current\":true}" | jq -r .code
+}
+
+# The start of the chain leads to all the rest.
+expect "$(status "$embassy" POST /batches/50000/confirm)" 204
+expect "$(give_up 50000 50000)" ""
+expect "$(call "$owner" GET "/bundles/$(bundle 50000)" | jq -r .place)" at_home
+
 # The same bundles as one circle, which is one batch.
 sql "
   update bundle set batch_id = null;
@@ -46,6 +56,7 @@ sql "
 expect "$(call "$admin" POST /batches '{"target_bytes":1}' | jq -c .batches)" "[50001]"
 expect "$(call "$admin" GET /batches/50001 | jq '.bundles | length')" 50000
 expect "$(status "$embassy" POST /batches/50001/confirm)" 204
+expect "$(give_up 50001 25000)" split_circle
 expect "$(call "$admin" GET /recovery | jq '[.services[] | select(.is_recoverable)] | length')" 500
 for service in s2 s3; do expect "$(status "$admin" DELETE /services/$service)" 204; done
 expect "$(correct 2 1 50000)" ""
