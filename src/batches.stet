@@ -13,6 +13,7 @@ import ./erasures
 import ./errors
 import ./inventory
 import ./names { BundleName }
+import ./circles
 
 pub fn add_routes(edit router: http.Router<Bearer>) {
   router.with(inventory.limits, group => group.change("POST /batches", issue))
@@ -116,6 +117,12 @@ data Erased is Json { name: BundleName, even_if_current: Bool = false }
 
 // One copy is gone. That's recorded whether or not it was spare, or a service needs it.
 fn erase(custodian: Custodian, edit tx: Tx, id: Int, erased: Erased) {
+  // A current edition only goes if the request says so, and it splits no circle.
+  claim before access.erase(_, _, batch_id, name) {
+    holds_current(id: batch_id, name: name) returned false
+      or (erased.even_if_current and check_splits_no_circle(name: name) returned _)
+  }
+
   item = error.found(tx.one<Item>("select * from {items_of(id)} item where name = {erased.name}"))
   status = row.required(tx.find<Batch>(access.batches(), id)).status
   if status != :confirmed { fail wrong_status(status) }
@@ -138,6 +145,10 @@ fn holds_current(edit tx: Tx, id: Int, name: Str) -> Bool {
 }
 
 fn check_splits_no_circle(edit tx: Tx, id: Int, name: Text) {
+  claim if succeeds {
+    last inventory.load returned now and not circles.shares_a_circle(now.bundles, name)
+  }
+
   if erasures.would_split_a_circle(inventory.load(edit tx).bundles, name) {
     fail errors.naming(
       error.conflict(

@@ -68,6 +68,28 @@ pub proof fn ending_keeps_them_whole(
   claim are_whole(registered, after)
 }
 
+// ## Erasing a current edition
+
+pub proof fn erasing_keeps_them_whole(
+  registered: [NamedBundle],
+  erased: Text,
+  before: Map<Text, Int>,
+  after: Map<Text, Int>,
+) {
+  require are_whole(registered, before), before.has(erased)
+  require every name: Text {
+    after.get(name) == if name == erased { none } else { before.get(name) }
+  }
+
+  // So batches.stet refuses no more erasures than it has to.
+  claim are_whole(registered, after) == not shares_a_circle(registered, erased)
+}
+
+// Whether a bundle is in a circle with some other.
+pub spec fn shares_a_circle(registered: [NamedBundle], name: Text) -> Bool {
+  any other: Text { other != name and share_one(registered, name, other) }
+}
+
 // ## Registering, correcting or deleting a bundle
 
 pub proof fn editing_keeps_them_whole(

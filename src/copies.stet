@@ -405,7 +405,7 @@ pub spec fn has_usable(copies: [BundleCopy], name: Text) -> Bool {
   any each in copies { each.name == name and is_usable(copies, each) }
 }
 
-spec fn has_each(group: [BundleCopy], names: [Text]) -> Bool {
+pub spec fn has_each(group: [BundleCopy], names: [Text]) -> Bool {
   every name in names {
     any each in group { each.name == name }
   }

@@ -2,10 +2,12 @@
 import ./by_name
 import ./catalog { Catalog, NamedBundle }
 import ./circles
+import ./copies { BundleCopy }
+import ./inventory { Inventory }
 
 // A circle is sent whole, so erasing one of its members would leave it partly sent.
 pub fn would_split_a_circle(bundles: [NamedBundle], name: Text) -> Bool {
-  claim result == any other: Text { other != name and circles.share_one(bundles, name, other) }
+  claim result == circles.shares_a_circle(bundles, name)
 
   erased = bundles.find_where(bundle => bundle.name == name)
     else panic("the database keeps a sent bundle registered")
@@ -13,4 +15,19 @@ pub fn would_split_a_circle(bundles: [NamedBundle], name: Text) -> Bool {
   proof by_name.references_agree(stock, bundles)
   (is_led_to, leads_back) = (stock.gather([erased]), stock.leading_to([erased]))
   any at in 0..stock.bundles.size { at != erased and is_led_to[at] and leads_back[at] }
+}
+
+// ## Harm that never happens
+
+// Only usable copies make a service recoverable, or are offered to restore from (recovery.stet).
+pub proof fn no_erased_copy_is_usable(now: Inventory, batch_id: Int, name: Text) {
+  // The database checks these as it records the erasure.
+  require every bundle in now.bundles { bundle.name != name or bundle.batch_id != batch_id }
+  require every each in now.old_copies { each.name != name or each.batch_id != batch_id }
+
+  claim every one: BundleCopy {
+    if one.name == name and one.batch_id == batch_id { not copies.is_usable(now.copies(), one) }
+  }
+
+  copies.usable_ones_are_served(now.copies())
 }

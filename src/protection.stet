@@ -73,6 +73,16 @@ pub proof fn erasing_spares_keeps_it(before: [BundleCopy], after: [BundleCopy], 
   copies.all_are_usable(after, Group { members: newest })
 }
 
+// A service loses nothing by the erasure of copies that it doesn't restore from, even in the same
+// batches. `copies.to_restore` claims the first line.
+pub proof fn erasing_others_keeps_it(sources: [BundleCopy], after: [BundleCopy], needs: [Text]) {
+  require copies.has_each(sources, needs), copies.stand_alone(sources)
+  require copies.are_among(sources, after)
+  claim is_recoverable(after, needs)
+
+  copies.all_are_usable(after, Group { members: sources })
+}
+
 spec fn is_same_copy(one: BundleCopy, other: BundleCopy) -> Bool {
   one.name == other.name and one.batch_id == other.batch_id and one.refers_to == other.refers_to
 }
