@@ -28,6 +28,4 @@ pub proof fn no_erased_copy_is_usable(now: Inventory, batch_id: Int, name: Text)
   claim every one: BundleCopy {
     if one.name == name and one.batch_id == batch_id { not copies.is_usable(now.copies(), one) }
   }
-
-  copies.usable_ones_are_served(now.copies())
 }

@@ -57,14 +57,12 @@ pub proof fn erasing_spares_keeps_it(before: [BundleCopy], after: [BundleCopy], 
   claim is_recoverable(after, needs)
 
   newest = before.filter(each => is_usable(before, each) and not is_spare(before, each))
-  copies.usable_ones_are_served(before)
   prove every each in before {
     if is_usable(before, each) {
       any one in newest { one.name == each.name }
     }
   } by {
     editions = before.filter(other => other.name == each.name and is_usable(before, other))
-    prove editions.has(each)
     has_a_highest(editions)
   }
 
@@ -79,8 +77,6 @@ pub proof fn erasing_others_keeps_it(sources: [BundleCopy], after: [BundleCopy],
   require copies.has_each(sources, needs), copies.stand_alone(sources)
   require copies.are_among(sources, after)
   claim is_recoverable(after, needs)
-
-  copies.all_are_usable(after, Group { members: sources })
 }
 
 spec fn is_same_copy(one: BundleCopy, other: BundleCopy) -> Bool {
