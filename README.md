@@ -62,11 +62,48 @@ stranded go by current editions.
 
 **Erasing.** An old copy `is_spare` when a later edition of its bundle is usable. **Check that before
 you erase it,** since an erasure is recorded either way. It gets 404 if the manifest lacks that name,
-409 `wrong_status` unless the batch is confirmed, and 409 `not_old` for a current edition. A bundle
-can't be deleted while it has an old copy, or one refers to it.
+409 `wrong_status` unless the batch is confirmed, and 409 `not_old` for a current edition, unless you
+give that up as below. A bundle can't be deleted while it has an old copy, or one refers to it.
 
 **Old copies can't be corrected.** `PUT` only changes the current edition. If an old copy lacks a
 forgotten reference, a service may still be called recoverable from it until it's erased.
+
+## Making room for a higher service
+
+A new ranking pushes nothing out, but the custodian can give up one deposit and keep the rest of its
+batch. Going on from above:
+
+    call $ADMIN_TOKEN PUT /capacity '{"bytes":200}'
+    tourism=$(call $ADMIN_TOKEN POST /accounts '{"name":"tourism","role":"ministry"}' | jq -r .token)
+    call $tourism PUT /bundles/tourism/photos '{"bytes":100,"refers_to":[]}'
+    call $tourism PUT /bundles/tourism/places '{"bytes":5,"refers_to":[]}'
+    call $health PUT /bundles/health/patients '{"bytes":10,"refers_to":["tourism/places"]}'
+    call $ADMIN_TOKEN PUT /services/visitors '{"needs":["tourism/photos","tourism/places"]}'
+    call $ADMIN_TOKEN PUT /services/clinic '{"needs":["health/patients"]}'
+    call $ADMIN_TOKEN POST /batches '{"target_bytes":200}' # 4 is photos and places, and 5 is patients
+    call $embassy POST /batches/4/confirm
+    call $embassy POST /batches/5/confirm
+
+    call $health PUT /bundles/health/charts '{"bytes":50,"refers_to":[]}'
+    call $ADMIN_TOKEN PUT /services/hospital '{"needs":["health/charts"]}'
+    call $ADMIN_TOKEN PUT /ranking '{"services":["registry","clinic","hospital","visitors"]}'
+    call $ADMIN_TOKEN GET /plan                            # the hospital has no_room, with 10 bytes free
+    call $embassy POST /batches/4/erase '{"name":"tourism/photos","even_if_current":true}'
+    call $ADMIN_TOKEN GET /recovery                        # the clinic is still current, but not visitors
+    call $ADMIN_TOKEN POST /batches '{"target_bytes":200}' # 6 is charts
+
+The space is free at once. The bundle is at home again, at the same edition, and leaves no old copy.
+Its batch only changes in that the line shows `is_erased`. A repeat succeeds and changes nothing, even
+once the bundle is in another batch. For an old copy, the field makes no difference.
+
+**It's erased even if a service needs it,** so first see whose `restore_from` has it. Set the ranking
+before you next issue batches, since it travels again if the plan still selects it.
+
+**A circle can't be given up in part.** A current edition that's in a circle with another bundle gets
+409 `split_circle`, and nothing changes. So record an erasure before you destroy the copy. To give up
+the circle, remove its batch, which is also how to report that one of its members is already lost. To
+keep the rest of that batch, have its ministry publish a member again with the same references, and
+then erase the circle's old copies.
 
 ## Routes
 
@@ -84,7 +121,7 @@ forgotten reference, a service may still be called recoverable from it until it'
 | | `POST /bundles/:ministry/:name/editions` `{bytes, refers_to}` | Publishes its next `edition`, and lists the others that were `renewed` |
 | Custodian | `POST /batches/:id/confirm` | Says that a batch has arrived whole |
 | | `POST /batches/:id/remove` | Says that a confirmed batch was erased or lost |
-| | `POST /batches/:id/erase` `{name}` | Says that one old copy in it is gone |
+| | `POST /batches/:id/erase` `{name, even_if_current}` | Says that one copy in it is gone. That has to be an old one, unless the optional `even_if_current` is true |
 | Any account | `GET /plan` | The selected bundles, and whether each service is `selected`, has `no_room` or is `incomplete`. It fits if its `added_bytes` are within its `free_bytes`. `selected_bytes` includes the old copies' `old_bytes` |
 | | `GET /recovery` | Whether each service is recoverable and current, and how many of its bundles are `confirmed` or `lacking` |
 | | `GET /recovery/:service` | Each bundle that it needs, and whether that's `unregistered`, `at_home`, `in_transit` or `confirmed`, and the copies to `restore_from` |
@@ -101,9 +138,9 @@ reply of over 1 MiB, which takes over 12,000 renewed bundles, isn't kept. Its re
 A name is 1 to 40 lower-case letters, digits or hyphens. A bundle may be 100 TB, and the capacity
 1 PB. There can be 50,000 bundles, 500 services and 250,000 references and needs in all, with 1,000
 in one list. Old copies and their references count too. At those limits a plan takes 2 s and about
-100 MB, and issuing takes 7 s, or 15 to 20 s if each bundle gets a batch of its own. Other writes wait
-for that. The other reports take about as long as a plan, and up to 200 MB. A correction or a new
-edition takes under a second, but renewing a circle of 25,000 takes 4 s or more.
+100 MB, and issuing takes 8 s, or 15 to 25 s if each bundle gets a batch of its own. Other writes wait
+for that. The other reports take about as long as a plan, and up to 200 MB. A correction, an erasure or
+a new edition takes under a second, but renewing a circle of 25,000 takes 4 s or more.
 
 Each copy of the server works out four plans or other reports at once, and at most two for one
 account. Another waits up to 20 s for its turn, and then gets 429.
@@ -146,6 +183,12 @@ reply that it builds or the rows that it's about to save. They cover the calls t
   everything that it refers to, and erasing spare copies never makes a service unrecoverable. Nor does
   publishing an edition or confirming a batch. That's proved of a description of each write, in
   src/protection.stet. That order, and that the SQL does what's described, are only tested.
+- Given that same order, a service stays recoverable when copies outside its `restore_from` are erased.
+- A copy that's in neither the bundles' nor the old copies' rows isn't usable, so it's in no
+  `restore_from` and makes no service recoverable. The database checks that an erasure leaves it so.
+- A copy that's found to be current is only erased if `even_if_current` is true and it shares no circle
+  with another bundle. The check for that finds exactly the erasures that would leave a circle partly
+  sent. Finding whether a copy is current is only tested.
 - The check on a new edition names the first unregistered bundle that it would lead to, or else just
   the other sent bundles in its new circle.
 - The plan lists what has been sent, plus all that the selected services need at any depth, and no
@@ -163,9 +206,9 @@ reply that it builds or the rows that it's about to save. They cover the calls t
   one is dropped, it would lead to an unregistered bundle, or its circle would be split. It gives the
   first of those reasons, with the right bundle or batches. Turning that into a code and a message,
   with the lowest ten batches, is only tested.
-- No circle becomes partly sent by an edit that's allowed, by a new edition, by the end of a batch, or
-  by issuing batches that pass the check below. That's proved of a description of each write, in
-  src/circles.stet. That the SQL does just what's described is only tested.
+- No circle becomes partly sent by an edit or an erasure that's allowed, by a new edition, by the end of
+  a batch, or by issuing batches that pass the check below. That's proved of a description of each write,
+  in src/circles.stet. That the SQL does just what's described is only tested.
 - Every write, on any route, comes after the calls that take the lock and then check the caller's
   token again, in the same transaction. That the lock makes others wait, and that the check refuses a
   replaced token, are only tested.
@@ -187,7 +230,9 @@ reply that it builds or the rows that it's about to save. They cover the calls t
 - Until a batch is canceled or removed, each line of its manifest is a current edition, an old copy or
   erased, at the manifest's edition and size. After that, no copy is in it.
 - A sent bundle can gain references, but can't otherwise be changed, deleted or taken out of its batch
-  until that ends or it has a new edition. The database doesn't look at where those references lead.
+  until that ends, it's erased or it has a new edition. The database doesn't look at where those
+  references lead.
+- A line is erased once at most, at its own size, and only as that line's copy leaves a confirmed batch.
 - An edition only rises by one, and starts at home. The database itself keeps the sent one as an old
   copy, which can't be changed, and only goes when its batch ends or it's erased from a confirmed one.
 - A batch starts in transit, and can only be canceled, or confirmed and then removed. Neither it nor
@@ -200,5 +245,5 @@ figures in replies, the quotas, who issued a token, and that the list of account
 
 The tests compare the server with a plain model of two ministries and three services, send the
 database writes that break its rules, hold the lock against each route that writes and replace its
-token meanwhile, race callers, and crash the server while it issues batches or publishes. Scripts run
-the built program at its limits, with a crowd of reports, and as two copies.
+token meanwhile, race callers, and crash the server while it issues batches, publishes or erases.
+Scripts run the built program at its limits, with a crowd of reports, and as two copies.
