@@ -246,4 +246,5 @@ figures in replies, the quotas, who issued a token, and that the list of account
 The tests compare the server with a plain model of two ministries and three services, send the
 database writes that break its rules, hold the lock against each route that writes and replace its
 token meanwhile, race callers, and crash the server while it issues batches, publishes or erases.
-Scripts run the built program at its limits, with a crowd of reports, and as two copies.
+Scripts run the built program at its limits, with a crowd of reports, and as two copies. The one that
+issues 50,000 batches, slow/most_batches.sh, is run by hand.
