@@ -169,57 +169,62 @@ deposit, or have it erased.
 ## What's proved, checked and tested
 
 A proof can't see what SQL does. So these start at the rows that a request has read, and stop at the
-reply that it builds or the rows that it's about to save. They cover the calls that don't panic.
+reply that it builds or the rows that it's about to save. They cover the calls that don't panic. In
+them, a bundle means its current edition, and it's *sent* while that's in transit or abroad.
 
-**Proved:**
-- Sorting a request's references or needs, before they're saved, loses none and adds none.
-- A service is reported recoverable exactly when each of its needs has a usable copy, and current
-  exactly when everything it refers to, at any depth, is confirmed in its current edition. Its own
-  report lists just those bundles, each once, with its size and place.
-- `restore_from` has just the newest usable copies of a recoverable service's needs and of all that
-  those refer to, and is otherwise empty. `GET /old-copies` lists just the old copies, and each field
-  is right. The order of both lists, and that `restore_from` has no repeats, are only tested.
-- Given that a bundle's editions became old in order, `restore_from` is wholly confirmed and serves
-  everything that it refers to, and erasing spare copies never makes a service unrecoverable. Nor does
-  publishing an edition or confirming a batch. That's proved of a description of each write, in
-  src/protection.stet. That order, and that the SQL does what's described, are only tested.
-- Given that same order, a service stays recoverable when copies outside its `restore_from` are erased.
-- A copy that's in neither the bundles' nor the old copies' rows isn't usable, so it's in no
-  `restore_from` and makes no service recoverable. The database checks that an erasure leaves it so.
-- A copy that's found to be current is only erased if `even_if_current` is true and it shares no circle
-  with another bundle. The check for that finds exactly the erasures that would leave a circle partly
-  sent. Finding whether a copy is current is only tested.
-- The check on a new edition names the first unregistered bundle that it would lead to, or else just
-  the other sent bundles in its new circle.
-- The plan lists what has been sent, plus all that the selected services need at any depth, and no
-  more. Each is there once, at its registered size. With the old copies' `old_bytes` they add up to
-  `selected_bytes`, which is within the capacity.
+**Proved of plans and reports:**
+- The plan lists just the sent bundles and all that the selected services need at any depth, each once
+  and at its registered size. With `old_bytes` they add up to `selected_bytes`, which is within the
+  capacity.
 - A service is selected exactly when all that it needs is registered, and fits beside the old copies,
   what was sent and what higher services took. Its `added_bytes` and `free_bytes` are right. One that's
   told there's no room wouldn't fit in the final plan either.
+- A service is reported recoverable exactly when each of its needs has a usable copy.
+- It's reported current exactly when every bundle that it needs, at any depth, is confirmed. Its own
+  report lists just the bundles that it needs at any depth, each once, with its size and place.
+- `restore_from` has just the newest usable copies of a recoverable service's needs and of all that
+  those refer to, and is otherwise empty. They're all confirmed, and serve all that they refer to.
+- An erased copy is in no `restore_from`, and makes no service recoverable. This relies on the
+  database's check that an erasure takes the copy out of its batch.
+- `GET /old-copies` lists just the old copies, and each field is right.
 - A sent bundle is listed as stranded exactly when it leads, at any depth, to one at home, and one at
-  home as missing exactly when a sent one leads to it. Each item's fields are right. That the lists
-  are sorted, with no bundle twice, is only tested.
-- Deleting a bundle is refused while it or any bundle that leads to it is sent, and while it has an
-  old copy or one refers to it.
-- The check on a change to the references that were found for such a bundle refuses it exactly when
-  one is dropped, it would lead to an unregistered bundle, or its circle would be split. It gives the
-  first of those reasons, with the right bundle or batches. Turning that into a code and a message,
-  with the lowest ten batches, is only tested.
+  home as missing exactly when a sent one leads to it. Each item's fields are right.
+
+**Proved of the checks on a write:**
+- Sorting a request's references or needs, before they're saved, loses none and adds none.
+- If a bundle is sent, or a sent one leads to it, a `PUT` that changes its references is checked. The
+  check refuses it exactly when a reference is dropped, it would lead to an unregistered bundle, or a
+  circle would be split. It finds the first of those reasons, with the right bundle or batches.
+- Such a bundle can't be deleted. Nor can one that has an old copy, or that an old copy refers to,
+  though an old copy doesn't stop a `PUT`.
+- The check on a new edition names the first unregistered bundle that it would lead to. If there's
+  none, it picks just the other sent bundles in its new circle to be renewed.
+- A current edition is only erased if `even_if_current` is true and it shares no circle with another
+  bundle. The circle check refuses just the erasures that would leave a circle partly sent. Finding
+  whether a copy is current is only tested.
+
+**Proved of a description of each write.** That the SQL does just what's described is only tested.
+- A recoverable service stays so when an edition is published, a batch is confirmed, spare copies are
+  erased, or copies outside its `restore_from` are erased (src/protection.stet).
 - No circle becomes partly sent by an edit or an erasure that's allowed, by a new edition, by the end of
-  a batch, or by issuing batches that pass the check below. That's proved of a description of each write,
-  in src/circles.stet. That the SQL does just what's described is only tested.
-- Every write, on any route, comes after the calls that take the lock and then check the caller's
-  token again, in the same transaction. That the lock makes others wait, and that the check refuses a
-  replaced token, are only tested.
-- The whole catalog is only loaded inside a write, or inside the call that gives a report its turn.
-  How many turns there are is only tested.
+  a batch, or by issuing batches that pass the check below (src/circles.stet).
+
+Which batches an old copy serves is recorded by the database, and that's only tested. The proofs that
+`restore_from` serves all that it refers to, and that those erasures are safe, assume that a later
+edition serves every batch that an earlier one does.
+
+**Proved of callers:**
 - Only a caller who has signed in as that ministry is let in as a ministry, only a custodian as a
-  custodian, and only a coordinator as a coordinator. Signing in, and which role each route asks for,
-  are only tested.
+  custodian, and only a coordinator as a coordinator. Signing in, which role each route asks for, and
+  that a ministry changes no other's bundles except by renewing them, are only tested.
+- Every write, on any route, first asks for the lock that makes writes take turns, and then has the
+  caller's token checked again, in the same transaction. That the lock makes others wait, and that the
+  check refuses a replaced token, are only tested.
+- All the bundles are only loaded at once by a write, or by a report that has waited for its turn. How
+  many reports run at once is only tested.
 
 **Checked on every call** that issues batches, by a check that's proved to imply these:
-- A bundle gets a batch exactly if it's selected and hasn't been sent. It's in the cargo once, as its
+- A bundle gets a batch exactly if it's selected and hasn't been sent. It's in just one new batch, as its
   current edition and at its registered size.
 - All that it refers to, at any depth, has been sent, or is in the same batch or an earlier one.
 - Its whole circle is in its batch, given that no circle was partly sent before.
@@ -238,10 +243,14 @@ reply that it builds or the rows that it's about to save. They cover the calls t
 - A batch starts in transit, and can only be canceled, or confirmed and then removed. Neither it nor
   a line of its manifest can be deleted, and such a line can't be changed, or added later.
 
-**Only tested,** besides what's named above: reading and saving rows, that each route hands them to
-the proved code and uses its answer, ranking, that packing always finds an answer and keeps to
-`target_bytes`, which service a batch is for, that a fair request isn't refused, the other lists and
-figures in replies, the quotas, who issued a token, and that the list of accounts shows no token or hash.
+**Only tested,** besides what's named above:
+- Reading and saving rows, and that each route hands them to the proved code and uses its answer.
+- Ranking, which service a batch is for, and that packing always finds an answer and keeps to
+  `target_bytes`.
+- That `restore_from` and the lists of old, stranded and missing items are sorted, with no repeats.
+- The other lists and figures in replies, each refusal's code and message, and that a fair request isn't
+  refused.
+- The quotas, who issued a token, and that the list of accounts shows no token or hash.
 
 The tests compare the server with a plain model of two ministries and three services, send the
 database writes that break its rules, hold the lock against each route that writes and replace its
