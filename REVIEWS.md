@@ -59,3 +59,72 @@ I tried each of these. All but the last are in README.md or NOTES.md, and look d
 - 250,000 references in lists of 1,000 with the longest names, 50,000 one-bundle batches with 20 writes
   waiting, canceling one batch of 50,000 and issuing it again in small ones, and a year of monthly
   renewals of a circle of 24,000.
+
+## 2027-01-08, a second review, at a0ca0a4
+
+The code is as it was for the first review, so I looked where that didn't. I found one more bug, also
+in how long writes take. I saw no wrong answer and no lost data.
+
+### Bug: confirming and erasing get slower with every monthly refresh
+
+**Input,** all through the API, on Postgres 15 from `stet run`. Every bundle is
+`{"bytes":1,"refers_to":[]}`, and there's room for everything.
+
+1. Register 3,000 bundles, and three services that need 1,000 each.
+2. Issue with a `target_bytes` of 1, so that each bundle has its own batch, and confirm them all.
+3. Refresh as README.md shows: publish each bundle, issue, confirm each batch and erase each old copy.
+   Do that six times.
+
+**The right answer** is that each month takes about as long as the first, since the same is abroad
+after each. README.md says that an erasure takes under a second even at the limits.
+
+**The program** took 18 s for step 2's confirmations, and then 28, 49, 63, 79, 82 and 108 s for each
+month's. The erasures went from 26 s to 67 s.
+
+It's worse with 24,000 bundles, which fit the quota beside their old copies. For those I inserted the
+bundles and the earlier months by SQL, as confirmed batches with every line erased, and ran
+`vacuum analyze`. These are the medians for one request:
+
+| Earlier months | Confirm | Erase an old copy | Give up a deposit |
+|-|-|-|-|
+| None | 0.025 s | 0.016 s | 0.10 s |
+| 12 | 0.83 s | 0.41 s | 0.52 s |
+| 36 | 2.2 s | 1.1 s | 1.4 s |
+| 36, with the emptied batches removed | 0.72 s | 0.37 s | 0.62 s |
+
+At those rates, a month's 24,000 confirmations take 10 minutes at first, 5.5 hours after a year and 15
+hours after three. Larger batches don't avoid it. After 24 months in batches of 1,000, a confirmation
+took 0.35 s, and each erasure 0.19 s.
+
+### For the owner to decide
+
+I tried each of these. The first three follow from rules in NOTES.md.
+
+1. **A new edition that has no room stops a small repair of its service.** The capacity is 100, and the
+   top service has `big` (60) and `small` (5) confirmed in two batches. Publish `big` again, and remove
+   `small`'s batch. Sending those 5 bytes would make the service recoverable, but it gets `no_room`, and
+   the plan gives all 40 free bytes to a lower one. `GET /stranded` is empty. Ranking a service that
+   needs only `small` repaired it, but nothing suggests that.
+2. **A mistaken reference on a deposit can't be taken back.** Tourism adds one from its confirmed bundle
+   to health's draft, by `PUT`. Tourism's service is then unrecoverable, and health can't delete the
+   draft or drop its references. Undoing the `PUT` gets 409 `in_use`. After a new edition without it,
+   the service is still unrecoverable, and the old copy still stops the draft being deleted.
+3. **One ministry can use up everyone's quota in 3 s,** with 250 bundles that each refer to 1,000
+   unregistered names. Another ministry's correction of a deposit, and a coordinator's new service, then
+   get 409 `over_quota`. A coordinator can only delete those bundles by issuing that ministry's token.
+4. **An `Idempotency-Key` lasts a day,** which README.md doesn't say. With its expiry moved into the
+   past by SQL, a retry of a new edition published another.
+5. **`GET /healthz` says `ok` while the database can't be reached,** and the reports get 503.
+
+### What else I tried
+
+- Upgrading databases in use from three earlier builds, with three copies starting at once. The last
+  build agreed with this one beside it, and after a rollback. One from before editions still starts on
+  an upgraded database, and leaves out old copies as README.md warns.
+- `pg_dump` and `pg_restore`, and paging bundles and accounts under a collation that ignores hyphens.
+- 189 rounds of issuing, confirming, erasing, giving up and renewing, with the database's connections
+  cut 1,590 times at random. With retries, each write happened once.
+- Freezing one of two copies while it issued, stopping it while it issued, and a body cut short.
+- 200 callers of one ministry flooding costly writes. Replacing its token still took under 3 s.
+- Reports straight after a large issue, many small batches after one large one, 50,000 batches after
+  two years of history, and 24 callers listing 250,000 needs at once.
