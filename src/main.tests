@@ -1392,6 +1392,51 @@ test "after a crash or a lost reply, a deposit is wholly given up or not at all,
   })
 }
 
+// ## Routes that take no body
+
+// Goes on to the end of README.md's walk-throughs, where charts are in transit as batch 6. It
+// returns tourism and the custodian.
+fn finish_the_walk_throughs() -> (TestClient, TestClient) {
+  (_, tourism, embassy) = crowd_out_the_hospital()
+  _ = give_up(embassy, 4, "tourism/photos")
+  expect issue(200).json_at("batches") == "[6]"
+  (tourism, embassy)
+}
+
+test "a request that names one bundle confirms, cancels and removes no batch, and ends no token" {
+  with_server(() => {
+    (tourism, embassy) = finish_the_walk_throughs()
+    body = `{"name":"health/births"}`
+    for path in ["2/remove", "6/confirm", "99/remove", "6/remove"] {
+      expect embassy.post("/batches/{path}", body).status() == 400
+    }
+
+    for path in ["/batches/6/cancel", "/accounts/tourism/token", "/accounts/nobody/token"] {
+      expect coordinator().post(path, body).status() == 400
+    }
+
+    expect anonymous().post("/batches/2/remove", body).status() == 401
+    expect coordinator().post("/batches/2/remove", body).status() == 403
+
+    expect batch_list("status") == "confirmed ".repeat(5) + "in_transit"
+    expect lines(tourism.get("/recovery"), "services", "service is_recoverable")
+      == ["registry true", "clinic true", "hospital false", "visitors false"]
+  })
+}
+
+test "an empty object is as good as no body, and a repeat can't name a bundle either" {
+  with_server(() => {
+    embassy = finish_the_walk_throughs().1
+    keyed = embassy.with_header("idempotency-key", "k")
+    expect keyed.post("/batches/6/confirm", `{}`).status() == 204
+    expect restoring("hospital") == "true true: charts 1 6"
+    expect mark(embassy, 6, "confirm") == 204
+    for client in [embassy, keyed] {
+      expect client.post("/batches/6/confirm", `{"name":"health/charts"}`).status() == 400
+    }
+  })
+}
+
 // ## The whole server
 
 fn compare_with_model(steps: [Step]) {
