@@ -1591,6 +1591,56 @@ test "each write is for one role, and every read needs a token" {
   })
 }
 
+fn client_for(role: Str, ministry: TestClient, custodian: TestClient) -> TestClient {
+  match role {
+    "ministry" => copy ministry
+    "custodian" => copy custodian
+    else => coordinator()
+  }
+}
+
+fn stored_rows() -> List<List<Text?>> {
+  test_db.rows("""
+    select account::text from account union all select bundle::text from bundle
+    union all select service::text from service union all select embassy::text from embassy
+    union all select batch::text from batch union all select cargo::text from cargo
+    union all select old_copy::text from old_copy union all select erasure::text from erasure
+    order by 1
+    """)
+}
+
+// What a caller might send in place of this body: another route's, its own with a field too many,
+// or something that isn't one JSON object.
+fn slips_for(body: Str) -> List<Text> {
+  own = if body.is_empty() { `{}` } else { body }
+  others = writes.map(write => copy write.3).filter(other => not other.is_empty() and other != own)
+  extra = `{"bundle":null` + if body.is_empty() { `}` } else { ",{body[1..]}" }
+  malformed: List<Text> = ["[]", "null", "0", `"health/births"`, "name=health/births", " ", `{`]
+  others + malformed + [extra, "[{own}]", "{own}{own}"]
+}
+
+test "no POST or PUT acts on a body that says more than it reads, or something else" {
+  nothing = each("", `{}`, ` { } `)
+  with_server(() => {
+    (health, embassy) = send_sample()
+    for (role, method, path, body) in writes {
+      client = client_for(role, health, embassy)
+      if method != "DELETE" {
+        before = stored_rows()
+        for slip in slips_for(body) {
+          expect client.call(method, path, slip).status() == 400
+          expect client.call(method, path, slip, :form).status() == 400
+        }
+
+        expect stored_rows() == before
+      }
+
+      fair = if body.is_empty() { nothing } else { body }
+      expect 200 <= client.call(method, path, fair).status() <= 204
+    }
+  })
+}
+
 // It's only a shared lock, so a write that took one like it, and shut nobody out, wouldn't wait.
 fn hold_the_turn(time: Duration) {
   with db.Pool = db.new_pool(), Db = test_db.of_scene() {
@@ -1605,12 +1655,7 @@ test "every write waits for its turn, whoever makes it" {
   with_server(() => {
     (health, embassy) = send_sample()
     for (role, method, path, body) in writes {
-      client = match role {
-        "ministry" => copy health
-        "custodian" => copy embassy
-        else => coordinator()
-      }
-
+      client = client_for(role, health, embassy)
       began = Clock.monotonic()
       _ = tasks.all(
         () => hold_the_turn(2s),
