@@ -2,11 +2,9 @@
 
 ## Open questions about the spec
 
-- **Should there be a way to give up a whole circle?** The ticket lets any current edition be erased,
-  but erasing one member of a circle would leave that partly sent, and the member would later travel
-  alone. SPEC.md and rule 2 forbid that, so it gets 409 `split_circle`. Erasing the other members with
-  it would free more than the one copy's bytes, and record as gone what the custodian never named. For
-  now, remove the batch, or publish a new edition and erase the circle's old copies.
+- **Should a `DELETE` refuse a body, or a write refuse a query string?** Both are ignored, since the
+  ticket on stray bodies names four routes and lets no other answer change. So rule 15 is about bodies,
+  which is where a request names a bundle to erase, and `POST /batches/2/remove?name=…` removes batch 2.
 
 ## Rules that must always hold
 
@@ -38,6 +36,7 @@ A bundle means its current edition, unless a rule speaks of copies.
     service unrecoverable.
 13. An erasure frees exactly the erased copy's bytes, once, even if its batch is later removed.
 14. An erased copy is never offered to restore from, and never makes a service recoverable.
+15. A request whose body names one bundle never confirms, cancels or removes a whole batch.
 
 ## Other rules that a user would notice
 

@@ -130,6 +130,10 @@ then erase the circle's old copies.
 | | `GET /bundles?ministry=`, `GET /bundles/:ministry/:name`, `GET /services` | What's registered |
 | | `GET /batches?status=`, `GET /batches/:id` | The batches, and one's manifest, whose lines show their `edition` and `is_erased` |
 
+Confirming, canceling, removing and replacing a token take no body, or `{}`. Any other gets 400 and
+changes nothing, so naming one bundle never acts on its whole batch. That comes after a 401 or a 403,
+and before a 404, a 409 or a repeat's 204.
+
 The lists of accounts, bundles and batches come in pages: pass a reply's `next` as `?after=`. Send an
 `Idempotency-Key` header with `POST /batches` or a new edition to have a retry get the first reply. A
 reply of over 1 MiB, which takes over 12,000 renewed bundles, isn't kept. Its retry gets 409
@@ -250,6 +254,7 @@ edition serves every batch that an earlier one does.
 - That `restore_from` and the lists of old, stranded and missing items are sorted, with no repeats.
 - The other lists and figures in replies, each refusal's code and message, and that a fair request isn't
   refused.
+- That each `POST` and `PUT` refuses a body that isn't meant for it, and changes nothing.
 - The quotas, who issued a token, and that the list of accounts shows no token or hash.
 
 The tests compare the server with a plain model of two ministries and three services, send the

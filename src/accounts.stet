@@ -7,6 +7,7 @@ import server/http
 import server/owned
 import server/verbs { Verbs }
 import ./access { Bearer, Coordinator, ListedAccount, ReadingCoordinator, Role }
+import ./bodies { NoBody }
 import ./names { Name }
 
 pub fn add_routes(edit router: http.Router<Bearer>) {
@@ -37,7 +38,7 @@ fn add_account(coordinator: Coordinator, edit tx: Tx, new: NewAccount) -> http.R
 }
 
 // The account's last token stops working.
-fn replace_token(coordinator: Coordinator, edit tx: Tx, name: Name) -> http.Response {
+fn replace_token(coordinator: Coordinator, edit tx: Tx, name: Name, _: NoBody) -> http.Response {
   token = auth.new_token()
   tx.must_change("""
     update {access.accounts(coordinator)}

@@ -8,6 +8,7 @@ import server/owned
 import server/row
 import server/verbs { Verbs }
 import ./access { Batches, Bearer, Coordinator, Custodian }
+import ./bodies { NoBody }
 import ./consignment { Consignment }
 import ./erasures
 import ./errors
@@ -79,17 +80,17 @@ fn issue(coordinator: Coordinator, edit tx: Tx, order: Order) -> Issued {
 // ## What becomes of a batch
 
 // It has arrived whole.
-fn confirm(custodian: Custodian, edit tx: Tx, id: Int) {
+fn confirm(custodian: Custodian, edit tx: Tx, id: Int, _: NoBody) {
   advance(edit tx, access.received_batches(custodian), id, from: :in_transit, to: :confirmed)
 }
 
 // It won't arrive.
-fn cancel(coordinator: Coordinator, edit tx: Tx, id: Int) {
+fn cancel(coordinator: Coordinator, edit tx: Tx, id: Int, _: NoBody) {
   advance(edit tx, access.issued_batches(coordinator), id, from: :in_transit, to: :canceled)
 }
 
 // Its copy abroad was erased or lost. That's a fact, so it's recorded whatever refers to it.
-fn remove(custodian: Custodian, edit tx: Tx, id: Int) {
+fn remove(custodian: Custodian, edit tx: Tx, id: Int, _: NoBody) {
   advance(edit tx, access.received_batches(custodian), id, from: :confirmed, to: :removed)
 }
 
