@@ -4,7 +4,7 @@ import sql
 import tasks
 import server/access_test { Customer }
 import server/db { Schema }
-import server/scenarios { Reply, TestClient, anonymous, kill, start, wait }
+import server/scenarios { Reply, TestClient, anonymous, becomes_true, kill, set_peer, start, wait }
 import server/test_db
 import ./model { Model, Step, Steps }
 import ./scene {
@@ -1434,6 +1434,23 @@ test "an empty object is as good as no body, and a repeat can't name a bundle ei
     for client in [embassy, keyed] {
       expect client.post("/batches/6/confirm", `{"name":"health/charts"}`).status() == 400
     }
+  })
+}
+
+// ## Health
+
+fn health_status() -> Int { anonymous().get("/healthz").status() }
+
+test "the health check fails while the database is down, and passes once it's back" {
+  with_server(() => {
+    expect health_status() == 200
+    set_peer("sql", :down)
+    expect becomes_true(10s, () => health_status() == 503)
+    expect coordinator().get("/plan").status() == 503
+
+    set_peer("sql", :ok)
+    expect becomes_true(10s, () => health_status() == 200)
+    expect coordinator().get("/plan").status() == 200
   })
 }
 
