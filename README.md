@@ -129,6 +129,7 @@ then erase the circle's old copies.
 | | `GET /old-copies` | All the old `copies`, with each one's `name`, `edition`, `bytes`, `batch_id` and `is_spare` |
 | | `GET /bundles?ministry=`, `GET /bundles/:ministry/:name`, `GET /services` | What's registered |
 | | `GET /batches?status=`, `GET /batches/:id` | The batches, and one's manifest, whose lines show their `edition` and `is_erased` |
+| Anyone, with no token | `GET /healthz` | 200 `ok` while the database answers within 2 s, and otherwise 503. It doesn't wait for writes |
 
 Confirming, canceling, removing and replacing a token take no body, or `{}`. Any other gets 400 and
 changes nothing, so naming one bundle never acts on its whole batch. That comes after a 401 or a 403,
@@ -148,6 +149,9 @@ a new edition takes under a second, but renewing a circle of 25,000 takes 4 s or
 
 Each copy of the server works out four plans or other reports at once, and at most two for one
 account. Another waits up to 20 s for its turn, and then gets 429.
+
+`GET /healthz` also gets 503 while a copy is shutting down, or has had a core held for over a second.
+Issuing holds one for 0.8 s at the limits, so a slow or overloaded machine may show that briefly.
 
 ## Forgotten references and stranded deposits
 
@@ -255,6 +259,7 @@ edition serves every batch that an earlier one does.
 - The other lists and figures in replies, each refusal's code and message, and that a fair request isn't
   refused.
 - That each `POST` and `PUT` refuses a body that isn't meant for it, and changes nothing.
+- That the health check follows the database within 10 s.
 - The quotas, who issued a token, and that the list of accounts shows no token or hash.
 
 The tests compare the server with a plain model of two ministries and three services, send the

@@ -5,6 +5,7 @@ import cores
 import keys
 import settings
 import system
+import tasks
 import server/config
 import server/db { Db, Tx }
 import server/http
@@ -50,7 +51,14 @@ fn add_routes(edit router: http.Router<Bearer>) {
   recovery.add_routes(edit router)
   stranded.add_routes(edit router)
   old_copies.add_routes(edit router)
-  router.health("/healthz", () => true)
+  router.health("/healthz", is_database_up)
+}
+
+// This reads no table and is in no transaction, so it doesn't queue behind writes. The limit is for
+// a database that has gone silent.
+fn is_database_up() -> Bool {
+  _ = tasks.limit_waits(2s, () => db.one<Int>("select 1")) catch _ { return false }
+  true
 }
 
 // HOSTS lists the names that the server answers to, and DATABASE_URL names the database.
