@@ -33,3 +33,14 @@ sql() { psql -q -v ON_ERROR_STOP=1 "$DATABASE_URL" -c "$1"; }
 expect() {
   [ "$1" = "$2" ] || { echo "expected $2, but got $1"; tail -n 20 server.log; exit 1; }
 }
+
+# add_bundles FIRST LAST registers health/FIRST and so on, of one byte each, and a service for each
+# thousand of them.
+add_bundles() {
+  sql "
+    insert into bundle (name, ministry, bytes, refers_to)
+      select 'health/' || n, 'health', 1, array[]::text[] from generate_series($1, $2) n;
+    insert into service
+      select 's' || min(n), (select count(*) from service) + (n - $1) / 1000 + 1, array_agg('health/' || n)
+      from generate_series($1, $2) n group by (n - $1) / 1000"
+}
