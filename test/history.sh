@@ -1,0 +1,98 @@
+#!/bin/sh
+# After any history, each write that touches a bundle or a batch does about as much work as on a new
+# database. This counts the pages that Postgres reads, which other load doesn't change.
+set -e
+. "$(dirname "$0")/support/server.sh"
+. "$(dirname "$0")/support/history.sh"
+start_server "$PORT"
+
+value() { psql -qAt -v ON_ERROR_STOP=1 "$DATABASE_URL" -c "$1"; }
+if [ "$(value "select to_regproc('pg_stat_force_next_flush') is null")" = t ]; then
+  echo "It needs Postgres 15 or later." > "$SKIP_FILE"
+  exit
+fi
+
+admin=$ADMIN_TOKEN
+health=$(add_account health ministry)
+embassy=$(add_account embassy custodian)
+blank='{"bytes":1,"refers_to":[]}'
+tables="bundle, service, embassy, batch, cargo, old_copy, erasure"
+
+# Each write's counts are published as it commits, and Postgres analyzes nothing by itself.
+sql "create function flush() returns trigger language plpgsql
+  as 'begin perform pg_stat_force_next_flush(); return null; end'"
+for table in $(echo "$tables" | tr -d ,); do
+  sql "
+    create trigger flush after insert or update or delete on $table execute function flush();
+    alter table $table set (autovacuum_enabled = false)"
+done
+
+# The set-up's counts are published at once too, so that they aren't taken for a request's.
+sql() { psql -q -v ON_ERROR_STOP=1 "$DATABASE_URL" -c "$1" -c "select pg_stat_force_next_flush()" > /dev/null; }
+
+# tally LABEL prints the work so far on each table.
+tally() {
+  value "
+    select '$1', relname, heap_blks_read + heap_blks_hit + idx_blks_read + idx_blks_hit
+    from pg_statio_user_tables where relname = any(string_to_array('$tables', ', ')) order by 2"
+}
+
+# measure LABEL TOKEN METHOD PATH [BODY]
+measure() {
+  label=$1
+  shift
+  expect "$(status "$@" | cut -c 1)" 2 >&2
+  tally "$label"
+}
+
+batch_of() { call "$admin" GET "/bundles/health/$1" | jq .batch_id; }
+
+# small_writes N M ends the batches of those two bundles.
+small_writes() {
+  first=$(batch_of "$1") second=$(batch_of "$2")
+  measure confirm "$embassy" POST "/batches/$first/confirm"
+  measure publish "$health" POST "/bundles/health/$1/editions" "$blank"
+  measure erase "$embassy" POST "/batches/$first/erase" "{\"name\":\"health/$1\"}"
+  measure remove "$embassy" POST "/batches/$first/remove"
+  measure confirm "$embassy" POST "/batches/$second/confirm"
+  measure give_up "$embassy" POST "/batches/$second/erase" "{\"name\":\"health/$2\",\"even_if_current\":true}"
+  measure reissue "$admin" POST /batches '{"target_bytes":1000}'
+  measure cancel "$admin" POST "/batches/$(batch_of "$2")/cancel"
+  measure capacity "$admin" PUT /capacity "{\"bytes\":$((1000000 + $1))}"
+  measure register "$health" PUT /bundles/health/extra "$blank"
+  measure correct "$health" PUT /bundles/health/extra '{"bytes":2,"refers_to":["health/1"]}'
+  measure delete "$health" DELETE /bundles/health/extra
+}
+
+# writes_after BUNDLES MONTHS PER_BATCH STATUS takes a history, as add_history does. It prints each
+# request's work on each table.
+writes_after() {
+  unchecked "truncate bundle, service, batch, cargo, old_copy, erasure"
+  add_bundles 1 10000
+  add_history "$@"
+  sql "vacuum analyze $tables"
+  {
+    # These are planned from what Postgres saw of the history alone.
+    tally set_up
+    measure issue_large "$admin" POST /batches '{"target_bytes":1000}'
+    add_bundles 10001 11000
+    tally set_up
+    measure issue_many "$admin" POST /batches '{"target_bytes":1}'
+    small_writes 10001 10002
+
+    sql "vacuum analyze $tables"
+    tally set_up
+    small_writes 10003 10004
+  } > tallies
+  awk -F '|' '$1 != "set_up" { print $1, $2, $3 - last[$2] } { last[$2] = $3 }' tallies
+}
+
+expect "$(status "$admin" PUT /capacity '{"bytes":1000000}')" 204
+writes_after 0 0 1 removed > new
+for history in "3 24 3 removed" "1 1000 1 canceled" "2000 1 2000 removed"; do
+  writes_after $history > old
+  paste new old | awk -v history="$history" \
+    '$6 > 2 * $3 + 100 { print "after " history ": " $1 " on " $2 " went from " $3 " to " $6 }'
+done > slower
+
+expect "$(cat slower)" ""
