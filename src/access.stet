@@ -212,12 +212,12 @@ pub fn cargo() -> sql.Rows<Cargo> { Cargo.rows().read_only() }
 
 pub fn issued_cargo(_: Coordinator) -> sql.Writable<Cargo, sql.Everyone> { Cargo.rows() }
 
-// Points each bundle in the batches from `first_id` on at its batch.
-pub fn mark_sent(_: Coordinator, first_id: Int) -> sql.Statement {
+// Points each of these bundles at its batch. It doesn't look them up in the cargo, since Postgres
+// would choose how to do that from the batches that came before.
+pub fn mark_sent(_: Coordinator, batch_of: json.AsText<Map<Text, Int>>) -> sql.Statement {
   """
-    update {Bundles.rows()}
-    set batch_id = (select max(cargo.batch_id) from {cargo()} where cargo.name = bundle.name)
-    where name in (select cargo.name from {cargo()} where cargo.batch_id >= {first_id})
+    update {Bundles.rows()} set batch_id = ((select {batch_of}::jsonb) ->> name)::bigint
+    where (select {batch_of}::jsonb) ->> name is not null
     """
 }
 

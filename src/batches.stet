@@ -73,7 +73,8 @@ fn issue(coordinator: Coordinator, edit tx: Tx, order: Order) -> Issued {
 
   _ = tx.insert_all(access.issued_batches(coordinator), new.batches)
   _ = tx.insert_all(access.issued_cargo(coordinator), new.cargo)
-  tx.execute(access.mark_sent(coordinator, first_id))
+  batch_of = Map.of(new.cargo, item => (copy item.name, item.batch_id))
+  tx.execute(access.mark_sent(coordinator, json.AsText(batch_of)))
   Issued { batches: new.batches.map(batch => batch.id) }
 }
 
