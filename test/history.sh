@@ -89,7 +89,7 @@ writes_after() {
 
 expect "$(status "$admin" PUT /capacity '{"bytes":1000000}')" 204
 writes_after 0 0 1 removed > new
-for history in "3 24 3 removed" "1 1000 1 canceled" "2000 1 2000 removed"; do
+for history in "3 24 3 removed" "1 1000 1 canceled" "2000 1 2000 removed" "1000 36 1 confirmed"; do
   writes_after $history > old
   paste new old | awk -v history="$history" \
     '$6 > 2 * $3 + 100 { print "after " history ": " $1 " on " $2 " went from " $3 " to " $6 }'
