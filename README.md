@@ -248,6 +248,7 @@ edition serves every batch that an earlier one does.
 - A line is erased once at most, at its own size, and only as that line's copy leaves a confirmed batch.
 - An edition only rises by one, and starts at home. The database itself keeps the sent one as an old
   copy, which can't be changed, and only goes when its batch ends or it's erased from a confirmed one.
+  An old copy is always of an earlier edition than its bundle.
 - A batch starts in transit, and can only be canceled, or confirmed and then removed. Neither it nor
   a line of its manifest can be deleted, and such a line can't be changed, or added later.
 

@@ -334,5 +334,24 @@ pub Migrations is db.Schema {
           initially deferred for each row execute function check_erasure()
         """,
     ).ignorable(),
+
+    // With these, no old copy doubles for another line of its batch, or gives its place to one. So
+    // the copies that `batch_holds_its_copies` counts are just the lines that haven't been erased.
+    db.step(
+      "superseded_copy_keeps_its_line",
+      """
+        create function check_older() returns trigger language plpgsql
+        set enable_seqscan = off as $$ begin
+          if (select edition from bundle where name = new.name) <= new.edition then
+            raise check_violation using constraint = tg_name, message = tg_name;
+          end if;
+          return null;
+        end $$;
+        create constraint trigger superseded_copy_is_older after insert on old_copy
+          initially deferred for each row execute function check_older();
+        create constraint trigger superseded_copy_stays_until_ended_or_erased after delete on old_copy
+          initially deferred for each row execute function check_departure()
+        """,
+    ).ignorable(),
   ]
 }

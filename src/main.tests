@@ -805,6 +805,36 @@ test "the database lets no other copy go in place of the one that's erased" {
   })
 }
 
+fn double_as_old(name: Str) -> sql.Statement {
+  """
+    insert into old_copy select name, edition, bytes, refers_to, batch_id, batch_id from bundle
+    where name = 'health/' || {name}
+    """
+}
+
+// Each of these keeps the number of copies in the batch, but not their size.
+test "the database lets no copy be counted twice, or come back, in place of another" {
+  with_server(() => {
+    (health, embassy) = (add_sample(), add_account("embassy", "custodian"))
+    _ = set_capacity(55)
+    expect try_sql([
+      "insert into batch (id, service, bytes) values (1, 'pensions', 55)",
+      "insert into cargo values (1, 'health/payments', 15), (1, 'health/people', 40)",
+      point_at(1, "payments"),
+      double_as_old("payments"),
+    ]) == "superseded_copy_is_older"
+
+    expect deposit_plan(embassy) == "[1]" and manifest(1) == "payments people"
+    _ = publish(health, "people", 40, [])
+    expect try_sql(["delete from old_copy", double_as_old("payments")])
+      == "superseded_copy_stays_until_ended_or_erased"
+
+    expect give_up(embassy, 1, "payments").status() == 204
+    expect try_sql(["delete from old_copy", point_at(1, "payments")])
+      == "superseded_copy_stays_until_ended_or_erased"
+  })
+}
+
 // ## Recovery
 
 fn recovery_list(field: Str) -> Text { column(coordinator().get("/recovery"), "services", field) }
