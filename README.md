@@ -238,8 +238,9 @@ edition serves every batch that an earlier one does.
 - Its whole circle is in its batch, given that no circle was partly sent before.
 
 **Checked by the database** at each commit:
-- The batches in transit or abroad, less what's been erased from them, fit the capacity, and each batch
-  is the size of its manifest.
+- The copies in transit or abroad, old and current, fit the capacity. They're added up whenever a batch
+  is issued or the capacity is set, since the checks below let no other write add to them.
+- Each batch is the size of its manifest.
 - Until a batch is canceled or removed, each line of its manifest is a current edition, an old copy or
   erased, at the manifest's edition and size. After that, no copy is in it.
 - A sent bundle can gain references, but can't otherwise be changed, deleted or taken out of its batch

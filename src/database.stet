@@ -353,5 +353,35 @@ pub Migrations is db.Schema {
           initially deferred for each row execute function check_departure()
         """,
     ).ignorable(),
+
+    // This is the same total as in the rule that it replaces, but reads nothing that was erased,
+    // canceled or removed. The rules above only let it rise as a batch is added, so that updates
+    // the embassy, which has such writes take turns and checks them once. A rule would cost
+    // something for each bundle that's written. It fails as a rule with a `message` does, to get
+    // the same 409.
+    db.step(
+      "embassy_has_room_for_what_is_sent",
+      """
+        create function check_room() returns trigger language plpgsql as $$ begin
+          if (select capacity_bytes from embassy)
+            < (select coalesce(sum(bytes), 0) from bundle where batch_id is not null)
+              + (select coalesce(sum(bytes), 0) from old_copy)
+          then
+            raise using errcode = '23R01', message = tg_name, constraint =
+              tg_name || ' More than that is in transit or abroad. Cancel or remove batches first.';
+          end if;
+          return null;
+        end $$;
+        create constraint trigger embassy_has_room_for_what_is_sent after insert or update on embassy
+          initially deferred for each row execute function check_room();
+
+        create function touch_embassy() returns trigger language plpgsql as $$ begin
+          update embassy set capacity_bytes = capacity_bytes;
+          return null;
+        end $$;
+        create trigger new_batches_need_room after insert on batch execute function touch_embassy()
+        """,
+    ).ignorable(),
+    db_rules.drop("embassy_has_room_for_its_copies").ignorable(),
   ]
 }

@@ -258,6 +258,8 @@ test "the capacity can't fall below what has been sent" {
     _ = set_capacity(100)
     _ = issue(100)
     expect set_capacity(84).status() == 409 and set_capacity(85).status() == 204
+    expect set_capacity(84).body
+      == `{"error":"More than that is in transit or abroad. Cancel or remove batches first."}`
   })
 }
 
@@ -601,6 +603,32 @@ test "the database counts a batch against the capacity at its bundles' own sizes
   })
 }
 
+test "the database refuses an embassy that's put back with too little room" {
+  with_server(() => {
+    _ = send_sample()
+    expect try_sql(["delete from embassy", "insert into embassy values (1, 84)"])
+      .contains("More than that")
+    expect try_sql(["delete from embassy", "insert into embassy values (1, 85)"]) == "saved"
+  })
+}
+
+test "the database refuses one of a new batch and a lower capacity that take no turns" {
+  with_server(() => {
+    _ = send_sample()
+    _ = mark(coordinator(), 3, "cancel")
+    (sent, lowered) = simulate(
+      only: [],
+      () => tasks.all(
+        () => try_resending(batch_bytes: 15, cargo_bytes: 15),
+        () => try_sql(["update embassy set capacity_bytes = 84"]),
+      ),
+    )
+
+    expect (if sent == "saved" { lowered } else { sent }).contains("More than that")
+    expect sent == "saved" or lowered == "saved"
+  })
+}
+
 fn try_pointing_payments_at(batch: Int?) -> Text { try_sql([point_at(batch, "payments")]) }
 
 test "the database has a bundle point at its batch until that ends, and at no other" {
@@ -634,6 +662,50 @@ test "the rules on batches are added to a database that's already in use" {
     expect try_status(1, "removed") == "batch_only_advances"
     expect mark(add_account("embassy", "custodian"), 2, "remove") == 204
     expect issue(1).json_at("batches") == "[3]"
+  })
+}
+
+// The batches and bundles that README.md's walk-throughs leave.
+const walked_through: Sql = """
+  alter table batch disable trigger user; alter table cargo disable trigger user;
+  alter table erasure disable trigger user; alter table bundle disable trigger user;
+  insert into account values ('health', 'ministry', 'one'), ('tourism', 'ministry', 'two');
+  update embassy set capacity_bytes = 200;
+  insert into service values ('registry', 1, array['health/births']), ('hospital', 2, array['health/charts']);
+  insert into batch values
+    (1, 'registry', 'confirmed', 40), (2, 'registry', 'confirmed', 30), (3, 'registry', 'confirmed', 45),
+    (4, 'visitors', 'confirmed', 105), (5, 'clinic', 'confirmed', 10), (6, 'hospital', 'in_transit', 50);
+  insert into cargo values
+    (1, 'health/people', 40, 1), (2, 'health/births', 10, 1), (2, 'health/deaths', 20, 1),
+    (3, 'health/people', 45, 2), (4, 'tourism/photos', 100, 1), (4, 'tourism/places', 5, 1),
+    (5, 'health/patients', 10, 1), (6, 'health/charts', 50, 1);
+  insert into erasure values (1, 'health/people', 1, 40), (4, 'tourism/photos', 1, 100);
+  insert into bundle values
+    ('health/births', 'health', 10, array['health/deaths', 'health/people'], 2, 1),
+    ('health/deaths', 'health', 20, array['health/births'], 2, 1),
+    ('health/people', 'health', 45, array[]::text[], 3, 2),
+    ('tourism/photos', 'tourism', 100, array[]::text[], null, 1),
+    ('tourism/places', 'tourism', 5, array[]::text[], 4, 1),
+    ('health/patients', 'health', 10, array['tourism/places'], 5, 1),
+    ('health/charts', 'health', 50, array[]::text[], 6, 1);
+  alter table batch enable trigger user; alter table cargo enable trigger user;
+  alter table erasure enable trigger user; alter table bundle enable trigger user
+  """
+
+test "each copy is counted once in a database from before the capacity went by copies" {
+  var rows: List<Sql> = [walked_through]
+  if each(false, true) {
+    rows.push("update bundle set edition = 2, batch_id = null, bytes = 999 where batch_id = 6")
+  }
+
+  test_db.run(main, database.Migrations.steps[..40], inserts: rows, () => {
+    expect space_taken().1 == 140 and recovery_list("is_recoverable") == "true false"
+    expect column(coordinator().get("/batches/4"), "bundles", "is_erased") == "true false"
+    expect set_capacity(139).status() == 409 and set_capacity(140).status() == 204
+
+    embassy = add_account("embassy", "custodian")
+    for batch in [1, 4] { expect mark(embassy, batch, "remove") == 204 }
+    expect set_capacity(134).status() == 409 and set_capacity(135).status() == 204
   })
 }
 
