@@ -273,11 +273,13 @@ pub fn erase(_: Custodian, edit tx: Tx, batch_id: Int, name: Str) {
 
 pub fn erasures() -> sql.Rows<Erasures> { Erasures.rows().read_only() }
 
-// Each bundle, with where it is.
+// Each bundle, with where it is. A join could read every batch that there has ever been.
 pub fn placed_bundles() -> sql.Rows<PlacedBundle> {
   """
-    select bundle.*, coalesce(batch.status, 'at_home') as place
-    from {bundles()} left join {batches()} on batch.id = bundle.batch_id
+    select bundle.*, case when bundle.batch_id is null then 'at_home' else (
+      select batch.status from {batches()} where batch.id = bundle.batch_id
+    ) end as place
+    from {bundles()}
     """
 }
 

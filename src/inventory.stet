@@ -21,6 +21,12 @@ pub data Inventory {
 }
 
 pub fn load(edit tx: Tx) -> Inventory {
+  // Each copy's batch has to be found by its key, even by a plan that was made when there were few.
+  // Postgres would take the scans that are left for costly ones, and so compile them.
+  _ = tx.one<Text>(
+    "select set_config('enable_seqscan', 'off', true) || set_config('jit', 'off', true)"
+  )
+
   Inventory {
     capacity: row.required(tx.one<Capacity>("select capacity_bytes from {access.embassy()}")),
     bundles: tx.all<NamedBundle>("""
@@ -29,8 +35,9 @@ pub fn load(edit tx: Tx) -> Inventory {
       """),
     services: tx.all<NamedService>("select name, needs from {access.services()} order by rank"),
     old_copies: tx.all<BundleCopy>("""
-      select old_copy.*, batch.status as place
-      from {access.old_copies()} join {access.batches()} on batch.id = old_copy.batch_id
+      select old_copy.*,
+        (select batch.status from {access.batches()} where batch.id = old_copy.batch_id) as place
+      from {access.old_copies()}
       """),
   }
 }
