@@ -87,12 +87,22 @@ writes_after() {
   awk -F '|' '$1 != "set_up" { print $1, $2, $3 - last[$2] } { last[$2] = $3 }' tallies
 }
 
+# compare HISTORY… prints each count that one of those has more than doubled.
+compare() {
+  writes_after 0 0 1 removed > new
+  for history; do
+    writes_after $history > old
+    paste new old | awk -v history="$history" \
+      '$6 > 2 * $3 + 100 { print "after " history ": " $1 " on " $2 " went from " $3 " to " $6 }'
+  done
+}
+
 expect "$(status "$admin" PUT /capacity '{"bytes":1000000}')" 204
-writes_after 0 0 1 removed > new
-for history in "3 24 3 removed" "1 1000 1 canceled" "2000 1 2000 removed" "1000 36 1 confirmed"; do
-  writes_after $history > old
-  paste new old | awk -v history="$history" \
-    '$6 > 2 * $3 + 100 { print "after " history ": " $1 " on " $2 " went from " $3 " to " $6 }'
-done > slower
+compare "3 24 3 removed" "1 1000 1 canceled" "1000 36 1 confirmed" > slower
+
+# Many hosts tell Postgres that their disks are fast, and it then makes other plans.
+DATABASE_URL="$DATABASE_URL&options=-c%20random_page_cost%3D1.1" start_server $((PORT + 1))
+URL=http://127.0.0.1:$((PORT + 1))
+compare "30000 1 30000 removed" >> slower
 
 expect "$(cat slower)" ""

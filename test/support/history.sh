@@ -20,7 +20,8 @@ add_history() {
       from generate_series(1, $2) month, generate_series(1, $1) n;
     insert into batch (id, service, status, bytes)
       select batch_id, 's' || (min(n) - 1) / 1000 * 1000 + 1, '$4', count(*) from line group by 1 order by 1;
-    insert into cargo (batch_id, name, edition, bytes) select batch_id, 'health/' || n, month, 1 from line;
+    insert into cargo (batch_id, name, edition, bytes)
+      select batch_id, 'health/' || n, month, 1 from line order by month, 2;
     insert into erasure select batch_id, name, edition, bytes from cargo where '$4' = 'confirmed';
     update bundle set edition = $2 + 1 where name in (select name from cargo)"
 }
