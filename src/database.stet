@@ -383,5 +383,12 @@ pub Migrations is db.Schema {
         """,
     ).ignorable(),
     db_rules.drop("embassy_has_room_for_its_copies").ignorable(),
+
+    // Postgres is to expect few lines in a batch, whatever it has seen. After one large batch, it
+    // could otherwise look for each new one's lines by reading all of `cargo_by_edition`.
+    db.step(
+      "cargo_is_found_by_its_batch",
+      "alter table cargo alter batch_id set (n_distinct = -1); analyze cargo",
+    ).ignorable(),
   ]
 }
