@@ -15,7 +15,7 @@ A bundle means its current edition, unless a rule speaks of copies.
 2. Bundles that refer to each other in a circle travel in the same batch, so no circle is ever partly
    sent.
 3. The selected bundles and the old copies never exceed the available bytes. Every copy in transit or
-   abroad, old or current, is counted exactly once.
+   abroad, old or current, is counted exactly once, also in a database that an earlier build wrote.
 4. A service is selected with all that it needs or not at all, and is never passed over while it
    fits in the space that's left at its turn.
 5. No bundle is sent while it's already in transit or abroad, or before all that it then refers to
@@ -37,6 +37,8 @@ A bundle means its current edition, unless a rule speaks of copies.
 13. An erasure frees exactly the erased copy's bytes, once, even if its batch is later removed.
 14. An erased copy is never offered to restore from, and never makes a service recoverable.
 15. A request whose body names one bundle never confirms, cancels or removes a whole batch.
+16. How long a write takes depends on what's registered and sent now, and hardly on what was erased,
+    canceled or removed before.
 
 ## Other rules that a user would notice
 

@@ -147,6 +147,11 @@ in one list. Old copies and their references count too. At those limits a plan t
 for that. The other reports take about as long as a plan, and up to 200 MB. A correction, an erasure or
 a new edition takes under a second, but renewing a circle of 25,000 takes 4 s or more.
 
+Those times go by what's registered and sent now, so emptied batches needn't be removed. After three
+years of refreshing 24,000 bundles, each in its own batch, confirming, removing or erasing an old copy
+takes 4 ms, setting the capacity 8 ms and giving up a deposit 0.1 s. A write to a batch also checks that
+batch's whole manifest, including its erased lines.
+
 Each copy of the server works out four plans or other reports at once, and at most two for one
 account. Another waits up to 20 s for its turn, and then gets 429.
 
@@ -261,11 +266,13 @@ edition serves every batch that an earlier one does.
 - The other lists and figures in replies, each refusal's code and message, and that a fair request isn't
   refused.
 - That each `POST` and `PUT` refuses a body that isn't meant for it, and changes nothing.
+- That a write does about as much work after a long history as on a new database.
 - That the health check follows the database within 10 s.
 - The quotas, who issued a token, and that the list of accounts shows no token or hash.
 
 The tests compare the server with a plain model of two ministries and three services, send the
 database writes that break its rules, hold the lock against each route that writes and replace its
 token meanwhile, race callers, and crash the server while it issues batches, publishes or erases.
-Scripts run the built program at its limits, with a crowd of reports, and as two copies. The one that
-issues 50,000 batches, slow/most_batches.sh, is run by hand.
+Scripts run the built program at its limits, with a crowd of reports, as two copies, and after several
+histories. Two are run by hand: slow/most_batches.sh issues 50,000 batches, and slow/age.sh times writes
+after a pilot and after three years.
