@@ -9,23 +9,13 @@ import server/scenarios {
 }
 import server/test_db
 import ./model { Model, Step, Steps }
-import ./scene {
+import ./scenes/races { after, hold_the_turn }
+import ./scenes/steps {
   add_account, issue, manifest, mark, add_sample, set_capacity, admin_token, column, coordinator,
   erase, give_up, lines, publish, put_service, rank, register, replace_token, with_token,
 }
 
-with scenarios
-
-// The test database accepts any client, so its password is empty.
-with Keys, KeyChecks =
-  FakeKeys.with_keys([("DATABASE_URL", "".bytes), ("ADMIN_TOKEN", admin_token.bytes)])
-
-fn with_server(steps: fn()) { test_db.run(main, database.Migrations.steps, steps) }
-
-fn after(delay: Duration, call: fn() -> Reply) -> Reply {
-  _ = tasks.sleep(delay)
-  call()
-}
+with main
 
 // ## Accounts
 
@@ -1541,67 +1531,6 @@ test "an empty object is as good as no body, and a repeat can't name a bundle ei
   })
 }
 
-// ## Health
-
-fn health_status() -> Int { anonymous().get("/healthz").status() }
-
-test "the health check fails while the database is down, and passes once it's back" {
-  with_server(() => {
-    expect health_status() == 200
-    set_peer("sql", :down)
-    expect becomes_true(10s, () => health_status() == 503)
-    expect coordinator().get("/plan").status() == 503
-
-    set_peer("sql", :ok)
-    expect becomes_true(10s, () => health_status() == 200)
-    expect coordinator().get("/plan").status() == 200
-  })
-}
-
-// A monitor asks every second. From 10 s on, each answer has to be this, and to come within 10 s.
-fn expect_health_to_become(status: Int) {
-  began = Clock.monotonic()
-  while Clock.monotonic() - began < 15s {
-    asked = Clock.monotonic()
-    got = health_status()
-    expect Clock.monotonic() - asked < 10s
-    if Clock.monotonic() - began >= 10s { expect got == status }
-    wait(1s)
-  }
-}
-
-test "however the database is lost, the health check soon says what a request would get" {
-  outage: PeerResponse = each(:down, :stall, :drop, :slow(1m))
-  callers = each(1, 8)  // These leave connections in the pool.
-  with_server(() => {
-    for _ in 0..2 {
-      expect tasks.map_index(callers, _ => set_capacity(1).status()).all(status => status == 204)
-      set_peer("sql", outage)
-      expect_health_to_become(503)
-      expect set_capacity(1).status() == 503
-
-      set_peer("sql", :ok)
-      expect_health_to_become(200)
-      expect coordinator().get("/plan").status() == 200
-    }
-  })
-}
-
-test "the health check passes while more writes wait than there are connections" {
-  with_server(() => {
-    health = add_account("health", "ministry")
-    _ = tasks.all(
-      () => hold_the_turn(2s),
-      () => tasks.map_index(20, at => after(100ms, () => register(health, "{at}", 1, []))),
-      () => for _ in 0..5 {
-        asked = Clock.monotonic()
-        expect after(300ms, () => anonymous().get("/healthz")).status() == 200
-        expect Clock.monotonic() - asked < 400ms
-      },
-    )
-  })
-}
-
 // ## The whole server
 
 fn compare_with_model(steps: [Step]) {
@@ -1804,16 +1733,6 @@ test "no POST or PUT acts on a body that says more than it reads, or something e
       expect 200 <= client.call(method, path, fair).status() <= 204
     }
   })
-}
-
-// It's only a shared lock, so a write that took one like it, and shut nobody out, wouldn't wait.
-fn hold_the_turn(time: Duration) {
-  with db.Pool = db.new_pool(), Db = test_db.of_scene() {
-    db.transaction_no_retry(tx => {
-      _ = tx.one<Int>("select id from embassy for share")
-      _ = tasks.sleep(time)
-    })
-  }
 }
 
 test "every write waits for its turn, whoever makes it" {

@@ -3,7 +3,7 @@ import json
 import server/scenarios { Reply, TestClient }
 import ./catalog { NamedBundle, NamedService, Place }
 import ./copies { BundleCopy }
-import ./scene {
+import ./scenes/steps {
   add_account, column, coordinator, erase, give_up, issue, lines, mark, publish, put_service, rank,
   register, set_capacity,
 }
