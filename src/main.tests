@@ -1,18 +1,20 @@
 // These tests run the real server beside an empty database, on a simulated network and clock.
-import keys { FakeKeys }
 import sql
 import tasks
 import server/access_test { Customer }
-import server/db { Schema }
-import server/scenarios {
-  PeerResponse, Reply, TestClient, anonymous, becomes_true, kill, set_peer, start, wait,
-}
+import server/db { Db }
+import server/scenarios { TestClient, anonymous, kill, start, wait }
 import server/test_db
+import ./database
 import ./model { Model, Step, Steps }
 import ./scenes/races { after, hold_the_turn }
+import ./scenes/replies {
+  batch_list, column, conflict, lines, listed_old_copies, manifest, planned, published,
+  recovery_list, restoring, space_taken, standing_of, stranded_report, verdicts,
+}
 import ./scenes/steps {
-  add_account, issue, manifest, mark, add_sample, set_capacity, admin_token, column, coordinator,
-  erase, give_up, lines, publish, put_service, rank, register, replace_token, with_token,
+  add_account, add_sample, coordinator, erase, give_up, issue, mark, publish, put_service, rank,
+  register, replace_token, set_capacity, with_token,
 }
 
 with main
@@ -191,8 +193,6 @@ test "services that are added at once each get a rank" {
 
 // ## Plans
 
-fn planned(field: Str) -> Text { column(coordinator().get("/plan"), "services", field) }
-
 test "the plan follows the capacity and the ranking" {
   with_server(() => {
     health = add_sample()
@@ -217,8 +217,6 @@ test "the plan follows the capacity and the ranking" {
 }
 
 // ## Batches
-
-fn batch_list(field: Str) -> Text { column(coordinator().get("/batches"), "items", field) }
 
 test "the plan is sent once, in order, with its circle whole" {
   with_server(() => {
@@ -418,12 +416,6 @@ fn deposit_registry() -> (TestClient, TestClient) {
 fn add_places(health: TestClient) {
   _ = register(health, "places", 5, [])
   expect register(health, "people", 40, ["places"]).status() == 204
-}
-
-// A 409's code, and what its message names.
-fn conflict(reply: Reply) -> Text {
-  expect reply.status() == 409
-  "{reply.text_at("code")}{reply.text_at("error").cut(':').1 else ""}"
 }
 
 test "a forgotten reference is followed at once, and leaves the batches as they are" {
@@ -899,8 +891,6 @@ test "the database lets no copy be counted twice, or come back, in place of anot
 
 // ## Recovery
 
-fn recovery_list(field: Str) -> Text { column(coordinator().get("/recovery"), "services", field) }
-
 test "a service is recoverable only while all that it refers to is confirmed" {
   with_server(() => {
     (health, embassy) = send_sample()
@@ -959,14 +949,6 @@ test "four reports run at once, two for one account, and the rest wait a while" 
 
 // ## Stranded deposits
 
-// The two lists, with a bar between them.
-fn stranded_report() -> Text {
-  reply = coordinator().get("/stranded")
-  deposits = lines(reply, "stranded", "name bytes batch_id is_planned")
-  missing = lines(reply, "missing", "name bytes is_planned")
-  "{deposits.join(", ")} | {missing.join(", ")}".replace("health/", "")
-}
-
 test "a forgotten reference strands all that leads to it, until that's sent" {
   with_server(() => {
     (health, _) = deposit_registry()
@@ -1005,12 +987,6 @@ test "a lost batch strands what leads to it, and only a selected service repairs
 
 // ## Editions
 
-// The plan's `old_bytes` and `selected_bytes`.
-fn space_taken() -> (Int, Int) {
-  plan = coordinator().get("/plan")
-  (plan.int_at("old_bytes"), plan.int_at("selected_bytes"))
-}
-
 test "an old copy keeps its space, its bundle and what it refers to, until its batch ends" {
   with_server(() => {
     (health, _) = send_sample()
@@ -1029,24 +1005,6 @@ test "an old copy keeps its space, its bundle and what it refers to, until its b
       expect health.delete("/bundles/health/{name}").status() == 204
     }
   })
-}
-
-// The new edition's number, and the others that were renewed.
-fn published(reply: Reply) -> Text {
-  expect reply.status() == 201
-  "{reply.int_at("edition")} {reply.json_at("renewed")}"
-}
-
-// Whether a service is recoverable and current, and the name, edition and batch of what restores
-// it.
-fn restoring(service: Str) -> Text {
-  reply = coordinator().get("/recovery/{service}")
-  sources = lines(reply, "restore_from", "name edition batch_id").join(", ").replace("health/", "")
-  "{reply.text_at("is_recoverable")} {reply.text_at("is_current")}: {sources}"
-}
-
-fn listed_old_copies(fields: Str) -> Text {
-  lines(coordinator().get("/old-copies"), "copies", fields).join(", ").replace("health/", "")
 }
 
 test "the old deposit protects a service while its new edition has no room" {
@@ -1272,16 +1230,6 @@ fn deposit_plan(embassy: TestClient) -> Text {
   }
 
   issued.json_at("batches")
-}
-
-// A bundle's edition, size and place.
-fn standing_of(name: Str) -> Text {
-  bundle = coordinator().get("/bundles/{name}")
-  "{bundle.int_at("edition")} {bundle.int_at("bytes")} {bundle.text_at("place")}"
-}
-
-fn verdicts() -> List<Text> {
-  lines(coordinator().get("/plan"), "services", "service outcome added_bytes free_bytes")
 }
 
 // Goes on from README.md's monthly refresh, until photos in batch 4 leave the hospital no room. It

@@ -3,9 +3,10 @@ import json
 import server/scenarios { Reply, TestClient }
 import ./catalog { NamedBundle, NamedService, Place }
 import ./copies { BundleCopy }
+import ./scenes/replies { column, lines }
 import ./scenes/steps {
-  add_account, column, coordinator, erase, give_up, issue, lines, mark, publish, put_service, rank,
-  register, set_capacity,
+  add_account, coordinator, erase, give_up, issue, mark, publish, put_service, rank, register,
+  set_capacity,
 }
 import ./worlds { Letter, Letters, Small, closure, has_all_it_needs, usable_among }
 

@@ -1,4 +1,4 @@
-// The people and the steps that the server's tests share.
+// The people in the server's tests, and the requests that they make.
 import json
 import server/scenarios { Reply, TestClient, as_user }
 
@@ -42,18 +42,6 @@ pub fn rank(services: [Str]) -> Reply {
   coordinator().put("/ranking", json.object().put("services", services).finish())
 }
 
-// One field of each item of a list in the reply, with spaces between them.
-pub fn column(reply: Reply, list: Str, field: Str) -> Text {
-  List.filled_by(reply.int_at("{list}.size"), at => reply.text_at("{list}.{at}.{field}")).join(" ")
-}
-
-// Each item of a list in the reply, as these fields with spaces between them.
-pub fn lines(reply: Reply, list: Str, fields: Str) -> List<Text> {
-  List.filled_by(reply.int_at("{list}.size"), at => {
-    fields.words().map(field => reply.text_at("{list}.{at}.{field}")).join(" ")
-  })
-}
-
 pub fn set_capacity(bytes: Int) -> Reply {
   coordinator().put("/capacity", json.object().put("bytes", bytes).finish())
 }
@@ -72,10 +60,6 @@ pub fn add_sample() -> TestClient {
 
 pub fn issue(target_bytes: Int) -> Reply {
   coordinator().post("/batches", json.object().put("target_bytes", target_bytes).finish())
-}
-
-pub fn manifest(batch: Int) -> Text {
-  column(coordinator().get("/batches/{batch}"), "bundles", "name").replace("health/", "")
 }
 
 // The action is confirm, cancel or remove.
