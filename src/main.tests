@@ -12,9 +12,13 @@ import ./scenes/replies {
   batch_list, column, conflict, lines, listed_old_copies, manifest, planned, published,
   recovery_list, restoring, space_taken, standing_of, stranded_report, verdicts,
 }
+import ./scenes/set_ups {
+  add_sample, crowd_out_the_hospital, deposit, deposit_registry, deposit_two_editions, send,
+  send_sample,
+}
 import ./scenes/steps {
-  add_account, add_sample, coordinator, erase, give_up, issue, mark, publish, put_service, rank,
-  register, replace_token, set_capacity, with_token,
+  add_account, coordinator, erase, give_up, issue, mark, publish, put_service, rank, register,
+  replace_token, set_capacity, with_token,
 }
 
 with main
@@ -287,15 +291,6 @@ test "after a crash or a lost reply, a retry names the batches, and none was iss
 
 // ## Deposits
 
-// Sends people as batch 1, births and deaths as 2 and payments as 3, and returns the ministry and
-// the custodian.
-fn send_sample() -> (TestClient, TestClient) {
-  health = add_sample()
-  _ = set_capacity(85)
-  _ = issue(1)
-  (health, add_account("embassy", "custodian"))
-}
-
 test "a batch is confirmed or canceled, and a confirmed one can be removed" {
   with_server(() => {
     (health, embassy) = send_sample()
@@ -401,17 +396,6 @@ test "a circle that's closed while part of it is being sent is refused, or trave
 }
 
 // ## Forgotten references
-
-// README.md's example, which confirms people as batch 1, and births and deaths as 2.
-fn deposit_registry() -> (TestClient, TestClient) {
-  (health, embassy) = (add_sample(), add_account("embassy", "custodian"))
-  _ = coordinator().delete("/services/pensions")
-  _ = health.delete("/bundles/health/payments")
-  _ = set_capacity(100)
-  expect issue(25).json_at("batches") == "[1,2]"
-  for batch in [1, 2] { _ = mark(embassy, batch, "confirm") }
-  (health, embassy)
-}
 
 fn add_places(health: TestClient) {
   _ = register(health, "places", 5, [])
@@ -878,7 +862,7 @@ test "the database lets no copy be counted twice, or come back, in place of anot
       double_as_old("payments"),
     ]) == "superseded_copy_is_older"
 
-    expect deposit_plan(embassy) == "[1]" and manifest(1) == "payments people"
+    deposit(embassy, [(1, "payments people")])
     _ = publish(health, "people", 40, [])
     expect try_sql(["delete from old_copy", double_as_old("payments")])
       == "superseded_copy_stays_until_ended_or_erased"
@@ -1024,23 +1008,17 @@ test "the old deposit protects a service while its new edition has no room" {
   })
 }
 
-// Goes on from README.md's example, and sends people 2 as batch 3, and births 2 and deaths 2 as 4.
-fn send_second_editions() -> (TestClient, TestClient) {
-  (health, embassy) = deposit_registry()
-  _ = publish(health, "people", 45, [])
-  _ = set_capacity(200)
-  for _ in 0..2 {
-    reply = publish(health.with_header("idempotency-key", "k"), "births", 12, ["deaths", "people"])
-    expect published(reply) == `2 ["health/deaths"]`
-  }
-
-  expect issue(25).json_at("batches") == "[3,4]"
-  (health, embassy)
-}
-
 test "new editions take over once they can be used without the old ones" {
   with_server(() => {
-    (health, embassy) = send_second_editions()
+    (health, embassy) = deposit_registry()
+    _ = publish(health, "people", 45, [])
+    _ = set_capacity(200)
+    keyed = health.with_header("idempotency-key", "k")
+    for _ in 0..2 {
+      expect published(publish(keyed, "births", 12, ["deaths", "people"])) == `2 ["health/deaths"]`
+    }
+
+    send([(3, "people"), (4, "births deaths")], target_bytes: 25)
     expect health.get("/bundles/health/births").int_at("edition") == 2
     expect space_taken() == (70, 147)
     expect lines(health.get("/batches/3"), "bundles", "name edition") == ["health/people 2"]
@@ -1057,16 +1035,9 @@ test "new editions take over once they can be used without the old ones" {
   })
 }
 
-// Goes on to confirm the second editions.
-fn deposit_second_editions() -> (TestClient, TestClient) {
-  (health, embassy) = send_second_editions()
-  for batch in [4, 3] { _ = mark(embassy, batch, "confirm") }
-  (health, embassy)
-}
-
 test "erasing an old copy frees its space once, and leaves its batch as it was" {
   with_server(() => {
-    (health, embassy) = deposit_second_editions()
+    (health, embassy) = deposit_two_editions()
     batch = health.get("/batches/1").json_at("batch")
     for _ in 0..2 {
       expect erase(embassy, 1, "people").status() == 204 and space_taken() == (30, 107)
@@ -1089,7 +1060,7 @@ test "erasing an old copy frees its space once, and leaves its batch as it was" 
 
 test "a copy that's erased twice while its batch is removed frees its space once" {
   with_server(() => {
-    (_, embassy) = deposit_second_editions()
+    (_, embassy) = deposit_two_editions()
     replies = simulate(only: [], () => tasks.map_index(3, at => {
       if at == 0 { mark(embassy, 2, "remove") } else { erase(embassy, 2, "births").status() }
     }))
@@ -1101,33 +1072,30 @@ test "a copy that's erased twice while its batch is removed frees its space once
   })
 }
 
-// Goes on to erase people 1, and to lose births 2 and deaths 2 and deposit them again as batch 5.
-fn lose_and_resend() -> (TestClient, TestClient) {
-  (health, embassy) = deposit_second_editions()
-  _ = erase(embassy, 1, "people")
-  for batch in [1, 4] { _ = mark(embassy, batch, "remove") }
-  expect restoring("registry") == "true false: births 1 2, deaths 1 2, people 2 3"
-  expect listed_old_copies("is_spare") == "false, false"
-
-  expect issue(25).json_at("batches") == "[5]" and manifest(5) == "births deaths"
-  _ = mark(embassy, 5, "confirm")
-  (health, embassy)
-}
-
 test "old copies stand in for new editions that are lost, until those are sent again" {
   with_server(() => {
-    _ = lose_and_resend()
+    (_, embassy) = deposit_two_editions()
+    _ = erase(embassy, 1, "people")
+    for batch in [1, 4] { _ = mark(embassy, batch, "remove") }
+    expect restoring("registry") == "true false: births 1 2, deaths 1 2, people 2 3"
+    expect listed_old_copies("is_spare") == "false, false"
+
+    deposit(embassy, [(5, "births deaths")], target_bytes: 25)
     expect restoring("registry") == "true true: births 2 5, deaths 2 5, people 2 3"
   })
 }
 
 test "a new circle renews another ministry's bundle, whose old copy protects it until it's erased" {
   with_server(() => {
-    (health, embassy) = lose_and_resend()
+    (health, embassy) = deposit_two_editions()
+    _ = erase(embassy, 1, "people")
+    for batch in [1, 4] { _ = mark(embassy, batch, "remove") }
+    deposit(embassy, [(5, "births deaths")])
+
     lands = add_account("lands", "ministry")
     _ = register(lands, "lands/titles", 5, ["people"])
     _ = put_service("land", ["lands/titles"])
-    expect issue(25).json_at("batches") == "[6]" and mark(embassy, 6, "confirm") == 204
+    deposit(embassy, [(6, "lands/titles")])
 
     expect published(publish(health, "people", 45, ["lands/titles"])) == `3 ["lands/titles"]`
     expect recovery_list("is_recoverable") == "true true"
@@ -1222,41 +1190,6 @@ test "after a crash or a lost reply, a retry names the renewed bundles, and publ
 
 // ## Giving up a deposit
 
-// Issues what the plan selects and confirms it, and returns the new batches.
-fn deposit_plan(embassy: TestClient) -> Text {
-  issued = issue(200)
-  for at in 0..issued.int_at("batches.size") {
-    expect mark(embassy, issued.int_at("batches.{at}"), "confirm") == 204
-  }
-
-  issued.json_at("batches")
-}
-
-// Goes on from README.md's monthly refresh, until photos in batch 4 leave the hospital no room. It
-// returns health, tourism and the custodian.
-fn crowd_out_the_hospital() -> (TestClient, TestClient, TestClient) {
-  (health, embassy) = deposit_registry()
-  _ = publish(health, "people", 45, [])
-  _ = set_capacity(115)
-  expect deposit_plan(embassy) == "[3]" and erase(embassy, 1, "people").status() == 204
-
-  _ = set_capacity(200)
-  tourism = add_account("tourism", "ministry")
-  _ = register(tourism, "tourism/photos", 100, [])
-  _ = register(tourism, "tourism/places", 5, [])
-  _ = put_service("visitors", ["tourism/photos", "tourism/places"])
-  expect deposit_plan(embassy) == "[4]" and manifest(4) == "tourism/photos tourism/places"
-
-  _ = register(health, "patients", 10, ["tourism/places"])
-  _ = put_service("clinic", ["patients"])
-  expect deposit_plan(embassy) == "[5]"
-
-  _ = register(health, "charts", 50, [])
-  _ = put_service("hospital", ["charts"])
-  _ = rank(["registry", "clinic", "hospital", "visitors"])
-  (health, tourism, embassy)
-}
-
 test "a current edition is only erased by a custodian who says so" {
   with_server(() => {
     (_, tourism, embassy) = crowd_out_the_hospital()
@@ -1300,20 +1233,15 @@ test "giving up a deposit makes room for a higher service, and the rest of its b
   })
 }
 
-// Goes on to give up photos, and to deposit charts as batch 6 and photos again as 7.
-fn give_up_and_resend() -> (TestClient, TestClient) {
-  (health, _, embassy) = crowd_out_the_hospital()
-  _ = give_up(embassy, 4, "tourism/photos")
-  _ = set_capacity(240)
-  expect issue(200).json_at("batches") == "[6,7]" and manifest(6) == "charts"
-  expect conflict(give_up(embassy, 7, "tourism/photos")) == "wrong_status"
-  for batch in [6, 7] { _ = mark(embassy, batch, "confirm") }
-  (health, embassy)
-}
-
 test "a bundle that was given up travels again, and a repeat leaves its new copy alone" {
   with_server(() => {
-    (_, embassy) = give_up_and_resend()
+    (_, _, embassy) = crowd_out_the_hospital()
+    _ = give_up(embassy, 4, "tourism/photos")
+    _ = set_capacity(240)
+    send([(6, "charts"), (7, "tourism/photos")])
+    expect conflict(give_up(embassy, 7, "tourism/photos")) == "wrong_status"
+    for batch in [6, 7] { _ = mark(embassy, batch, "confirm") }
+
     expect give_up(embassy, 4, "tourism/photos").status() == 204
     expect erase(embassy, 4, "tourism/photos").status() == 204
     expect standing_of("tourism/photos") == "1 100 confirmed" and space_taken() == (0, 240)
@@ -1323,23 +1251,21 @@ test "a bundle that was given up travels again, and a repeat leaves its new copy
   })
 }
 
-// Goes on to give up places, deposit it again as batch 8, and remove batch 4.
-fn empty_the_batch() -> (TestClient, TestClient) {
-  (health, embassy) = give_up_and_resend()
-  expect give_up(embassy, 4, "tourism/places").status() == 204
-  expect recovery_list("is_recoverable") == "true false true false"
-  expect stranded_report() == "patients 10 5 true | tourism/places 5 true"
-  expect column(health.get("/stranded"), "stranded", "is_usable") == "false"
-
-  expect deposit_plan(embassy) == "[8]" and manifest(8) == "tourism/places"
-  expect health.get("/batches/8").text_at("batch.service") == "clinic"
-  expect mark(embassy, 4, "remove") == 204
-  (health, embassy)
-}
-
 test "removing a batch whose bundles were given up frees nothing more, and spares their new copies" {
   with_server(() => {
-    (_, embassy) = empty_the_batch()
+    (health, _, embassy) = crowd_out_the_hospital()
+    _ = give_up(embassy, 4, "tourism/photos")
+    _ = set_capacity(240)
+    deposit(embassy, [(6, "charts"), (7, "tourism/photos")])
+
+    expect give_up(embassy, 4, "tourism/places").status() == 204
+    expect recovery_list("is_recoverable") == "true false true false"
+    expect stranded_report() == "patients 10 5 true | tourism/places 5 true"
+    expect column(health.get("/stranded"), "stranded", "is_usable") == "false"
+
+    deposit(embassy, [(8, "tourism/places")])
+    expect health.get("/batches/8").text_at("batch.service") == "clinic"
+    expect mark(embassy, 4, "remove") == 204 and space_taken() == (0, 240)
     expect recovery_list("is_current") == "true true true true"
     expect restoring("visitors") == "true true: tourism/photos 1 7, tourism/places 1 8"
     expect set_capacity(239).status() == 409
@@ -1349,12 +1275,14 @@ test "removing a batch whose bundles were given up frees nothing more, and spare
 
 test "an old copy stands in for an edition that's given up, until it's given up too" {
   with_server(() => {
-    (health, embassy) = empty_the_batch()
+    (health, _, embassy) = crowd_out_the_hospital()
     _ = set_capacity(300)
+    deposit(embassy, [(6, "charts")])
     _ = publish(health, "charts", 55, [])
-    expect deposit_plan(embassy) == "[9]" and listed_old_copies("name is_spare") == "charts true"
+    deposit(embassy, [(7, "charts")])
+    expect listed_old_copies("name is_spare") == "charts true"
 
-    expect give_up(embassy, 9, "charts").status() == 204
+    expect give_up(embassy, 7, "charts").status() == 204
     expect standing_of("health/charts") == "2 55 at_home" and space_taken() == (50, 295)
     expect restoring("hospital") == "true false: charts 1 6"
     expect listed_old_copies("name edition is_spare") == "charts 1 false"
@@ -1362,8 +1290,8 @@ test "an old copy stands in for an edition that's given up, until it's given up 
     expect give_up(embassy, 6, "charts").status() == 204
     expect space_taken() == (0, 245) and restoring("hospital") == "false false: "
     expect health.delete("/bundles/health/charts").status() == 204 and space_taken() == (0, 190)
-    expect give_up(embassy, 9, "charts").status() == 204
-    expect lines(health.get("/batches/9"), "bundles", "name edition is_erased")
+    expect give_up(embassy, 7, "charts").status() == 204
+    expect lines(health.get("/batches/7"), "bundles", "name edition is_erased")
       == ["health/charts 2 true"]
   })
 }
@@ -1372,7 +1300,7 @@ test "a circle's member can't be given up, but what's beside it can, and so can 
   with_server(() => {
     (health, embassy) = (add_sample(), add_account("embassy", "custodian"))
     _ = set_capacity(70)
-    expect deposit_plan(embassy) == "[1]" and manifest(1) == "births deaths people"
+    deposit(embassy, [(1, "births deaths people")])
     for name in ["births", "deaths"] {
       expect conflict(erase(embassy, 1, name)) == "not_old"
       expect conflict(give_up(embassy, 1, name)) == "split_circle 1."
@@ -1391,7 +1319,7 @@ test "a bundle that's given up while a circle is closed through it never splits 
   with_server(() => {
     (health, embassy) = (add_sample(), add_account("embassy", "custodian"))
     _ = set_capacity(70)
-    _ = deposit_plan(embassy)
+    deposit(embassy, [(1, "births deaths people")])
     replies = simulate(only: [], () => tasks.map_index(2, at => {
       if at == 0 { return give_up(embassy, 1, "people").status() }
       register(health, "people", 40, ["births"]).status()
@@ -1436,18 +1364,12 @@ test "after a crash or a lost reply, a deposit is wholly given up or not at all,
 
 // ## Routes that take no body
 
-// Goes on to the end of README.md's walk-throughs, where charts are in transit as batch 6. It
-// returns tourism and the custodian.
-fn finish_the_walk_throughs() -> (TestClient, TestClient) {
-  (_, tourism, embassy) = crowd_out_the_hospital()
-  _ = give_up(embassy, 4, "tourism/photos")
-  expect issue(200).json_at("batches") == "[6]"
-  (tourism, embassy)
-}
-
 test "a request that names one bundle confirms, cancels and removes no batch, and ends no token" {
   with_server(() => {
-    (tourism, embassy) = finish_the_walk_throughs()
+    (_, tourism, embassy) = crowd_out_the_hospital()
+    _ = give_up(embassy, 4, "tourism/photos")
+    send([(6, "charts")])
+
     body = `{"name":"health/births"}`
     for path in ["2/remove", "6/confirm", "99/remove", "6/remove"] {
       expect embassy.post("/batches/{path}", body).status() == 400
@@ -1468,7 +1390,10 @@ test "a request that names one bundle confirms, cancels and removes no batch, an
 
 test "an empty object is as good as no body, and a repeat can't name a bundle either" {
   with_server(() => {
-    embassy = finish_the_walk_throughs().1
+    (_, _, embassy) = crowd_out_the_hospital()
+    _ = give_up(embassy, 4, "tourism/photos")
+    send([(6, "charts")])
+
     keyed = embassy.with_header("idempotency-key", "k")
     expect keyed.post("/batches/6/confirm", `{}`).status() == 204
     expect restoring("hospital") == "true true: charts 1 6"

@@ -46,18 +46,6 @@ pub fn set_capacity(bytes: Int) -> Reply {
   coordinator().put("/capacity", json.object().put("bytes", bytes).finish())
 }
 
-// The registry needs 70 bytes, of which 30 are in a circle. Pensions need 15 more, and share 40.
-pub fn add_sample() -> TestClient {
-  health = add_account("health", "ministry")
-  _ = register(health, "births", 10, ["deaths", "people"])
-  _ = register(health, "deaths", 20, ["births"])
-  _ = register(health, "people", 40, [])
-  _ = register(health, "payments", 15, ["people"])
-  _ = put_service("registry", ["births"])
-  _ = put_service("pensions", ["payments"])
-  health
-}
-
 pub fn issue(target_bytes: Int) -> Reply {
   coordinator().post("/batches", json.object().put("target_bytes", target_bytes).finish())
 }
