@@ -7,7 +7,7 @@ import server/scenarios { TestClient, anonymous, kill, start, wait }
 import server/test_db
 import ./database
 import ./model { Model, Step, Steps }
-import ./scenes/races { after, hold_the_turn }
+import ./scenes/races { after, hold_the_turn, race }
 import ./scenes/replies {
   batch_list, column, conflict, lines, listed_old_copies, manifest, planned, published,
   recovery_list, restoring, space_taken, standing_of, stranded_report, verdicts,
@@ -268,10 +268,7 @@ test "sending while the capacity is lowered never overfills the embassy" {
   with_server(() => {
     _ = add_sample()
     _ = set_capacity(100)
-    replies = simulate(only: [], () => {
-      tasks.map_index(2, at => (if at == 0 { issue(100) } else { set_capacity(70) }).status())
-    })
-
+    replies = race(() => issue(100).status(), () => set_capacity(70).status())
     expect replies == [200, 204] or replies == [200, 409]
     expect batch_list("bytes") == if replies[1] == 204 { "70" } else { "70 15" }
   })
@@ -327,10 +324,7 @@ test "a batch shows when its status changed, and a repeat leaves that alone" {
 test "a batch that's confirmed and canceled at once is only one of those" {
   with_server(() => {
     (health, embassy) = send_sample()
-    replies = tasks.map_index(2, at => {
-      if at == 0 { mark(embassy, 1, "confirm") } else { mark(coordinator(), 1, "cancel") }
-    })
-
+    replies = race(() => mark(embassy, 1, "confirm"), () => mark(coordinator(), 1, "cancel"))
     expect replies.sorted() == [204, 409]
     place = health.get("/bundles/health/people").text_at("place")
     expect place == if replies[0] == 204 { "confirmed" } else { "at_home" }
@@ -368,10 +362,7 @@ test "a bundle that's corrected while it's being sent travels as it's recorded" 
   with_server(() => {
     health = add_sample()
     _ = set_capacity(100)
-    replies = simulate(only: [], () => tasks.map_index(2, at => {
-      (if at == 0 { issue(100) } else { register(health, "people", 41, []) }).status()
-    }))
-
+    replies = race(() => issue(100).status(), () => register(health, "people", 41, []).status())
     expect replies == [200, 204] or replies == [200, 409]
     bytes = if replies[1] == 204 { 41 } else { 40 }
     expect health.get("/bundles/health/people").int_at("bytes") == bytes
@@ -383,9 +374,8 @@ test "a circle that's closed while part of it is being sent is refused, or trave
   with_server(() => {
     health = add_sample()
     _ = set_capacity(70)
-    replies = simulate(only: [], () => tasks.map_index(2, at => {
-      (if at == 0 { issue(100) } else { register(health, "people", 40, ["payments"]) }).status()
-    }))
+    replies =
+      race(() => issue(100).status(), () => register(health, "people", 40, ["payments"]).status())
 
     expect replies == [200, 204] or replies == [200, 409]
 
@@ -477,13 +467,10 @@ test "a split circle's message names its lowest ten batches" {
 test "of two corrections at once that would split a circle between them, one is refused" {
   with_server(() => {
     (health, _) = send_sample()
-    replies = simulate(only: [], () => tasks.map_index(2, at => {
-      if at == 0 {
-        return register(health, "deaths", 20, ["births", "payments"]).status()
-      }
-
-      register(health, "payments", 15, ["deaths", "people"]).status()
-    }))
+    replies = race(
+      () => register(health, "deaths", 20, ["births", "payments"]).status(),
+      () => register(health, "payments", 15, ["deaths", "people"]).status(),
+    )
 
     expect replies.sorted() == [204, 409]
   })
@@ -1061,9 +1048,8 @@ test "erasing an old copy frees its space once, and leaves its batch as it was" 
 test "a copy that's erased twice while its batch is removed frees its space once" {
   with_server(() => {
     (_, embassy) = deposit_two_editions()
-    replies = simulate(only: [], () => tasks.map_index(3, at => {
-      if at == 0 { mark(embassy, 2, "remove") } else { erase(embassy, 2, "births").status() }
-    }))
+    replies =
+      race(() => mark(embassy, 2, "remove"), () => erase(embassy, 2, "births").status(), rivals: 2)
 
     expect replies[0] == 204 and replies[1..].all(status => status is 204 | 409)
     expect column(embassy.get("/batches/2"), "bundles", "is_erased")
@@ -1166,13 +1152,8 @@ test "editions that are published at once each get a number, and leave one old c
 test "a bundle that's published while its batch is canceled leaves no old copy" {
   with_server(() => {
     (health, _) = send_sample()
-    replies = simulate(only: [], () => tasks.map_index(2, at => {
-      if at == 0 {
-        mark(coordinator(), 1, "cancel")
-      } else {
-        publish(health, "people", 39, []).status()
-      }
-    }))
+    replies =
+      race(() => mark(coordinator(), 1, "cancel"), () => publish(health, "people", 39, []).status())
 
     expect replies == [204, 201] and space_taken() == (0, 84)
   })
@@ -1320,10 +1301,10 @@ test "a bundle that's given up while a circle is closed through it never splits 
     (health, embassy) = (add_sample(), add_account("embassy", "custodian"))
     _ = set_capacity(70)
     deposit(embassy, [(1, "births deaths people")])
-    replies = simulate(only: [], () => tasks.map_index(2, at => {
-      if at == 0 { return give_up(embassy, 1, "people").status() }
-      register(health, "people", 40, ["births"]).status()
-    }))
+    replies = race(
+      () => give_up(embassy, 1, "people").status(),
+      () => register(health, "people", 40, ["births"]).status(),
+    )
 
     expect replies.sorted() == [204, 409]
     expect standing_of("health/people")
@@ -1334,13 +1315,11 @@ test "a bundle that's given up while a circle is closed through it never splits 
 test "a bundle that's given up twice while it's published leaves no old copy, and frees its space once" {
   with_server(() => {
     (health, embassy) = deposit_registry()
-    replies = simulate(only: [], () => tasks.map_index(3, at => {
-      (if at == 0 {
-        publish(health, "people", 45, [])
-      } else {
-        give_up(embassy, 1, "people")
-      }).status()
-    }))
+    replies = race(
+      () => publish(health, "people", 45, []).status(),
+      () => give_up(embassy, 1, "people").status(),
+      rivals: 2,
+    )
 
     expect replies == [201, 204, 204] and standing_of("health/people") == "2 45 at_home"
     expect space_taken() == (0, 75) and restoring("registry") == "false false: "

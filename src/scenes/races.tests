@@ -4,6 +4,20 @@ import server/db { Db }
 import server/scenarios { Reply }
 import server/test_db
 
+// Makes one call while `rivals` callers make another, and returns their statuses in that order. The
+// test is run again for each order of tasks that's tried.
+pub fn race(
+  call: concurrent fn() -> Int,
+  rival: concurrent fn() -> Int,
+  rivals: Size = 1,
+) -> List<Int> {
+  simulate(only: [], () => tasks.map_index(1 + rivals, at => if at == 0 {
+    call()
+  } else {
+    rival()
+  }))
+}
+
 pub fn after(delay: Duration, call: fn() -> Reply) -> Reply {
   _ = tasks.sleep(delay)
   call()
