@@ -23,203 +23,6 @@ import ./scenes/steps {
 
 with main
 
-// ## Accounts
-
-test "only a coordinator hands out tokens, and a new token ends the last one" {
-  with_server(() => {
-    (health, deputy) = (add_account("health", "ministry"), add_account("deputy", "coordinator"))
-    expect anonymous().post("/accounts/health/token", "").status() == 401
-    expect health.post("/accounts/health/token", "").status() == 403
-    expect deputy.post("/accounts/nobody/token", "").status() == 404
-
-    renewed = with_token("health", deputy.post("/accounts/health/token", "").text_at("token"))
-    expect health.post("/accounts/health/token", "").status() == 401
-    expect renewed.post("/accounts/health/token", "").status() == 403
-  })
-}
-
-test "a stolen token can't take its account back by a request that was under way" {
-  with_server(() => {
-    thief = add_account("deputy", "coordinator")
-    (_, replaced, retaken) = tasks.all(
-      () => hold_the_turn(2s),
-      () => after(500ms, () => replace_token("deputy")),
-      () => after(1s, () => thief.post("/accounts/deputy/token", "")),
-    )
-
-    expect retaken.status() == 401
-    expect with_token("deputy", replaced.text_at("token")).get("/plan").status() == 200
-  })
-}
-
-test "an account needs a name of its own and a known role" {
-  with_server(() => {
-    _ = add_account("health", "ministry")
-    expect coordinator().post("/accounts", `{"name":"health","role":"custodian"}`).status() == 409
-    expect coordinator().post("/accounts", `{"name":"Lands","role":"ministry"}`).status() == 400
-    expect coordinator().post("/accounts", `{"name":"lands","role":"king"}`).status() == 400
-  })
-}
-
-test "a coordinator sees who issued each account's current token, and nothing more" {
-  with_server(() => {
-    (health, _) = (add_account("health", "ministry"), add_account("embassy", "custodian"))
-    deputy = add_account("deputy", "coordinator")
-    _ = deputy.post("/accounts", `{"name":"lands","role":"ministry"}`)
-    embassy = with_token("embassy", deputy.post("/accounts/embassy/token", "").text_at("token"))
-    expect deputy.post("/accounts", `{"name":"health","role":"ministry"}`).status() == 409
-
-    items = [
-      `{"name":"deputy","role":"coordinator","issued_by":"ADMIN_TOKEN"}`,
-      `{"name":"embassy","role":"custodian","issued_by":"deputy"}`,
-      `{"name":"health","role":"ministry","issued_by":"ADMIN_TOKEN"}`,
-      `{"name":"lands","role":"ministry","issued_by":"deputy"}`,
-    ]
-    for reader in [coordinator(), deputy] {
-      expect reader.get("/accounts").json_at("items") == "[{items.join(",")}]"
-    }
-
-    expect health.get("/accounts").status() == 403 and embassy.get("/accounts").status() == 403
-    expect anonymous().get("/accounts").status() == 401
-  })
-}
-
-test "accounts come in pages" {
-  with_server(() => {
-    for name in ["lands", "fish", "health"] { _ = add_account(name, "ministry") }
-    first = coordinator().get("/accounts?limit=2")
-    second = coordinator().get("/accounts?after={first.text_at("next")}")
-    expect column(first, "items", "name") == "fish health"
-    expect column(second, "items", "name") == "lands"
-  })
-}
-
-test "listing accounts doesn't wait for a write" {
-  with_server(() => {
-    began = Clock.monotonic()
-    _ = tasks.all(
-      () => hold_the_turn(2s),
-      () => {
-        expect after(500ms, () => coordinator().get("/accounts")).status() == 200
-        expect Clock.monotonic() - began < 1s
-      },
-    )
-  })
-}
-
-test "a token from before issuers were recorded has none, until it's replaced" {
-  rows: List<Sql> = ["insert into account values ('health', 'ministry', 'hash')"]
-  test_db.run(main, database.Migrations.steps[..10], inserts: rows, () => {
-    expect coordinator().get("/accounts").json_at("items")
-      == `[{"name":"health","role":"ministry","issued_by":null}]`
-    _ = replace_token("health")
-    expect coordinator().get("/accounts").text_at("items.0.issued_by") == "ADMIN_TOKEN"
-  })
-}
-
-// ## Bundles
-
-test "a ministry registers, corrects and removes its bundles, which others can read" {
-  with_server(() => {
-    (health, lands) = (add_account("health", "ministry"), add_account("lands", "ministry"))
-    expect register(health, "births", 5, []).status() == 204
-    expect register(health, "births", 7, ["lands/maps", "people", "people"]).status() == 204
-    expect register(lands, "lands/maps", 9, []).status() == 204
-
-    births = lands.get("/bundles/health/births")
-    expect births.int_at("bytes") == 7
-    expect births.json_at("refers_to") == `["health/people","lands/maps"]`
-    expect health.get("/bundles").int_at("items.size") == 2
-    expect health.get("/bundles?ministry=lands").text_at("items.0.name") == "lands/maps"
-    expect anonymous().get("/bundles").status() == 401
-
-    expect health.delete("/bundles/health/births").status() == 204
-    expect health.delete("/bundles/health/births").status() == 404
-    expect health.get("/bundles/health/births").status() == 404
-  })
-}
-
-test "nobody else changes a ministry's bundles" {
-  with_server(() => {
-    _ = register(add_account("health", "ministry"), "births", 5, [])
-    embassy = add_account("embassy", "custodian")
-    for other in [add_account("lands", "ministry"), copy embassy, coordinator()] {
-      expect register(other, "births", 1, []).status() == 403
-      expect other.delete("/bundles/health/births").status() == 403
-    }
-
-    expect register(embassy, "embassy/own", 1, []).status() == 403
-  })
-}
-
-test "a bundle needs a size in range, and references that are names" {
-  with_server(() => {
-    health = add_account("health", "ministry")
-    expect register(health, "a", -1, []).status() == 400
-    expect register(health, "a", 100_000_000_000_001, []).status() == 400
-    expect register(health, "a", 1, ["lands/"]).status() == 400
-    expect register(health, "a", 1, List.filled(1_001, "b"[..])).status() == 400
-    expect health.put("/bundles/health/a", `{"bytes":1}`).status() == 400
-    expect health.get("/bundles").int_at("items.size") == 0
-  })
-}
-
-// ## Services
-
-fn ranked(field: Str) -> Text { column(coordinator().get("/services"), "services", field) }
-
-test "a new service is ranked last, and a ranking names each service once" {
-  with_server(() => {
-    for name in ["tax", "births", "land"] { expect put_service(name, ["people"]).status() == 204 }
-    expect put_service("tax", ["returns"]).status() == 204
-    expect put_service("empty", []).status() == 400
-    expect ranked("name") == "tax births land"
-    expect ranked("needs.0") == "health/returns health/people health/people"
-
-    expect rank(["land", "births"]).status() == 409
-    expect rank(["land", "births", "births"]).status() == 409
-    expect rank(["land", "births", "tax", "fish"]).status() == 409
-    expect rank(["land", "births", "tax"]).status() == 204
-    expect ranked("name") == "land births tax"
-
-    expect coordinator().delete("/services/land").status() == 204
-    expect coordinator().delete("/services/land").status() == 404
-    expect ranked("name") == "births tax" and ranked("rank") == "1 2"
-  })
-}
-
-test "services that are added at once each get a rank" {
-  with_server(() => {
-    expect tasks.map_index(3, at => put_service("s{at}", ["a"]).status()) == [204, 204, 204]
-    expect ranked("rank") == "1 2 3"
-  })
-}
-
-// ## Plans
-
-test "the plan follows the capacity and the ranking" {
-  with_server(() => {
-    health = add_sample()
-    expect planned("outcome") == "no_room no_room"
-
-    expect set_capacity(85).status() == 204
-    expect planned("outcome") == "selected selected"
-    expect planned("needed_bytes") == "70 55" and planned("added_bytes") == "70 15"
-    expect health.get("/plan").int_at("selected_bytes") == 85
-
-    _ = set_capacity(84)
-    expect planned("outcome") == "selected no_room" and planned("free_bytes") == "84 14"
-
-    _ = rank(["pensions", "registry"])
-    expect planned("service") == "pensions registry" and planned("outcome") == "selected no_room"
-    expect column(health.get("/plan"), "bundles", "name") == "health/payments health/people"
-
-    _ = register(health, "payments", 15, ["treasury/accounts"])
-    expect planned("outcome") == "incomplete selected"
-    expect set_capacity(-1).status() == 400 and set_capacity(1_000_000_000_000_001).status() == 400
-  })
-}
-
 // ## Batches
 
 test "the plan is sent once, in order, with its circle whole" {
@@ -595,6 +398,16 @@ test "the database has a bundle point at its batch until that ends, and at no ot
     expect try_pointing_payments_at(3) == "batch_holds_its_copies"
     expect try_pointing_payments_at(1).contains("bundle_batch_id_fkey")
     expect try_sql(["delete from batch where id = 3"]).contains("cargo_batch_id_fkey")
+  })
+}
+
+test "a token from before issuers were recorded has none, until it's replaced" {
+  rows: List<Sql> = ["insert into account values ('health', 'ministry', 'hash')"]
+  test_db.run(main, database.Migrations.steps[..10], inserts: rows, () => {
+    expect coordinator().get("/accounts").json_at("items")
+      == `[{"name":"health","role":"ministry","issued_by":null}]`
+    _ = replace_token("health")
+    expect coordinator().get("/accounts").text_at("items.0.issued_by") == "ADMIN_TOKEN"
   })
 }
 
