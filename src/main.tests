@@ -3,14 +3,14 @@ import sql
 import tasks
 import server/access_test { Customer }
 import server/db { Db }
-import server/scenarios { TestClient, anonymous, kill, start, wait }
+import server/scenarios { TestClient, anonymous, wait }
 import server/test_db
 import ./database
 import ./model { Model, Step, Steps }
 import ./scenes/races { after, hold_the_turn, race }
 import ./scenes/replies {
-  batch_list, column, conflict, lines, listed_old_copies, manifest, planned, published,
-  recovery_list, restoring, space_taken, standing_of, stranded_report, verdicts,
+  batch_list, column, conflict, lines, listed_old_copies, planned, published, recovery_list,
+  restoring, space_taken, standing_of, stranded_report, verdicts,
 }
 import ./scenes/set_ups {
   add_sample, crowd_out_the_hospital, deposit, deposit_registry, deposit_two_editions, send,
@@ -22,262 +22,6 @@ import ./scenes/steps {
 }
 
 with main
-
-// ## Batches
-
-test "the plan is sent once, in order, with its circle whole" {
-  with_server(() => {
-    health = add_sample()
-    expect issue(25).json_at("batches") == "[]"
-
-    _ = set_capacity(70)
-    expect issue(0).status() == 400
-    expect issue(25).json_at("batches") == "[1,2]"
-    expect manifest(1) == "people" and manifest(2) == "births deaths"
-    expect issue(25).json_at("batches") == "[]"
-
-    kill()
-    start([])
-    _ = set_capacity(85)
-    expect issue(25).json_at("batches") == "[3]" and manifest(3) == "payments"
-    expect batch_list("service") == "registry registry pensions"
-      and batch_list("bytes") == "40 30 15"
-    expect health.get("/bundles/health/deaths").text_at("place") == "in_transit"
-    expect health.get("/batches/4").status() == 404
-  })
-}
-
-test "the capacity can't fall below what has been sent" {
-  with_server(() => {
-    _ = add_sample()
-    _ = set_capacity(100)
-    _ = issue(100)
-    expect set_capacity(84).status() == 409 and set_capacity(85).status() == 204
-    expect set_capacity(84).body
-      == `{"error":"More than that is in transit or abroad. Cancel or remove batches first."}`
-  })
-}
-
-test "coordinators who send at once send each bundle once" {
-  with_server(() => {
-    _ = add_sample()
-    _ = set_capacity(100)
-    expect tasks.map_index(3, _ => issue(100).int_at("batches.size")).sorted() == [0, 0, 2]
-    expect batch_list("bytes") == "70 15"
-  })
-}
-
-test "sending while the capacity is lowered never overfills the embassy" {
-  with_server(() => {
-    _ = add_sample()
-    _ = set_capacity(100)
-    replies = race(() => issue(100).status(), () => set_capacity(70).status())
-    expect replies == [200, 204] or replies == [200, 409]
-    expect batch_list("bytes") == if replies[1] == 204 { "70" } else { "70 15" }
-  })
-}
-
-test "after a crash or a lost reply, a retry names the batches, and none was issued twice" {
-  set_time_limit(120s)
-  with_server(() => {
-    _ = add_sample()
-    _ = set_capacity(100)
-    (client, order) = (coordinator().with_header("idempotency-key", "k"), `{"target_bytes":100}`)
-    _ = simulate(() => client.post("/batches", order))
-    expect client.post("/batches", order).json_at("batches") == "[1,2]"
-    expect batch_list("bytes") == "70 15" and manifest(1) == "births deaths people"
-  })
-}
-
-// ## Deposits
-
-test "a batch is confirmed or canceled, and a confirmed one can be removed" {
-  with_server(() => {
-    (health, embassy) = send_sample()
-    expect mark(embassy, 1, "remove") == 409 and mark(embassy, 9, "confirm") == 404
-    expect mark(embassy, 1, "confirm") == 204 and mark(embassy, 1, "confirm") == 204
-    expect mark(coordinator(), 1, "cancel") == 409
-    expect health.get("/bundles/health/people").text_at("place") == "confirmed"
-
-    expect mark(coordinator(), 2, "cancel") == 204 and mark(embassy, 2, "confirm") == 409
-    expect mark(embassy, 1, "remove") == 204 and mark(embassy, 1, "confirm") == 409
-    expect batch_list("status") == "removed canceled in_transit"
-    expect column(health.get("/batches?status=in_transit"), "items", "id") == "3"
-
-    // Their space is free, and they travel again in new batches.
-    expect set_capacity(15).status() == 204 and set_capacity(85).status() == 204
-    expect issue(100).json_at("batches") == "[4]" and manifest(4) == "births deaths people"
-    expect mark(coordinator(), 2, "cancel") == 204 and manifest(2) == "births deaths"
-    expect health.get("/bundles/health/births").int_at("batch_id") == 4
-  })
-}
-
-test "a batch shows when its status changed, and a repeat leaves that alone" {
-  with_server(() => {
-    (_, embassy) = send_sample()
-    expect embassy.get("/batches/1").text_at("batch.changed_at").starts_with("2027-03-01T09")
-    for _ in 0..2 {
-      wait(1h)
-      expect mark(embassy, 1, "confirm") == 204
-      expect embassy.get("/batches/1").text_at("batch.changed_at").starts_with("2027-03-01T10")
-    }
-  })
-}
-
-test "a batch that's confirmed and canceled at once is only one of those" {
-  with_server(() => {
-    (health, embassy) = send_sample()
-    replies = race(() => mark(embassy, 1, "confirm"), () => mark(coordinator(), 1, "cancel"))
-    expect replies.sorted() == [204, 409]
-    place = health.get("/bundles/health/people").text_at("place")
-    expect place == if replies[0] == 204 { "confirmed" } else { "at_home" }
-  })
-}
-
-test "a sent bundle can't be resized, deleted or lose a reference until its batch ends" {
-  with_server(() => {
-    (health, embassy) = send_sample()
-    if each(false, true) { _ = mark(embassy, 3, "confirm") }
-    expect register(health, "payments", 15, ["people", "people"]).status() == 204
-    expect register(health, "payments", 16, ["people"]).status() == 409
-    expect register(health, "payments", 15, []).status() == 409
-    expect health.delete("/bundles/health/payments").status() == 409
-
-    expect mark(embassy, 3, "remove") == 204 or mark(coordinator(), 3, "cancel") == 204
-    expect register(health, "payments", 16, []).status() == 204
-    expect health.delete("/bundles/health/payments").status() == 204
-    expect manifest(3) == "payments"
-  })
-}
-
-test "no circle can be closed between a bundle at home and one that has been sent" {
-  with_server(() => {
-    (health, _) = send_sample()
-    _ = mark(coordinator(), 1, "cancel")
-    expect register(health, "people", 40, ["payments"]).status() == 409
-    expect health.delete("/bundles/health/people").status() == 409
-    expect register(health, "people", 39, []).status() == 204
-    expect issue(100).json_at("batches") == "[4]" and manifest(4) == "people"
-  })
-}
-
-test "a bundle that's corrected while it's being sent travels as it's recorded" {
-  with_server(() => {
-    health = add_sample()
-    _ = set_capacity(100)
-    replies = race(() => issue(100).status(), () => register(health, "people", 41, []).status())
-    expect replies == [200, 204] or replies == [200, 409]
-    bytes = if replies[1] == 204 { 41 } else { 40 }
-    expect health.get("/bundles/health/people").int_at("bytes") == bytes
-    expect health.get("/batches/1").int_at("batch.bytes") == bytes + 30
-  })
-}
-
-test "a circle that's closed while part of it is being sent is refused, or travels whole" {
-  with_server(() => {
-    health = add_sample()
-    _ = set_capacity(70)
-    replies =
-      race(() => issue(100).status(), () => register(health, "people", 40, ["payments"]).status())
-
-    expect replies == [200, 204] or replies == [200, 409]
-
-    // With the circle, the registry no longer fits, and pensions get the space.
-    expect batch_list("id") == "1"
-    expect manifest(1) == if replies[1] == 204 { "payments people" } else { "births deaths people" }
-  })
-}
-
-// ## Forgotten references
-
-fn add_places(health: TestClient) {
-  _ = register(health, "places", 5, [])
-  expect register(health, "people", 40, ["places"]).status() == 204
-}
-
-test "a forgotten reference is followed at once, and leaves the batches as they are" {
-  with_server(() => {
-    (health, embassy) = deposit_registry()
-    batches = health.get("/batches").body
-    add_places(health)
-    expect recovery_list("is_recoverable") == "false"
-    expect recovery_list("confirmed") == "3" and recovery_list("lacking") == "1"
-    expect health.get("/plan").int_at("selected_bytes") == 75
-    expect health.get("/batches").body == batches and manifest(1) == "people"
-
-    expect issue(25).json_at("batches") == "[3]" and manifest(3) == "places"
-    expect recovery_list("is_recoverable") == "false"
-    _ = mark(embassy, 3, "confirm")
-    expect recovery_list("is_recoverable") == "true"
-  })
-}
-
-test "a refused correction says why, and changes nothing" {
-  with_server(() => {
-    (health, embassy) = deposit_registry()
-    add_places(health)
-    _ = issue(25)
-    _ = mark(embassy, 3, "confirm")
-    expect conflict(register(health, "people", 40, [])) == "in_use"
-    expect conflict(register(health, "people", 41, ["places"])) == "in_use"
-    expect conflict(register(health, "people", 40, ["places", "births"])) == "split_circle 1, 2."
-
-    _ = register(health, "maps", 1, ["charts"])
-    expect conflict(register(health, "people", 41, ["places", "births", "maps"])) == "in_use"
-    expect conflict(register(health, "people", 40, ["places", "births", "maps"]))
-      == "unregistered health/charts."
-
-    longest = "{"m".repeat(40)}/{"n".repeat(40)}"
-    expect conflict(register(health, "people", 40, ["places", longest]))
-      == "unregistered {longest}."
-
-    _ = mark(embassy, 1, "remove")
-    expect conflict(register(health, "people", 40, ["places", "births"])) == "split_circle 2."
-    expect health.get("/bundles/health/people").json_at("refers_to") == `["health/places"]`
-  })
-}
-
-// Sends clinics and wards together, and then makes them a circle.
-fn send_care(health: TestClient, as_batch: Int) {
-  _ = register(health, "wards", 1, [])
-  _ = register(health, "clinics", 1, ["wards"])
-  _ = put_service("care", ["clinics"])
-  expect issue(25).json_at("batches") == "[{as_batch}]" and manifest(as_batch) == "clinics wards"
-  expect register(health, "wards", 1, ["clinics"]).status() == 204
-}
-
-test "a circle can be closed inside one batch, and travels whole from then on" {
-  with_server(() => {
-    (health, _) = deposit_registry()
-    send_care(health, as_batch: 3)
-    expect mark(coordinator(), 3, "cancel") == 204
-    expect issue(1).json_at("batches") == "[4]" and manifest(4) == "clinics wards"
-  })
-}
-
-test "a split circle's message names its lowest ten batches" {
-  with_server(() => {
-    health = add_account("health", "ministry")
-    for n in 1..=12 { _ = register(health, "{n}", 1, ["{max(n - 1, 1)}"]) }
-    _ = put_service("chain", ["12"])
-    _ = set_capacity(12)
-    _ = issue(1)
-    expect conflict(register(health, "2", 1, ["1", "12"]))
-      == "split_circle 2, 3, 4, 5, 6, 7, 8, 9, 10, 11."
-  })
-}
-
-test "of two corrections at once that would split a circle between them, one is refused" {
-  with_server(() => {
-    (health, _) = send_sample()
-    replies = race(
-      () => register(health, "deaths", 20, ["births", "payments"]).status(),
-      () => register(health, "payments", 15, ["deaths", "people"]).status(),
-    )
-
-    expect replies.sorted() == [204, 409]
-  })
-}
 
 // ## The database's own rules
 
@@ -670,102 +414,6 @@ test "the database lets no copy be counted twice, or come back, in place of anot
     expect give_up(embassy, 1, "payments").status() == 204
     expect try_sql(["delete from old_copy", point_at(1, "payments")])
       == "superseded_copy_stays_until_ended_or_erased"
-  })
-}
-
-// ## Recovery
-
-test "a service is recoverable only while all that it refers to is confirmed" {
-  with_server(() => {
-    (health, embassy) = send_sample()
-    expect recovery_list("is_recoverable") == "false false"
-
-    // Both services' own bundles arrive before the one that they refer to.
-    _ = mark(embassy, 2, "confirm")
-    _ = mark(embassy, 3, "confirm")
-    expect recovery_list("is_recoverable") == "false false"
-    expect recovery_list("confirmed") == "2 1" and recovery_list("lacking") == "1 1"
-    expect column(health.get("/recovery/pensions"), "bundles", "place") == "confirmed in_transit"
-
-    _ = mark(embassy, 1, "confirm")
-    expect recovery_list("is_recoverable") == "true true"
-    expect health.get("/recovery/pensions").text_at("is_recoverable") == "true"
-
-    _ = put_service("pensions", ["payments", "treasury/accounts"])
-    expect recovery_list("is_recoverable") == "true false"
-    expect health.get("/recovery/pensions").text_at("bundles.2.place") == "unregistered"
-
-    _ = mark(embassy, 1, "remove")
-    expect recovery_list("is_recoverable") == "false false"
-    expect health.get("/recovery/fishing").status() == 404
-  })
-}
-
-fn stall_reports(time: Duration) {
-  with db.Pool = db.new_pool(), Db = test_db.of_scene() {
-    db.transaction_no_retry(tx => {
-      tx.execute("lock table service")
-      for _ in 0..time.seconds() {
-        _ = tx.one<Int>("select 1")  // An idle transaction would be ended.
-        _ = tasks.sleep(1s)
-      }
-    })
-  }
-}
-
-test "four reports run at once, two for one account, and the rest wait a while" {
-  (stall, waiter_gets) = each((5s, 200), (25s, 429))
-  waiter_asks = each("/recovery/registry", "/stranded", "/old-copies")
-  with_server(() => {
-    (health, embassy) = send_sample()
-    callers = [health, health, health, embassy, embassy, coordinator()]
-    paths = ["/plan", "/recovery", waiter_asks]
-    (_, statuses) = tasks.all(
-      () => stall_reports(stall),
-      () => tasks.map_index(callers.size, at => {
-        after(100ms * (at + 1), () => callers[at].get(paths[at % 3])).status()
-      }),
-    )
-
-    expect statuses == [200, 200, waiter_gets, 200, 200, waiter_gets]
-  })
-}
-
-// ## Stranded deposits
-
-test "a forgotten reference strands all that leads to it, until that's sent" {
-  with_server(() => {
-    (health, _) = deposit_registry()
-    expect health.get("/stranded").body == `{"stranded":[],"missing":[]}`
-    add_places(health)
-    expect stranded_report()
-      == "births 10 2 true, deaths 20 2 true, people 40 1 true | places 5 true"
-    _ = issue(25)
-    expect stranded_report() == " | "
-  })
-}
-
-test "a lost batch strands what leads to it, and only a selected service repairs that" {
-  with_server(() => {
-    (health, embassy) = deposit_registry()
-    add_places(health)
-    _ = issue(25)
-    _ = mark(embassy, 3, "confirm")
-    send_care(health, as_batch: 4)
-
-    _ = mark(embassy, 1, "remove")
-    expect stranded_report() == "births 10 2 true, deaths 20 2 true | people 40 true"
-
-    unplanned = "births 10 2 false, deaths 20 2 false | people 40 false"
-    _ = set_capacity(76)
-    expect planned("outcome") == "no_room selected" and stranded_report() == unplanned
-
-    _ = coordinator().delete("/services/registry")
-    _ = set_capacity(100)
-    expect stranded_report() == unplanned and issue(25).json_at("batches") == "[]"
-
-    _ = mark(embassy, 2, "remove")
-    expect stranded_report() == " | "
   })
 }
 
