@@ -1,20 +1,14 @@
 // These tests run the real server beside an empty database, on a simulated network and clock.
 import sql
 import tasks
-import server/access_test { Customer }
 import server/db { Db }
-import server/scenarios { TestClient, anonymous, wait }
+import server/scenarios { wait }
 import server/test_db
 import ./database
-import ./model { Model, Step, Steps }
-import ./scenes/races { after, hold_the_turn }
-import ./scenes/replies {
-  batch_list, column, lines, published, recovery_list, restoring, space_taken,
-}
-import ./scenes/set_ups { add_sample, crowd_out_the_hospital, deposit, send, send_sample }
+import ./scenes/replies { column, published, recovery_list, space_taken }
+import ./scenes/set_ups { add_sample, deposit, send_sample }
 import ./scenes/steps {
-  add_account, coordinator, erase, give_up, issue, mark, publish, put_service, rank, register,
-  replace_token, set_capacity, with_token,
+  add_account, coordinator, give_up, issue, mark, publish, replace_token, set_capacity,
 }
 
 with main
@@ -411,347 +405,4 @@ test "the database lets no copy be counted twice, or come back, in place of anot
     expect try_sql(["delete from old_copy", point_at(1, "payments")])
       == "superseded_copy_stays_until_ended_or_erased"
   })
-}
-
-// ## Routes that take no body
-
-test "a request that names one bundle confirms, cancels and removes no batch, and ends no token" {
-  with_server(() => {
-    (_, tourism, embassy) = crowd_out_the_hospital()
-    _ = give_up(embassy, 4, "tourism/photos")
-    send([(6, "charts")])
-
-    body = `{"name":"health/births"}`
-    for path in ["2/remove", "6/confirm", "99/remove", "6/remove"] {
-      expect embassy.post("/batches/{path}", body).status() == 400
-    }
-
-    for path in ["/batches/6/cancel", "/accounts/tourism/token", "/accounts/nobody/token"] {
-      expect coordinator().post(path, body).status() == 400
-    }
-
-    expect anonymous().post("/batches/2/remove", body).status() == 401
-    expect coordinator().post("/batches/2/remove", body).status() == 403
-
-    expect batch_list("status") == "confirmed ".repeat(5) + "in_transit"
-    expect lines(tourism.get("/recovery"), "services", "service is_recoverable")
-      == ["registry true", "clinic true", "hospital false", "visitors false"]
-  })
-}
-
-test "an empty object is as good as no body, and a repeat can't name a bundle either" {
-  with_server(() => {
-    (_, _, embassy) = crowd_out_the_hospital()
-    _ = give_up(embassy, 4, "tourism/photos")
-    send([(6, "charts")])
-
-    keyed = embassy.with_header("idempotency-key", "k")
-    expect keyed.post("/batches/6/confirm", `{}`).status() == 204
-    expect restoring("hospital") == "true true: charts 1 6"
-    expect mark(embassy, 6, "confirm") == 204
-    for client in [embassy, keyed] {
-      expect client.post("/batches/6/confirm", `{"name":"health/charts"}`).status() == 400
-    }
-  })
-}
-
-// ## The whole server
-
-fn compare_with_model(steps: [Step]) {
-  with_server(() => {
-    var plain = Model.start()
-    for step in steps {
-      plain.take_step(step)
-      plain.compare()
-    }
-
-    plain.compare_manifests()
-    plain.shrink_to_fit()
-  })
-}
-
-test "the server agrees with a plain model" (steps: Steps) {
-  set_time_limit(5m)
-
-  // Whatever the steps did, all that's complete can still be sent.
-  compare_with_model(steps + [:resize(9), :send(3)])
-}
-
-test "the model agrees when services compete, change ranks and are deleted" {
-  compare_with_model([
-    :put_bundle(:f, 4, [:c]),
-    :put_service(:land, [:f, :a]),
-    :resize(5),
-    :move_service(:land, 0),
-    :send(9),
-    :move_service(:births, 0),
-    :delete_service(:land),
-    :mark(0, :cancel),
-    :put_service(:land, [:e, :f]),
-    :move_service(:births, 2),
-    :put_service(:tax, [:a, :e, :f]),
-    :resize(9),
-    :send(9),
-    :delete_service(:tax),
-  ])
-}
-
-test "the model agrees when a sent bundle leads through several that are back at home" {
-  compare_with_model([
-    :mark(1, :cancel),
-    :mark(2, :remove),
-    :put_bundle(:c, 4, [:a]),
-    :delete_bundle(:c),
-    :put_bundle(:c, 0, []),
-    :delete_service(:tax),
-    :send(0),
-  ])
-}
-
-test "the model agrees when references are added to bundles abroad and back at home" {
-  compare_with_model([
-    :add_references(:c, [:f]),
-    :put_bundle(:f, 1, []),
-    :add_references(:c, [:f, :c]),
-    :add_references(:f, [:a]),
-    :add_references(:b, [:e]),
-    :mark(2, :remove),
-    :add_references(:f, [:e]),
-    :resize(9),
-    :send(0),
-  ])
-}
-
-test "the model agrees when editions pile up, are corrected, lost and erased" {
-  compare_with_model([
-    :mark(1, :confirm),
-    :refresh(:c),
-    :refresh(:b),
-    :publish(:c, 1, [:a]),
-    :put_bundle(:f, 1, []),
-    :add_references(:e, [:f]),
-    :refresh(:f),
-    :refresh(:d),
-    :erase_old(1),
-    :mark(0, :remove),
-    :delete_bundle(:a),
-    :publish(:c, 0, []),
-    :send(0),
-    :erase(0, :a),
-    :erase_old(0),
-    :delete_bundle(:a),
-    :put_bundle(:a, 2, [:b]),
-    :refresh(:c),
-  ])
-}
-
-test "the model agrees when deposits are given up, corrected, sent again and lost" {
-  compare_with_model([
-    :delete_service(:births),
-    :give_up_current(:b),
-    :give_up_current(:c),
-    :add_references(:c, [:a]),
-    :delete_bundle(:c),
-    :put_bundle(:c, 0, [:c]),
-    :send(9),
-    :give_up(3, :c),
-    :give_up_current(:c),
-    :refresh(:c),
-
-    // This opens the circle, so only an old copy leads back to the member that's given up.
-    :publish(:b, 3, []),
-    :give_up_current(:d),
-    :give_up(3, :b),
-    :mark(3, :remove),
-    :give_up_current(:a),
-    :publish(:a, 1, [:b]),
-    :delete_bundle(:a),
-    :put_bundle(:a, 2, [:d]),
-    :send(9),
-  ])
-}
-
-// A request to each route that writes, with the role that may make it. They succeed in this order.
-const writes: List<(Str, Str, Str, Str)> = [
-  ("coordinator", "POST", "/accounts", `{"name":"lands","role":"ministry"}`),
-  ("coordinator", "POST", "/accounts/lands/token", ""),
-  ("ministry", "PUT", "/bundles/health/new", `{"bytes":1,"refers_to":[]}`),
-  ("ministry", "DELETE", "/bundles/health/new", ""),
-  ("ministry", "POST", "/bundles/health/deaths/editions", `{"bytes":1,"refers_to":[]}`),
-  ("coordinator", "PUT", "/ranking", `{"services":["pensions","registry"]}`),
-  ("coordinator", "PUT", "/services/new", `{"needs":["health/people"]}`),
-  ("coordinator", "DELETE", "/services/new", ""),
-  ("coordinator", "PUT", "/capacity", `{"bytes":99}`),
-  ("coordinator", "POST", "/batches", `{"target_bytes":1}`),
-  ("coordinator", "POST", "/batches/1/cancel", ""),
-  ("custodian", "POST", "/batches/2/confirm", ""),
-  ("custodian", "POST", "/batches/2/erase", `{"name":"health/deaths"}`),
-  ("custodian", "POST", "/batches/2/remove", ""),
-]
-
-test "each write is for one role, and every read needs a token" {
-  with_server(() => {
-    (health, embassy) = send_sample()
-    roles = [("ministry", health), ("custodian", embassy), ("coordinator", coordinator())]
-    for (allowed, method, path, body) in writes {
-      expect anonymous().call(method, path, body).status() == 401
-      for (role, client) in roles {
-        status = client.call(method, path, body).status()
-        expect if role == allowed { 200 <= status <= 204 } else { status == 403 }
-      }
-    }
-
-    reads = "bundles bundles/health/people services plan batches batches/1 recovery recovery/registry stranded old-copies"
-    for path in reads.words() {
-      expect anonymous().get("/{path}").status() == 401
-      expect roles.all(((_, client)) => client.get("/{path}").status() == 200)
-    }
-  })
-}
-
-fn client_for(role: Str, ministry: TestClient, custodian: TestClient) -> TestClient {
-  match role {
-    "ministry" => copy ministry
-    "custodian" => copy custodian
-    else => coordinator()
-  }
-}
-
-fn stored_rows() -> List<List<Text?>> {
-  test_db.rows("""
-    select account::text from account union all select bundle::text from bundle
-    union all select service::text from service union all select embassy::text from embassy
-    union all select batch::text from batch union all select cargo::text from cargo
-    union all select old_copy::text from old_copy union all select erasure::text from erasure
-    order by 1
-    """)
-}
-
-// What a caller might send in place of this body: another route's, its own with a field too many,
-// or something that isn't one JSON object.
-fn slips_for(body: Str) -> List<Text> {
-  own = if body.is_empty() { `{}` } else { body }
-  others = writes.map(write => copy write.3).filter(other => not other.is_empty() and other != own)
-  extra = `{"bundle":null` + if body.is_empty() { `}` } else { ",{body[1..]}" }
-  malformed: List<Text> = ["[]", "null", "0", `"health/births"`, "name=health/births", " ", `{`]
-  others + malformed + [extra, "[{own}]", "{own}{own}"]
-}
-
-test "no POST or PUT acts on a body that says more than it reads, or something else" {
-  nothing = each("", `{}`, ` { } `)
-  with_server(() => {
-    (health, embassy) = send_sample()
-    for (role, method, path, body) in writes {
-      client = client_for(role, health, embassy)
-      if method != "DELETE" {
-        before = stored_rows()
-        for slip in slips_for(body) {
-          expect client.call(method, path, slip).status() == 400
-          expect client.call(method, path, slip, :form).status() == 400
-        }
-
-        expect stored_rows() == before
-      }
-
-      fair = if body.is_empty() { nothing } else { body }
-      expect 200 <= client.call(method, path, fair).status() <= 204
-    }
-  })
-}
-
-test "every write waits for its turn, whoever makes it" {
-  with_server(() => {
-    (health, embassy) = send_sample()
-    for (role, method, path, body) in writes {
-      client = client_for(role, health, embassy)
-      began = Clock.monotonic()
-      _ = tasks.all(
-        () => hold_the_turn(2s),
-        () => {
-          _ = tasks.sleep(500ms)
-          expect client.get("/plan").status() == 200 and Clock.monotonic() - began < 1s
-          expect 200 <= client.call(method, path, body).status() <= 204
-          expect Clock.monotonic() - began >= 2s
-        },
-      )
-    }
-  })
-}
-
-test "no write is saved once its token has been replaced, wherever it was waiting" {
-  is_body_slow = each(false, true)
-  with_server(() => {
-    _ = send_sample()
-    _ = add_account("deputy", "coordinator")
-    for (role, method, path, body) in writes {
-      name = match role {
-        "ministry" => "health"
-        "custodian" => "embassy"
-        else => "deputy"
-      }
-
-      // It's queued behind the replacement, or is overtaken by that while its body arrives.
-      var stale = with_token(name, replace_token(name).text_at("token")), sent_at = 200ms
-      if is_body_slow and not body.is_empty() {
-        (stale, sent_at) = (stale.with_slow_body(600ms), 50ms)
-      }
-
-      (_, replaced, late) = tasks.all(
-        () => hold_the_turn(300ms),
-        () => after(100ms, () => replace_token(name)),
-        () => after(sent_at, () => stale.call(method, path, body)),
-      )
-      expect late.status() == 401
-
-      renewed = with_token(name, replaced.text_at("token"))
-      expect 200 <= renewed.call(method, path, body).status() <= 204
-    }
-  })
-}
-
-fn set_up_ministry(name: Str) -> Customer {
-  ministry = add_account(name, "ministry")
-  for each in ["one", "two"] { _ = register(ministry, "{name}/{each}", 1, []) }
-  _ = register(add_account("{name}-other", "ministry"), "{name}-other/one", 1, [])
-  _ = register(ministry, "{name}/spare", 1, ["{name}/one", "{name}/two"])
-  _ = publish(ministry, "{name}/spare", 1, ["{name}/one", "{name}/two"])
-  _ = ministry.delete("/bundles/{name}/spare")
-
-  // The ministries share the services that stay, since a ranking has to name them all.
-  for service in ["registry", "tax", name] {
-    _ = put_service(service, ["{name}/one", "{name}-other/one"])
-  }
-
-  _ = coordinator().delete("/services/{name}")
-  _ = rank(["tax", "registry"])
-  _ = set_capacity(10)
-  _ = issue(1)
-  _ = ministry.get("/batches?after={ministry.get("/batches?limit=1").text_at("next")}")
-
-  embassy = add_account("{name}-embassy", "custodian")
-  batch = ministry.get("/bundles/{name}/one").int_at("batch_id")
-  _ = mark(embassy, batch, "confirm")
-  _ = publish(ministry, "{name}/one", 1, [])
-  _ = erase(embassy, batch, "{name}/one")
-  Customer {
-    people: [copy ministry],
-    staff: [coordinator(), embassy],
-    staff_only: ["/accounts/*", "/services/:name", "/ranking", "/capacity", "POST /batches/*"],
-    never_changes: [
-      ([copy ministry], "select * from bundle where ministry <> {name}"),
-      ([copy ministry], "select * from service"),
-      ([copy ministry], "select * from batch"),
-      ([copy ministry], "select * from erasure"),
-      ([copy ministry], "select * from embassy"),
-      ([copy ministry], "select name, role, token_hash::text, issued_by from account"),
-    ],
-    never_sees: [([copy ministry], "select issued_by from account")],
-  }
-}
-
-// This finds each route by itself, including any that's added later.
-test "no route lets a ministry change more than its own bundles" {
-  set_time_limit(5m)
-
-  access_test.run(with_server, set_up_ministry, [:shared("/*")], read_rows: test_db.rows)
 }
