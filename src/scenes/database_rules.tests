@@ -1,36 +1,20 @@
-// These tests run the real server beside an empty database, on a simulated network and clock.
+// The database refuses a write that breaks one of its rules, whatever sends it.
 import sql
 import tasks
 import server/db { Db }
 import server/scenarios { wait }
 import server/test_db
-import ./database
-import ./scenes/replies { column, published, recovery_list, space_taken }
-import ./scenes/set_ups { add_sample, deposit, send_sample }
-import ./scenes/steps {
-  add_account, coordinator, give_up, issue, mark, publish, replace_token, set_capacity,
+import ../main { with_server }
+import ./faulty_sql {
+  double_as_old, point_at, record_erasure, try_resending, try_sql, try_status, try_superseding,
 }
+import ./replies { published }
+import ./set_ups { add_sample, deposit, send_sample }
+import ./steps { add_account, coordinator, give_up, mark, publish, set_capacity }
 
 with main
 
-// ## The database's own rules
-
-// Sends one transaction straight to the database, as a faulty route might. It returns the name of
-// the rule that refuses it, or "saved".
-fn try_sql(statements: [sql.Statement]) -> Text {
-  with db.Pool = db.new_pool(), Db = test_db.of_scene() {
-    db.transaction(tx => for statement in statements { tx.execute(statement) }) catch e {
-      detail = "{e.detail()}"
-      if detail.strip_prefix("a value is invalid (violates ") is some(trigger) {
-        return copy trigger.trim_suffix(")")
-      }
-
-      return copy detail.trim_prefix("it broke the rule ")
-    }
-  }
-
-  "saved"
-}
+// ## Sent bundles
 
 test "the database itself refuses to change or resend a sent bundle" {
   with_server(() => {
@@ -67,14 +51,21 @@ test "the database lets a sent bundle gain references, and change in no other wa
   })
 }
 
-// Sends payments, which is 15 bytes, as batch 4.
-fn try_resending(batch_bytes: Int, cargo_bytes: Int) -> Text {
-  try_sql([
-    "insert into batch (id, service, bytes) values (4, 'pensions', {batch_bytes})",
-    "insert into cargo values (4, 'health/payments', {cargo_bytes})",
-    "update bundle set batch_id = 4 where name = 'health/payments'",
-  ])
+test "the database has a bundle point at its batch until that ends, and at no other" {
+  with_server(() => {
+    _ = send_sample()
+    expect try_sql([point_at(none, "payments")]) == "edition_stays_until_ended_or_erased"
+    expect try_sql(["update batch set status = 'canceled' where id = 3"])
+      == "batch_holds_its_copies"
+
+    _ = mark(coordinator(), 3, "cancel")
+    expect try_sql([point_at(3, "payments")]) == "batch_holds_its_copies"
+    expect try_sql([point_at(1, "payments")]).contains("bundle_batch_id_fkey")
+    expect try_sql(["delete from batch where id = 3"]).contains("cargo_batch_id_fkey")
+  })
 }
+
+// ## The capacity
 
 test "the database counts a batch against the capacity at its bundles' own sizes" {
   with_server(() => {
@@ -119,102 +110,7 @@ test "the database refuses one of a new batch and a lower capacity that take no 
   })
 }
 
-fn try_pointing_payments_at(batch: Int?) -> Text { try_sql([point_at(batch, "payments")]) }
-
-test "the database has a bundle point at its batch until that ends, and at no other" {
-  with_server(() => {
-    _ = send_sample()
-    expect try_pointing_payments_at(none) == "edition_stays_until_ended_or_erased"
-    expect try_sql(["update batch set status = 'canceled' where id = 3"])
-      == "batch_holds_its_copies"
-
-    _ = mark(coordinator(), 3, "cancel")
-    expect try_pointing_payments_at(3) == "batch_holds_its_copies"
-    expect try_pointing_payments_at(1).contains("bundle_batch_id_fkey")
-    expect try_sql(["delete from batch where id = 3"]).contains("cargo_batch_id_fkey")
-  })
-}
-
-test "a token from before issuers were recorded has none, until it's replaced" {
-  rows: List<Sql> = ["insert into account values ('health', 'ministry', 'hash')"]
-  test_db.run(main, database.Migrations.steps[..10], inserts: rows, () => {
-    expect coordinator().get("/accounts").json_at("items")
-      == `[{"name":"health","role":"ministry","issued_by":null}]`
-    _ = replace_token("health")
-    expect coordinator().get("/accounts").text_at("items.0.issued_by") == "ADMIN_TOKEN"
-  })
-}
-
-test "the rules on batches are added to a database that's already in use" {
-  rows: List<Sql> = [
-    "insert into account values ('health', 'ministry', 'hash')",
-    "update embassy set capacity_bytes = 5",
-    "insert into service values ('registry', 1, array['health/people'])",
-    "insert into batch values (1, 'registry', 'canceled', 4), (2, 'registry', 'confirmed', 5)",
-    "insert into cargo values (1, 'health/gone', 1), (1, 'health/people', 3), (2, 'health/people', 5)",
-    "insert into bundle values ('health/people', 'health', 5, array[]::text[], 2)",
-  ]
-
-  test_db.run(main, database.Migrations.steps[..10], inserts: rows, () => {
-    expect recovery_list("is_recoverable") == "true"
-    expect coordinator().get("/bundles/health/people").int_at("edition") == 1
-    expect column(coordinator().get("/batches/1"), "bundles", "edition") == "1 1"
-    expect try_status(1, "removed") == "batch_only_advances"
-    expect mark(add_account("embassy", "custodian"), 2, "remove") == 204
-    expect issue(1).json_at("batches") == "[3]"
-  })
-}
-
-// The batches and bundles that README.md's walk-throughs leave.
-const walked_through: Sql = """
-  alter table batch disable trigger user; alter table cargo disable trigger user;
-  alter table erasure disable trigger user; alter table bundle disable trigger user;
-  insert into account values ('health', 'ministry', 'one'), ('tourism', 'ministry', 'two');
-  update embassy set capacity_bytes = 200;
-  insert into service values ('registry', 1, array['health/births']), ('hospital', 2, array['health/charts']);
-  insert into batch values
-    (1, 'registry', 'confirmed', 40), (2, 'registry', 'confirmed', 30), (3, 'registry', 'confirmed', 45),
-    (4, 'visitors', 'confirmed', 105), (5, 'clinic', 'confirmed', 10), (6, 'hospital', 'in_transit', 50);
-  insert into cargo values
-    (1, 'health/people', 40, 1), (2, 'health/births', 10, 1), (2, 'health/deaths', 20, 1),
-    (3, 'health/people', 45, 2), (4, 'tourism/photos', 100, 1), (4, 'tourism/places', 5, 1),
-    (5, 'health/patients', 10, 1), (6, 'health/charts', 50, 1);
-  insert into erasure values (1, 'health/people', 1, 40), (4, 'tourism/photos', 1, 100);
-  insert into bundle values
-    ('health/births', 'health', 10, array['health/deaths', 'health/people'], 2, 1),
-    ('health/deaths', 'health', 20, array['health/births'], 2, 1),
-    ('health/people', 'health', 45, array[]::text[], 3, 2),
-    ('tourism/photos', 'tourism', 100, array[]::text[], null, 1),
-    ('tourism/places', 'tourism', 5, array[]::text[], 4, 1),
-    ('health/patients', 'health', 10, array['tourism/places'], 5, 1),
-    ('health/charts', 'health', 50, array[]::text[], 6, 1);
-  alter table batch enable trigger user; alter table cargo enable trigger user;
-  alter table erasure enable trigger user; alter table bundle enable trigger user
-  """
-
-test "each copy is counted once in a database from before the capacity went by copies" {
-  var rows: List<Sql> = [walked_through]
-  if each(false, true) {
-    rows.push("update bundle set edition = 2, batch_id = null, bytes = 999 where batch_id = 6")
-  }
-
-  test_db.run(main, database.Migrations.steps[..40], inserts: rows, () => {
-    expect space_taken().1 == 140 and recovery_list("is_recoverable") == "true false"
-    expect column(coordinator().get("/batches/4"), "bundles", "is_erased") == "true false"
-    expect set_capacity(139).status() == 409 and set_capacity(140).status() == 204
-
-    embassy = add_account("embassy", "custodian")
-    for batch in [1, 4] { expect mark(embassy, batch, "remove") == 204 }
-    expect set_capacity(134).status() == 409 and set_capacity(135).status() == 204
-  })
-}
-
-fn try_status(batch: Int, status: Str) -> Text {
-  try_sql([
-    "update batch set status = {status} where id = {batch}",
-    "update bundle set batch_id = null where batch_id = {batch} and {status} in ('canceled', 'removed')",
-  ])
-}
+// ## Batches and their manifests
 
 test "the database lets a batch's status only advance, so an ended batch is final" {
   with_server(() => {
@@ -271,15 +167,7 @@ test "the database lets nothing join or leave a batch that's under way or abroad
   })
 }
 
-// Gives payments, which is in batch 3, this edition and 9 bytes.
-fn try_superseding(edition: Int) -> Text {
-  try_sql([
-    """
-      update bundle set edition = {edition}, batch_id = null, bytes = 9, refers_to = array[]::text[]
-      where name = 'health/payments'
-      """,
-  ])
-}
+// ## Old copies and erasures
 
 test "the database has a new edition leave the sent one in its batch, unchanged" {
   with_server(() => {
@@ -333,17 +221,6 @@ test "the database frees an old copy's space only once it's confirmed and erased
   })
 }
 
-fn record_erasure(batch: Int, name: Str) -> sql.Statement {
-  """
-    insert into erasure select batch_id, name, edition, bytes from cargo
-    where batch_id = {batch} and name = 'health/' || {name}
-    """
-}
-
-fn point_at(batch: Int?, name: Str) -> sql.Statement {
-  "update bundle set batch_id = {batch} where name = 'health/' || {name}"
-}
-
 test "the database lets a current edition be erased from a confirmed batch, and never put back" {
   with_server(() => {
     (_, embassy) = send_sample()
@@ -353,7 +230,7 @@ test "the database lets a current edition be erased from a confirmed batch, and 
     _ = mark(embassy, 3, "confirm")
     expect try_sql(erasing[1..]) == "edition_stays_until_ended_or_erased"
     expect try_sql(erasing) == "saved"
-    expect try_pointing_payments_at(3) == "batch_holds_its_copies"
+    expect try_sql([point_at(3, "payments")]) == "batch_holds_its_copies"
     expect set_capacity(69).status() == 409 and set_capacity(70).status() == 204
     expect mark(embassy, 3, "remove") == 204 and set_capacity(69).status() == 409
   })
@@ -375,13 +252,6 @@ test "the database lets no other copy go in place of the one that's erased" {
       ]) == "erasure_takes_its_own_copy"
     }
   })
-}
-
-fn double_as_old(name: Str) -> sql.Statement {
-  """
-    insert into old_copy select name, edition, bytes, refers_to, batch_id, batch_id from bundle
-    where name = 'health/' || {name}
-    """
 }
 
 // Each of these keeps the number of copies in the batch, but not their size.
