@@ -3,8 +3,9 @@ import tasks
 import server/scenarios { anonymous }
 import ../main { with_server }
 import ./races { after, hold_the_turn }
-import ./replies { column }
-import ./steps { add_account, coordinator, replace_token, with_token }
+import ./replies { column, lines }
+import ./set_ups { send_sample }
+import ./steps { add_account, coordinator, mark, replace_token, with_token }
 
 with main
 
@@ -32,6 +33,22 @@ test "a stolen token can't take its account back by a request that was under way
 
     expect retaken.status() == 401
     expect with_token("deputy", replaced.text_at("token")).get("/plan").status() == 200
+  })
+}
+
+test "a token goes on working after its issuer's is replaced, until it's replaced itself" {
+  with_server(() => {
+    _ = send_sample()
+    deputy = add_account("deputy", "coordinator")
+    added = deputy.post("/accounts", `{"name":"spare","role":"custodian"}`)
+    spare = with_token("spare", added.text_at("token"))
+    expect replace_token("deputy").status() == 201
+    expect mark(spare, 1, "confirm") == 204
+    expect lines(coordinator().get("/accounts"), "items", "name issued_by").has("spare deputy")
+
+    _ = replace_token("spare")
+    expect mark(spare, 1, "remove") == 401
+    expect coordinator().get("/batches/1").text_at("batch.status") == "confirmed"
   })
 }
 

@@ -3,9 +3,13 @@
 import server/scenarios { TestClient }
 import ../main { with_server }
 import ./races { race }
-import ./replies { conflict, manifest, planned, recovery_list, stranded_report }
-import ./set_ups { deposit_registry, send_sample }
-import ./steps { add_account, coordinator, issue, mark, put_service, register, set_capacity }
+import ./replies {
+  conflict, manifest, planned, published, recovery_list, restoring, stranded_report,
+}
+import ./set_ups { deposit, deposit_registry, send_sample }
+import ./steps {
+  add_account, coordinator, erase, issue, mark, publish, put_service, register, set_capacity,
+}
 
 with main
 
@@ -98,6 +102,30 @@ test "of two corrections at once that would split a circle between them, one is 
     )
 
     expect replies.sorted() == [204, 409]
+  })
+}
+
+test "a mistaken reference is undone by a new edition, once that's confirmed and the old one erased" {
+  with_server(() => {
+    (health, tourism) = (add_account("health", "ministry"), add_account("tourism", "ministry"))
+    embassy = add_account("embassy", "custodian")
+    _ = set_capacity(100)
+    _ = register(tourism, "tourism/places", 5, [])
+    _ = put_service("visitors", ["tourism/places"])
+    deposit(embassy, [(1, "tourism/places")])
+
+    _ = register(health, "draft", 50, [])
+    expect register(tourism, "tourism/places", 5, ["draft"]).status() == 204
+    expect conflict(register(tourism, "tourism/places", 5, [])) == "in_use"
+
+    expect published(publish(tourism, "tourism/places", 5, [])) == "2 []"
+    expect restoring("visitors") == "false false: "
+    deposit(embassy, [(2, "tourism/places")])
+    expect restoring("visitors") == "true true: tourism/places 2 2"
+
+    expect conflict(health.delete("/bundles/health/draft")) == "in_use"
+    expect erase(embassy, 1, "tourism/places").status() == 204
+    expect health.delete("/bundles/health/draft").status() == 204
   })
 }
 

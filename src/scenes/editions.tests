@@ -1,14 +1,15 @@
 // Publishing new editions, and the old copies that they leave until those are erased.
 import tasks
+import server/scenarios { move_clock }
 import ../main { with_server }
 import ./races { race }
 import ./replies {
   column, conflict, lines, listed_old_copies, planned, published, recovery_list, restoring,
-  space_taken,
+  space_taken, standing_of, stranded_report, verdicts,
 }
 import ./set_ups { add_sample, deposit, deposit_registry, deposit_two_editions, send, send_sample }
 import ./steps {
-  add_account, coordinator, erase, issue, mark, publish, put_service, register, set_capacity,
+  add_account, coordinator, erase, issue, mark, publish, put_service, rank, register, set_capacity,
 }
 
 with main
@@ -47,6 +48,29 @@ test "the old deposit protects a service while its new edition has no room" {
       == ["health/births true false", "health/deaths true false"]
     expect health.get("/old-copies").body
       == `{"copies":[{"name":"health/people","edition":1,"bytes":40,"batch_id":1,"is_spare":false}]}`
+  })
+}
+
+test "a new edition with no room holds up a small repair, unless a service needs only that" {
+  with_server(() => {
+    (health, embassy) = (add_account("health", "ministry"), add_account("embassy", "custodian"))
+    _ = set_capacity(100)
+    for (name, bytes) in [("big", 60), ("small", 5), ("other", 40)] {
+      _ = register(health, name, bytes, [])
+    }
+
+    _ = put_service("top", ["big", "small"])
+    deposit(embassy, [(1, "big"), (2, "small")], target_bytes: 1)
+    _ = put_service("low", ["other"])
+    _ = publish(health, "big", 60, [])
+    _ = mark(embassy, 2, "remove")
+    expect verdicts() == ["top no_room 65 40", "low selected 40 40"]
+    expect restoring("top") == "false false: " and stranded_report() == " | "
+
+    _ = put_service("repair", ["small"])
+    _ = rank(["repair", "top", "low"])
+    deposit(embassy, [(3, "small")])
+    expect restoring("top") == "true false: big 1 1, small 1 3"
   })
 }
 
@@ -192,6 +216,22 @@ test "an edition of a bundle at home leaves no old copy, and a refused one chang
     expect publish(health, "births", -1, []).status() == 400
     expect publish(add_account("lands", "ministry"), "births", 1, []).status() == 403
     expect lines(health.get("/bundles"), "items", "edition bytes")[..2] == ["2 12", "1 20"]
+  })
+}
+
+test "a repeat under the same key publishes nothing for a day, and then publishes again" {
+  with_server(() => {
+    health = add_account("health", "ministry")
+    _ = register(health, "people", 40, [])
+    keyed = health.with_header("idempotency-key", "k")
+    expect published(publish(keyed, "people", 40, [])) == "2 []"
+
+    move_clock(23h)
+    expect published(publish(keyed, "people", 40, [])) == "2 []"
+    expect standing_of("health/people") == "2 40 at_home"
+
+    move_clock(2h)
+    expect published(publish(keyed, "people", 40, [])) == "3 []"
   })
 }
 

@@ -1,4 +1,6 @@
-// What holds on every route: who may call it, that writes take turns, and which bodies it takes.
+// What holds across the routes: who may call each, that writes take turns, which bodies they take,
+// and how lists are paged.
+import json
 import tasks
 import server/access_test { Customer }
 import server/scenarios { Reply, TestClient, anonymous }
@@ -6,7 +8,7 @@ import server/test_db
 import ../access { Role }
 import ../main { with_server }
 import ./races { after, hold_the_turn }
-import ./replies { batch_list, lines, restoring }
+import ./replies { batch_list, column, lines, restoring, standing_of }
 import ./set_ups { crowd_out_the_hospital, send, send_sample }
 import ./steps {
   add_account, coordinator, erase, give_up, issue, mark, publish, put_service, rank, register,
@@ -252,5 +254,45 @@ test "an empty object is as good as no body, and a repeat can't name a bundle ei
     for client in [embassy, keyed] {
       expect client.post("/batches/6/confirm", `{"name":"health/charts"}`).status() == 400
     }
+  })
+}
+
+test "a DELETE ignores a body, and a write ignores a query string" {
+  with_server(() => {
+    (health, _, embassy) = crowd_out_the_hospital()
+    _ = give_up(embassy, 4, "tourism/photos")
+    send([(6, "charts")])
+
+    expect coordinator().call("DELETE", "/services/visitors", `{"name":"clinic"}`).status() == 204
+    expect column(health.get("/services"), "services", "name") == "registry clinic hospital"
+
+    expect embassy.post("/batches/2/remove?name=health/births", "").status() == 204
+    expect health.get("/batches/2").text_at("batch.status") == "removed"
+    expect standing_of("health/births") == "1 10 at_home"
+    expect standing_of("health/deaths") == "1 20 at_home"
+  })
+}
+
+// ## Pages
+
+// Follows `next` until there's none, and returns one field of each page's items.
+fn pages_of(path: Str, field: Str) -> List<Text> {
+  var reply = coordinator().get(path), pages = List<Text>()
+  loop {
+    pages.push(column(reply, "items", field).replace("health/", ""))
+    next = json.parse(reply.body).at("next").opt_text() else return pages
+    reply = coordinator().get("{path}&after={next}")
+  }
+}
+
+test "a filtered list comes in pages of the size that's asked for" {
+  with_server(() => {
+    (_, _, embassy) = crowd_out_the_hospital()
+    _ = give_up(embassy, 4, "tourism/photos")
+    send([(6, "charts")])
+
+    expect pages_of("/batches?status=confirmed&limit=2", "id") == ["1 2", "3 4", "5"]
+    expect pages_of("/bundles?ministry=health&limit=3", "name")
+      == ["births charts deaths", "patients people"]
   })
 }
