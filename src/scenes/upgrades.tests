@@ -1,7 +1,6 @@
 // The server starts on a database that an earlier build wrote, and runs the migrations that it
 // lacks.
 import sql
-import server/db { Schema }
 import ../database
 import ../main { with_upgraded_server }
 import ./faulty_sql { try_status }
@@ -10,15 +9,9 @@ import ./steps { add_account, coordinator, issue, mark, replace_token, set_capac
 
 with main
 
-// The first build had no editions, didn't record who issued a token, and had no rules on batches.
-const first_build = database.Migrations.steps[..10]
-
-// The build that first gave up deposits still counted space by batches, less their erasures.
-const giving_up_build = database.Migrations.steps[..40]
-
 test "a token from before issuers were recorded has none, until it's replaced" {
   rows: List<Sql> = ["insert into account values ('health', 'ministry', 'hash')"]
-  with_upgraded_server(first_build, rows, () => {
+  with_upgraded_server(database.first_build, rows, () => {
     expect coordinator().get("/accounts").json_at("items")
       == `[{"name":"health","role":"ministry","issued_by":null}]`
     _ = replace_token("health")
@@ -36,7 +29,7 @@ test "the rules on batches are added to a database that's already in use" {
     "insert into bundle values ('health/people', 'health', 5, array[]::text[], 2)",
   ]
 
-  with_upgraded_server(first_build, rows, () => {
+  with_upgraded_server(database.first_build, rows, () => {
     expect recovery_list("is_recoverable") == "true"
     expect coordinator().get("/bundles/health/people").int_at("edition") == 1
     expect column(coordinator().get("/batches/1"), "bundles", "edition") == "1 1"
@@ -79,7 +72,7 @@ test "each copy is counted once in a database from before the capacity went by c
     rows.push("update bundle set edition = 2, batch_id = null, bytes = 999 where batch_id = 6")
   }
 
-  with_upgraded_server(giving_up_build, rows, () => {
+  with_upgraded_server(database.giving_up_build, rows, () => {
     expect space_taken().1 == 140 and recovery_list("is_recoverable") == "true false"
     expect column(coordinator().get("/batches/4"), "bundles", "is_erased") == "true false"
     expect set_capacity(139).status() == 409 and set_capacity(140).status() == 204
