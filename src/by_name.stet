@@ -47,6 +47,30 @@ pub spec fn is_confirmed(registered: [NamedBundle], name: Text) -> Bool {
   any bundle in registered { bundle.name == name and bundle.place is :confirmed }
 }
 
+// Whether `name` leads to `other`, which isn't registered.
+pub spec fn lacks(registered: [NamedBundle], name: Text, other: Text) -> Bool {
+  is_needed(registered, [name], other) and not is_registered(registered, other)
+}
+
+pub spec fn lacks_first(registered: [NamedBundle], name: Text, first: Text) -> Bool {
+  lacks(registered, name, first) and every other: Text {
+    if lacks(registered, name, other) { first <= other }
+  }
+}
+
+// The same bundles, once one of them has these references.
+pub spec fn with_references(
+  before: [NamedBundle],
+  name: Text,
+  refers_to: List<Text>,
+) -> [NamedBundle] {
+  before.map(bundle => if bundle.name == name {
+    NamedBundle { ..bundle, refers_to }
+  } else {
+    bundle
+  })
+}
+
 pub spec fn is_listed(listed: [Listed], name: Text) -> Bool {
   any item in listed { item.name == name }
 }
@@ -144,6 +168,29 @@ proof fn chain_is_needed(registered: [NamedBundle], needs: [Text], from: Text, r
     chain_is_needed(registered, needs, from, references - 1)
     references_are_needed(registered, needs)
   }
+}
+
+// An unregistered bundle has no references.
+pub proof fn unregistered_lead_nowhere(registered: [NamedBundle], to: Text) {
+  claim every from: Text {
+    if from != to and is_needed(registered, [from], to) { is_registered(registered, from) }
+  } by {
+    prove every depth: Depth {
+      not leads_to(registered, [from], to, depth.references) or is_registered(registered, from)
+    } by {
+      if not is_registered(registered, from) { chain_stays_at(registered, from, depth.references) }
+    }
+  }
+}
+
+proof fn chain_stays_at(registered: [NamedBundle], from: Text, references: Int) {
+  require not is_registered(registered, from)
+  decreases references
+  claim every to: Text {
+    if leads_to(registered, [from], to, references) { to == from }
+  }
+
+  if references > 0 { chain_stays_at(registered, from, references - 1) }
 }
 
 // ## From positions to names

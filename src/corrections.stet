@@ -1,8 +1,9 @@
 // Whether a registered bundle's references may be changed.
-import ./by_name { is_needed, is_registered }
-import ./catalog { Catalog, NamedBundle }
+import ./by_name { is_registered, lacks, lacks_first, with_references }
+import ./catalog { NamedBundle }
 import ./circles
 import ./inventory { Inventory }
+import ./reach { Reach }
 
 pub type Refusal =
   | drops_reference
@@ -30,37 +31,13 @@ fn fault_at(after: [NamedBundle], corrected: Size) -> Refusal? {
   proved require corrected < after.size
   claim is_right_fault(after, after[corrected].name, result)
 
-  circle = match survey(after, corrected) {
-    :unregistered(name) => return :unregistered(name)
-    :circle(members) => members
-  }
+  reached = Reach.of(after, corrected)
+  if reached.first_unregistered() is some(name) { return :unregistered(name) }
 
+  circle = reached.circle()
   is_split = any at, bundle in after { circle[at] and bundle.batch_id != after[corrected].batch_id }
   prove is_split == has_split_circle(after, after[corrected].name)
   if is_split { :split_circle(batches_of(after, circle)) } else { none }
-}
-
-// The first unregistered bundle that one leads to, or else the set of those in its circle.
-pub type Survey = unregistered(Text) | circle(List<Bool>)
-
-pub fn survey(after: [NamedBundle], changed: Size) -> Survey {
-  proved require changed < after.size
-  claim if result is :unregistered(first) { lacks_first(after, after[changed].name, first) }
-  claim if result is :circle(members) {
-    members.size == after.size
-      and (every other: Text { not lacks(after, after[changed].name, other) })
-      and every at, bundle in after {
-        members[at] == circles.share_one(after, after[changed].name, bundle.name)
-      }
-  }
-
-  stock = Catalog.of(after, [])
-  proof by_name.references_agree(stock, after)
-  is_led_to = stock.gather([changed])
-  if first_unregistered(stock, after.size, is_led_to) is some(name) { return :unregistered(name) }
-
-  leads_back = stock.leading_to([changed])
-  :circle(List.filled_by(after.size, at => is_led_to[at] and leads_back[at]))
 }
 
 fn batches_of(bundles: [NamedBundle], set: [Bool]) -> List<Int> {
@@ -75,26 +52,6 @@ fn batches_of(bundles: [NamedBundle], set: [Bool]) -> List<Int> {
   }
 
   batches.keys().sorted()
-}
-
-// In a catalog, the unregistered bundles follow the registered ones.
-fn first_unregistered(stock: Catalog, registered_count: Size, set: [Bool]) -> Text? {
-  proved require set.size == stock.bundles.size
-  claim every at in registered_count..set.size {
-    if set[at] { result is some(name) and name <= stock.bundles[at].name }
-  }
-
-  claim if result is some(name) {
-    any at in registered_count..set.size { set[at] and stock.bundles[at].name == name }
-  }
-
-  var first: Text? = none
-  for at in registered_count..set.size {
-    name = stock.bundles[at].name
-    if set[at] and not (first is some(least) and least <= name) { first = name }
-  }
-
-  first
 }
 
 // ## Harm that never happens
@@ -136,18 +93,6 @@ pub spec fn is_right_answer(
   is_right_fault(with_references(before, name, refers_to), name, answer)
 }
 
-pub spec fn with_references(
-  before: [NamedBundle],
-  name: Text,
-  refers_to: List<Text>,
-) -> [NamedBundle] {
-  before.map(bundle => if bundle.name == name {
-    NamedBundle { ..bundle, refers_to }
-  } else {
-    bundle
-  })
-}
-
 pub spec fn is_right_fault(after: [NamedBundle], name: Text, answer: Refusal?) -> Bool {
   if any other: Text { lacks(after, name, other) } {
     answer is some(:unregistered(first)) and lacks_first(after, name, first)
@@ -159,16 +104,6 @@ pub spec fn is_right_fault(after: [NamedBundle], name: Text, answer: Refusal?) -
     }
   } else {
     answer is none
-  }
-}
-
-pub spec fn lacks(after: [NamedBundle], name: Text, other: Text) -> Bool {
-  is_needed(after, [name], other) and not is_registered(after, other)
-}
-
-pub spec fn lacks_first(after: [NamedBundle], name: Text, first: Text) -> Bool {
-  lacks(after, name, first) and every other: Text {
-    if lacks(after, name, other) { first <= other }
   }
 }
 

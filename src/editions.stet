@@ -1,8 +1,8 @@
 // Whether a bundle may have a new edition, and which others get one with it.
-import ./by_name { is_sent }
-import ./catalog { Depth, NamedBundle }
+import ./by_name { is_sent, lacks, lacks_first, with_references }
+import ./catalog { NamedBundle }
 import ./circles
-import ./corrections { with_references }
+import ./reach { Reach }
 
 pub type Outcome =
   | renews(List<Text>)  // the other sent bundles in its new circle, by name
@@ -17,10 +17,9 @@ pub fn outcome(before: [NamedBundle], name: Text, refers_to: List<Text>) -> Outc
   published = try before.find_where(bundle => bundle.name == name)
   var after = copy before
   after[published].refers_to = refers_to
-  match corrections.survey(after, published) {
-    :unregistered(first) => :unregistered(first)
-    :circle(members) => :renews(others_sent(after, members, name))
-  }
+  reached = Reach.of(after, published)
+  if reached.first_unregistered() is some(first) { return :unregistered(first) }
+  :renews(others_sent(after, reached.circle(), name))
 }
 
 fn others_sent(bundles: [NamedBundle], set: [Bool], except: Text) -> List<Text> {
@@ -69,9 +68,9 @@ pub proof fn no_edition_splits_a_circle(
 // `after` has the new references, with every bundle still in its place.
 pub spec fn is_right_outcome(after: [NamedBundle], name: Text, found: Outcome) -> Bool {
   match found {
-    :unregistered(first) => corrections.lacks_first(after, name, first)
+    :unregistered(first) => lacks_first(after, name, first)
     :renews(renewed) => every other: Text {
-      not corrections.lacks(after, name, other)
+      not lacks(after, name, other)
         and renewed.has(other)
           == (other != name and is_sent(after, other) and circles.share_one(after, name, other))
     }
