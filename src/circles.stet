@@ -4,15 +4,23 @@ import ./by_name { is_needed, is_registered, is_relied_on, is_sent, leads_to }
 import ./catalog { Depth, NamedBundle }
 import ./consignment { NewCargo, travels }
 
+// Whether two bundles are in one circle, because each leads to the other.
+pub spec fn share_one(registered: [NamedBundle], one: Text, other: Text) -> Bool {
+  is_needed(registered, [one], other) and is_needed(registered, [other], one)
+}
+
+// Whether a bundle is in a circle with some other.
+pub spec fn shares_a_circle(registered: [NamedBundle], name: Text) -> Bool {
+  any other: Text { other != name and share_one(registered, name, other) }
+}
+
 // `batch_of` has the batch of each bundle that's in transit or abroad. All that those lead to has
 // to be registered too, or registering it could close a circle.
 pub spec fn are_whole(registered: [NamedBundle], batch_of: Map<Text, Int>) -> Bool {
   every sent, batch in batch_of {
     every other: Text {
-      if is_needed(registered, [sent], other) {
-        is_registered(registered, other)
-          and if is_needed(registered, [other], sent) { batch_of.get(other) == batch }
-      }
+      (if is_needed(registered, [sent], other) { is_registered(registered, other) })
+        and if share_one(registered, sent, other) { batch_of.get(other) == batch }
     }
   }
 }
@@ -27,7 +35,7 @@ pub spec fn lists_the_sent(registered: [NamedBundle], batch_of: Map<Text, Int>) 
 pub spec fn travel_whole(registered: [NamedBundle], cargo: [NewCargo]) -> Bool {
   every item in cargo {
     every name: Text {
-      if is_needed(registered, [item.name], name) and is_needed(registered, [name], item.name) {
+      if share_one(registered, item.name, name) {
         any other in cargo { other.name == name and other.batch_id == item.batch_id }
       }
     }
@@ -83,11 +91,6 @@ pub proof fn erasing_keeps_them_whole(
 
   // So batches.stet refuses no more erasures than it has to.
   claim are_whole(registered, after) == not shares_a_circle(registered, erased)
-}
-
-// Whether a bundle is in a circle with some other.
-pub spec fn shares_a_circle(registered: [NamedBundle], name: Text) -> Bool {
-  any other: Text { other != name and share_one(registered, name, other) }
 }
 
 // ## Registering, correcting or deleting a bundle
@@ -165,54 +168,53 @@ proof fn chains_are_kept(before: [NamedBundle], after: [NamedBundle], from: Text
   }
 }
 
-// ## Correcting a bundle that's sent, or that a sent one leads to
+// ## Publishing an edition, or correcting a bundle that's sent or that a sent one leads to
 
-pub spec fn share_one(registered: [NamedBundle], one: Text, other: Text) -> Bool {
-  is_needed(registered, [one], other) and is_needed(registered, [other], one)
-}
-
-// It's enough to look at the corrected bundle's own circle, since any new chain goes through it.
-pub proof fn correcting_keeps_them_whole(
+// It's enough to look at the changed bundle's own circle, since any new chain goes through it. That
+// has to end up in one place, which for a new edition is at home. `left` has the batches afterward.
+pub proof fn new_references_keep_them_whole(
   before: [NamedBundle],
   after: [NamedBundle],
-  corrected: Text,
+  changed: Text,
   batch_of: Map<Text, Int>,
+  left: Map<Text, Int>,
 ) {
-  require are_whole(before, batch_of), is_registered(after, corrected)
+  require are_whole(before, batch_of), is_registered(after, changed)
   require every name: Text {
-    if name != corrected { keeps_references(before, after, name) }
+    if name != changed { keeps_references(before, after, name) }
   }
 
   require every other: Text {
-    (if is_needed(after, [corrected], other) { is_registered(after, other) })
-      and if share_one(after, corrected, other) { batch_of.get(other) == batch_of.get(corrected) }
+    (if is_needed(after, [changed], other) { is_registered(after, other) })
+      and left.get(other)
+        == if share_one(after, changed, other) { left.get(changed) } else { batch_of.get(other) }
   }
 
-  claim are_whole(after, batch_of)
+  claim are_whole(after, left)
 
   prove every from: Text {
     every depth: Depth {
-      has_new_chains_through(before, after, corrected, from, depth.references)
+      has_new_chains_through(before, after, changed, from, depth.references)
     }
   } by {
-    new_chains_go_through(before, after, corrected, from, depth.references)
+    new_chains_go_through(before, after, changed, from, depth.references)
   }
 
   by_name.chains_join(after)
 }
 
-// Whether each chain of this length from a bundle ends where one did before, or beyond `corrected`.
+// Whether each chain of this length from a bundle ends where one did before, or beyond `changed`.
 spec fn has_new_chains_through(
   before: [NamedBundle],
   after: [NamedBundle],
-  corrected: Text,
+  changed: Text,
   from: Text,
   references: Int,
 ) -> Bool {
   every to: Text {
     if leads_to(after, [from], to, references) {
       is_needed(before, [from], to)
-        or (is_needed(after, [from], corrected) and is_needed(after, [corrected], to))
+        or (is_needed(after, [from], changed) and is_needed(after, [changed], to))
     }
   }
 }
@@ -220,26 +222,26 @@ spec fn has_new_chains_through(
 proof fn new_chains_go_through(
   before: [NamedBundle],
   after: [NamedBundle],
-  corrected: Text,
+  changed: Text,
   from: Text,
   references: Int,
 ) {
   require every name: Text {
-    if name != corrected { keeps_references(before, after, name) }
+    if name != changed { keeps_references(before, after, name) }
   }
 
   decreases references
-  claim has_new_chains_through(before, after, corrected, from, references)
+  claim has_new_chains_through(before, after, changed, from, references)
 
   by_name.needed_at(before, [from], from, Depth { references: 0 })
-  by_name.needed_at(after, [corrected], corrected, Depth { references: 0 })
+  by_name.needed_at(after, [changed], changed, Depth { references: 0 })
   if references > 0 {
-    new_chains_go_through(before, after, corrected, from, references - 1)
+    new_chains_go_through(before, after, changed, from, references - 1)
     by_name.references_are_needed(before, [from])
-    by_name.references_are_needed(after, [corrected])
+    by_name.references_are_needed(after, [changed])
     prove every bundle in after {
       every to in bundle.refers_to {
-        if bundle.name != corrected and is_needed(before, [from], bundle.name) {
+        if bundle.name != changed and is_needed(before, [from], bundle.name) {
           is_needed(before, [from], to)
         }
       }
@@ -248,42 +250,8 @@ proof fn new_chains_go_through(
       prove refers_to(before, bundle.name, to)
     }
 
-    if leads_to(after, [from], corrected, references - 1) {
-      by_name.needed_at(after, [from], corrected, Depth { references: references - 1 })
+    if leads_to(after, [from], changed, references - 1) {
+      by_name.needed_at(after, [from], changed, Depth { references: references - 1 })
     }
   }
-}
-
-// ## Publishing an edition
-
-// Its new circle is wholly at home. Any other circle was one before, or part of one.
-pub proof fn publishing_keeps_them_whole(
-  before: [NamedBundle],
-  after: [NamedBundle],
-  published: Text,
-  batch_of: Map<Text, Int>,
-  left: Map<Text, Int>,
-) {
-  require are_whole(before, batch_of), is_registered(after, published)
-  require every name: Text {
-    if name != published { keeps_references(before, after, name) }
-  }
-
-  require every other: Text {
-    (if is_needed(after, [published], other) { is_registered(after, other) })
-      and left.get(other)
-        == if share_one(after, published, other) { none } else { batch_of.get(other) }
-  }
-
-  claim are_whole(after, left)
-
-  prove every from: Text {
-    every depth: Depth {
-      has_new_chains_through(before, after, published, from, depth.references)
-    }
-  } by {
-    new_chains_go_through(before, after, published, from, depth.references)
-  }
-
-  by_name.chains_join(after)
 }

@@ -69,7 +69,7 @@ pub proof fn no_correction_splits_a_circle(
 
   after = with_references(before, name, refers_to)
   if by_name.is_relied_on(before, name) {
-    circles.correcting_keeps_them_whole(before, after, name, batch_of)
+    circles.new_references_keep_them_whole(before, after, name, batch_of, left: batch_of)
   } else {
     circles.editing_keeps_them_whole(before, after, name, batch_of)
   }

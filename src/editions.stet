@@ -60,7 +60,7 @@ pub proof fn no_edition_splits_a_circle(
   claim circles.are_whole(with_references(before, name, refers_to), left)
 
   after = with_references(before, name, refers_to)
-  circles.publishing_keeps_them_whole(before, after, name, batch_of, left)
+  circles.new_references_keep_them_whole(before, after, name, batch_of, left)
 }
 
 // ## The claims' terms
