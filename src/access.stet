@@ -1,5 +1,5 @@
-// Who is calling, and which rows they may reach. A statement takes each table from one of these
-// functions, so a handler can only write what its caller may.
+// Who is calling, which rows they may reach, and the few writes that reach further. A statement
+// takes each table from one of these functions, so a handler can only write what its caller may.
 
 import error
 import json { Json }
@@ -162,6 +162,26 @@ Bundles is tables.Shared {
 
 pub fn bundles() -> sql.Rows<Bundles> { Bundles.rows().read_only() }
 
+pub data PlacedBundle is Json, Row {
+  name: Text,
+  ministry: Text,
+  edition: Int,
+  bytes: Int,
+  refers_to: List<Text>,
+  place: Place,
+  batch_id: Int?,
+}
+
+// Each bundle, with where it is. A join could read every batch that there has ever been.
+pub fn placed_bundles() -> sql.Rows<PlacedBundle> {
+  """
+    select bundle.*, case when bundle.batch_id is null then 'at_home' else (
+      select batch.status from {batches()} where batch.id = bundle.batch_id
+    ) end as place
+    from {bundles()}
+    """
+}
+
 pub fn own_bundles(owner: Ministry) -> sql.Writable<Bundles, sql.Everyone> {
   Bundles.rows().restrict_to("ministry = {owner.name}")
 }
@@ -212,50 +232,39 @@ pub fn cargo() -> sql.Rows<Cargo> { Cargo.rows().read_only() }
 
 pub fn issued_cargo(_: Coordinator) -> sql.Writable<Cargo, sql.Everyone> { Cargo.rows() }
 
-// Points each of these bundles at its batch. It doesn't look them up in the cargo, since Postgres
-// would choose how to do that from the batches that came before.
-pub fn mark_sent(_: Coordinator, batch_of: json.AsText<Map<Text, Int>>) -> sql.Statement {
-  """
-    update {Bundles.rows()} set batch_id = ((select {batch_of}::jsonb) ->> name)::bigint
-    where (select {batch_of}::jsonb) ->> name is not null
-    """
-}
-
-// Returns a batch's bundles to home, if it has been canceled or removed.
-pub fn release_if_ended(batch_id: Int) -> sql.Statement {
-  """
-    update {Bundles.rows()} set batch_id = null
-    where batch_id in (
-      select batch.id from {batches()}
-      where batch.id = {batch_id} and batch.status in ('canceled', 'removed'))
-    """
-}
-
-// Forgets a batch's old copies, if it has been canceled or removed.
-pub fn drop_old_copies_if_ended(batch_id: Int) -> sql.Statement {
-  """
-    delete from {OldCopies.rows()}
-    where batch_id in (
-      select batch.id from {batches()}
-      where batch.id = {batch_id} and batch.status in ('canceled', 'removed'))
-    """
-}
-
 // Earlier editions that are still in transit or abroad.
 pub type OldCopies {}
 OldCopies is tables.Shared { name = "old_copy" }
 
 pub fn old_copies() -> sql.Rows<OldCopies> { OldCopies.rows().read_only() }
 
-// Gives these bundles a new edition at home, and the database keeps an old copy of each that was
-// sent. This is the only way for a ministry to change another's bundles.
-pub fn supersede(_: Ministry, names: [Text]) -> sql.Statement {
-  "update {Bundles.rows()} set edition = edition + 1, batch_id = null where name = any({names})"
-}
-
 // The lines of manifests whose copies have been erased.
 pub type Erasures {}
 Erasures is tables.Shared { name = "erasure" }
+
+pub fn erasures() -> sql.Rows<Erasures> { Erasures.rows().read_only() }
+
+// ## Writes
+//
+// These change rows that no function above lets their caller write. Each takes that caller, and
+// runs its own statements, so the rows never leave this file.
+
+// Points each of these bundles at its batch. It doesn't look them up in the cargo, since Postgres
+// would choose how to do that from the batches that came before.
+pub fn mark_sent(_: Coordinator, edit tx: Tx, batch_of: json.AsText<Map<Text, Int>>) {
+  tx.execute("""
+    update {Bundles.rows()} set batch_id = ((select {batch_of}::jsonb) ->> name)::bigint
+    where (select {batch_of}::jsonb) ->> name is not null
+    """)
+}
+
+// Gives these bundles a new edition at home, and the database keeps an old copy of each that was
+// sent. This is the only way for a ministry to change another's bundles.
+pub fn supersede(_: Ministry, edit tx: Tx, names: [Text]) {
+  tx.execute(
+    "update {Bundles.rows()} set edition = edition + 1, batch_id = null where name = any({names})"
+  )
+}
 
 // Records that a batch's copy of a bundle is gone. If that was current, the bundle is at home
 // again.
@@ -271,24 +280,15 @@ pub fn erase(_: Custodian, edit tx: Tx, batch_id: Int, name: Str) {
   )
 }
 
-pub fn erasures() -> sql.Rows<Erasures> { Erasures.rows().read_only() }
+pub fn empty_canceled_batch(_: Coordinator, edit tx: Tx, id: Int) { empty_if_ended(edit tx, id) }
 
-// Each bundle, with where it is. A join could read every batch that there has ever been.
-pub fn placed_bundles() -> sql.Rows<PlacedBundle> {
-  """
-    select bundle.*, case when bundle.batch_id is null then 'at_home' else (
-      select batch.status from {batches()} where batch.id = bundle.batch_id
-    ) end as place
-    from {bundles()}
-    """
-}
+pub fn empty_removed_batch(_: Custodian, edit tx: Tx, id: Int) { empty_if_ended(edit tx, id) }
 
-pub data PlacedBundle is Json, Row {
-  name: Text,
-  ministry: Text,
-  edition: Int,
-  bytes: Int,
-  refers_to: List<Text>,
-  place: Place,
-  batch_id: Int?,
+// Returns a batch's bundles to home and forgets its old copies, if it has been canceled or removed.
+fn empty_if_ended(edit tx: Tx, id: Int) {
+  ended = batches().where("id = {id} and status in ('canceled', 'removed')")
+  tx.execute(
+    "update {Bundles.rows()} set batch_id = null where batch_id in (select batch.id from {ended})"
+  )
+  tx.execute("delete from {OldCopies.rows()} where batch_id in (select batch.id from {ended})")
 }

@@ -74,7 +74,7 @@ fn issue(coordinator: Coordinator, edit tx: Tx, order: Order) -> Issued {
   _ = tx.insert_all(access.issued_batches(coordinator), new.batches)
   _ = tx.insert_all(access.issued_cargo(coordinator), new.cargo)
   batch_of = Map.of(new.cargo, item => (copy item.name, item.batch_id))
-  tx.execute(access.mark_sent(coordinator, json.AsText(batch_of)))
+  access.mark_sent(coordinator, edit tx, json.AsText(batch_of))
   Issued { batches: new.batches.map(batch => batch.id) }
 }
 
@@ -82,33 +82,37 @@ fn issue(coordinator: Coordinator, edit tx: Tx, order: Order) -> Issued {
 
 // It has arrived whole.
 fn confirm(custodian: Custodian, edit tx: Tx, id: Int, _: NoBody) {
-  advance(edit tx, access.received_batches(custodian), id, from: :in_transit, to: :confirmed)
+  _ = advance(edit tx, access.received_batches(custodian), id, from: :in_transit, to: :confirmed)
 }
 
 // It won't arrive.
 fn cancel(coordinator: Coordinator, edit tx: Tx, id: Int, _: NoBody) {
-  advance(edit tx, access.issued_batches(coordinator), id, from: :in_transit, to: :canceled)
+  if advance(edit tx, access.issued_batches(coordinator), id, from: :in_transit, to: :canceled) {
+    access.empty_canceled_batch(coordinator, edit tx, id)
+  }
 }
 
 // Its copy abroad was erased or lost. That's a fact, so it's recorded whatever refers to it.
 fn remove(custodian: Custodian, edit tx: Tx, id: Int, _: NoBody) {
-  advance(edit tx, access.received_batches(custodian), id, from: :confirmed, to: :removed)
+  if advance(edit tx, access.received_batches(custodian), id, from: :confirmed, to: :removed) {
+    access.empty_removed_batch(custodian, edit tx, id)
+  }
 }
 
+// Returns false for a repeat, which changes nothing.
 fn advance(
   edit tx: Tx,
   rows: sql.Writable<Batches, sql.Everyone>,
   id: Int,
   from: Status,
   to: Status,
-) {
+) -> Bool {
   status = error.found(tx.find<Batch>(rows, id)).status
-  if status == to { return }
+  if status == to { return false }
   if status != from { fail wrong_status(status) }
 
   tx.must_change("update {rows} set status = {to}, changed_at = now() where id = {id}")
-  tx.execute(access.release_if_ended(id))
-  tx.execute(access.drop_old_copies_if_ended(id))
+  true
 }
 
 fn wrong_status(status: Status) -> error.Error {

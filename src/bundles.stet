@@ -127,7 +127,7 @@ fn publish(owner: Ministry, edit tx: Tx, name: Name, new: Description) -> Create
   full_name = names.of_bundle(owner.name, name)
   refers_to = names.as_set(new.refers_to)
   renewed = find_renewed(edit tx, full_name, refers_to)
-  tx.execute(access.supersede(owner, renewed + [full_name]))
+  access.supersede(owner, edit tx, renewed + [full_name])
   edition = row.required(tx.execute_one<Int>("""
     update {access.own_bundles(owner)} set bytes = {new.bytes}, refers_to = {refers_to}::text[]
     where name = {full_name} returning edition
