@@ -10,11 +10,7 @@ import server/verbs { Verbs }
 import ./access { Batches, Bearer, Coordinator, Custodian }
 import ./bodies { NoBody }
 import ./consignment { Consignment }
-import ./erasures
-import ./errors
 import ./inventory
-import ./names { BundleName }
-import ./circles
 
 pub fn add_routes(edit router: http.Router<Bearer>) {
   router.with(inventory.limits, group => group.change("POST /batches", issue))
@@ -23,7 +19,6 @@ pub fn add_routes(edit router: http.Router<Bearer>) {
   router.change("POST /batches/:id/confirm", confirm)
   router.change("POST /batches/:id/cancel", cancel)
   router.change("POST /batches/:id/remove", remove)
-  router.with(inventory.limits, group => group.change("POST /batches/:id/erase", erase))
 }
 
 type Status = in_transit | confirmed | canceled | removed
@@ -39,7 +34,7 @@ fn list_batches(_: SignedIn<Bearer>, filter: Filter, paging: owned.Wanted<1000>)
   db.page<Batch>(rows, "id", paging.page())
 }
 
-data Item is Json, Row { name: Text, edition: Int, bytes: Int, is_erased: Bool }
+pub data Item is Json, Row { name: Text, edition: Int, bytes: Int, is_erased: Bool }
 data Manifest is Json { batch: Batch, bundles: List<Item> }
 
 fn show_batch(_: SignedIn<Bearer>, edit tx: Tx, id: Int) -> Manifest {
@@ -119,49 +114,11 @@ fn wrong_status(status: Status) -> error.Error {
   error.conflict("That batch is {status}.", code: "wrong_status")
 }
 
-data Erased is Json { name: BundleName, even_if_current: Bool = false }
-
-// One copy is gone. That's recorded whether or not it was spare, or a service needs it.
-fn erase(custodian: Custodian, edit tx: Tx, id: Int, erased: Erased) {
-  // A current edition only goes if the request says so, and it splits no circle.
-  claim before access.erase(_, _, batch_id, name) {
-    holds_current(id: batch_id, name: name) returned false
-      or (erased.even_if_current and check_splits_no_circle(name: name) returned _)
-  }
-
-  item = error.found(tx.one<Item>("select * from {items_of(id)} item where name = {erased.name}"))
+// One line of a manifest. It fails with 404 if there's none, and with 409 unless its batch is
+// confirmed.
+pub fn confirmed_item(edit tx: Tx, id: Int, name: Str) -> Item {
+  item = error.found(tx.one<Item>("select * from {items_of(id)} item where name = {name}"))
   status = row.required(tx.find<Batch>(access.batches(), id)).status
   if status != :confirmed { fail wrong_status(status) }
-  if item.is_erased { return }
-
-  if holds_current(edit tx, id, erased.name) {
-    if not erased.even_if_current {
-      fail error.conflict("That's the bundle's current edition.", code: "not_old")
-    }
-
-    check_splits_no_circle(edit tx, id, erased.name)
-  }
-
-  access.erase(custodian, edit tx, id, erased.name)
-}
-
-fn holds_current(edit tx: Tx, id: Int, name: Str) -> Bool {
-  tx.one<Int>("select 1 from {access.bundles()} where name = {name} and batch_id = {id}")
-    is not none
-}
-
-fn check_splits_no_circle(edit tx: Tx, id: Int, name: Text) {
-  claim if succeeds {
-    last inventory.load returned now and not circles.shares_a_circle(now.bundles, name)
-  }
-
-  if erasures.would_split_a_circle(inventory.load(edit tx).bundles, name) {
-    fail errors.naming(
-      error.conflict(
-        "It would split a circle. To give that up, remove its batch",
-        code: "split_circle",
-      ),
-      ["{id}"],
-    )
-  }
+  item
 }

@@ -89,7 +89,7 @@ pub proof fn erasing_keeps_them_whole(
     after.get(name) == if name == erased { none } else { before.get(name) }
   }
 
-  // So batches.stet refuses no more erasures than it has to.
+  // So erasures.stet refuses no more erasures than it has to.
   claim are_whole(registered, after) == not shares_a_circle(registered, erased)
 }
 

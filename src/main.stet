@@ -17,6 +17,7 @@ import ./errors
 import ./inventory
 import ./recovery
 import ./batches
+import ./erasures
 import ./plans
 import ./services
 import ./bundles
@@ -48,6 +49,7 @@ fn add_routes(edit router: http.Router<Bearer>) {
   services.add_routes(edit router)
   plans.add_routes(edit router)
   batches.add_routes(edit router)
+  erasures.add_routes(edit router)
   recovery.add_routes(edit router)
   stranded.add_routes(edit router)
   old_copies.add_routes(edit router)
