@@ -20,13 +20,9 @@ pub data Inventory {
   old_copies: List<BundleCopy> = [],
 }
 
+// This changes how Postgres plans the rest of the caller's transaction too, as below.
 pub fn load(edit tx: Tx) -> Inventory {
-  // Each copy's batch has to be found by its key, even by a plan that was made when there were few.
-  // Postgres would take the scans that are left for costly ones, and so compile them.
-  _ = tx.one<Text>(
-    "select set_config('enable_seqscan', 'off', true) || set_config('jit', 'off', true)"
-  )
-
+  prefer_indexes_until_commit(edit tx)
   Inventory {
     capacity: row.required(tx.one<Capacity>("select capacity_bytes from {access.embassy()}")),
     bundles: tx.all<NamedBundle>("""
@@ -40,6 +36,17 @@ pub fn load(edit tx: Tx) -> Inventory {
       from {access.old_copies()}
       """),
   }
+}
+
+// Turns off two of the planner's settings until the transaction ends.
+// - `enable_seqscan`, so that each copy's batch is found by its key. A plan that was made while
+//   there were few batches would otherwise read them all for each copy.
+// - `jit`, because Postgres then puts a huge cost on any scan that it can't avoid. It would take
+//   such a query for a long one, and waste time compiling it to machine code before it ran.
+fn prefer_indexes_until_commit(edit tx: Tx) {
+  _ = tx.one<Text>(
+    "select set_config('enable_seqscan', 'off', true) || set_config('jit', 'off', true)"
+  )
 }
 
 // Works out a reply from the inventory as it is now. Only a few are in memory at once, and no
