@@ -2,20 +2,18 @@
 # The health check passes all through a long issue, while more writes wait than there are connections.
 set -e
 . "$(dirname "$0")/support/server.sh"
-start_server "$PORT"
+open_embassy 1000000
 
 bundles=${BUNDLES:-5000}
-health=$(add_account health ministry)
 add_bundles 1 "$bundles"
-expect "$(status "$ADMIN_TOKEN" PUT /capacity '{"bytes":1000000}')" 204
 
 mkdir issue
-(cd issue; call "$ADMIN_TOKEN" POST /batches '{"target_bytes":1}' > reply || true; touch done) &
+(cd issue; call "$admin" POST /batches '{"target_bytes":1}' > reply || true; touch done) &
 callers=$!
 sleep 0.3
 for caller in $(seq 20); do
   mkdir "$caller"
-  (cd "$caller"; status "$health" PUT "/bundles/health/late-$caller" '{"bytes":1,"refers_to":[]}' > status) &
+  (cd "$caller"; status "$health" PUT "/bundles/health/late-$caller" "$one_byte" > status) &
   callers="$callers $!"
 done
 

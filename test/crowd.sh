@@ -3,10 +3,7 @@
 set -e
 . "$(dirname "$0")/support/server.sh"
 export STET_MEMORY=1G
-start_server "$PORT"
-
-admin=$ADMIN_TOKEN
-health=$(add_account health ministry)
+open_embassy 0
 
 # The full quota of references, with the longest names.
 sql "

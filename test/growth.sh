@@ -4,17 +4,13 @@
 set -e
 . "$(dirname "$0")/support/server.sh"
 export SQL_POOL=1
-start_server "$PORT"
-
-admin=$ADMIN_TOKEN
-add_account health ministry > /dev/null
+open_embassy 50000
 
 # Each bundle refers to the one before it.
 sql "
   insert into bundle (name, ministry, bytes, refers_to)
     select 'health/' || n, 'health', 1, array['health/' || greatest(n - 1, 1)]
     from generate_series(1, 50000) n"
-expect "$(status "$admin" PUT /capacity '{"bytes":50000}')" 204
 
 # send_up_to N prints the number of new batches.
 send_up_to() {

@@ -4,7 +4,7 @@
 set -e
 . "$(dirname "$0")/support/server.sh"
 . "$(dirname "$0")/support/history.sh"
-start_server "$PORT"
+open_embassy 1000000
 
 value() { psql -qAt -v ON_ERROR_STOP=1 "$DATABASE_URL" -c "$1"; }
 if [ "$(value "select to_regproc('pg_stat_force_next_flush') is null")" = t ]; then
@@ -12,10 +12,6 @@ if [ "$(value "select to_regproc('pg_stat_force_next_flush') is null")" = t ]; t
   exit
 fi
 
-admin=$ADMIN_TOKEN
-health=$(add_account health ministry)
-embassy=$(add_account embassy custodian)
-blank='{"bytes":1,"refers_to":[]}'
 tables="bundle, service, embassy, batch, cargo, old_copy, erasure"
 
 # Each write's counts are published as it commits, and Postgres analyzes nothing by itself.
@@ -51,7 +47,7 @@ batch_of() { call "$admin" GET "/bundles/health/$1" | jq .batch_id; }
 small_writes() {
   first=$(batch_of "$1") second=$(batch_of "$2")
   measure confirm "$embassy" POST "/batches/$first/confirm"
-  measure publish "$health" POST "/bundles/health/$1/editions" "$blank"
+  measure publish "$health" POST "/bundles/health/$1/editions" "$one_byte"
   measure erase "$embassy" POST "/batches/$first/erase" "{\"name\":\"health/$1\"}"
   measure remove "$embassy" POST "/batches/$first/remove"
   measure confirm "$embassy" POST "/batches/$second/confirm"
@@ -59,7 +55,7 @@ small_writes() {
   measure reissue "$admin" POST /batches '{"target_bytes":1000}'
   measure cancel "$admin" POST "/batches/$(batch_of "$2")/cancel"
   measure capacity "$admin" PUT /capacity "{\"bytes\":$((1000000 + $1))}"
-  measure register "$health" PUT /bundles/health/extra "$blank"
+  measure register "$health" PUT /bundles/health/extra "$one_byte"
   measure correct "$health" PUT /bundles/health/extra '{"bytes":2,"refers_to":["health/1"]}'
   measure delete "$health" DELETE /bundles/health/extra
 }
@@ -97,7 +93,6 @@ compare() {
   done
 }
 
-expect "$(status "$admin" PUT /capacity '{"bytes":1000000}')" 204
 compare "3 24 3 removed" "1 1000 1 canceled" "1000 36 1 confirmed" > slower
 
 # Many hosts tell Postgres that their disks are fast, and it then makes other plans.

@@ -2,10 +2,9 @@
 # Calls the costly routes with the largest sizes, and an unregistered bundle for most references.
 set -e
 . "$(dirname "$0")/support/server.sh"
-start_server "$PORT"
+open_embassy 0
 . "$(dirname "$0")/support/full_quotas.sh"
 
-expect "$(status "$admin" PUT /capacity '{"bytes":1000000000000000}')" 204
 sql "
   update bundle set bytes = 100000000000000, refers_to = array(
     select named(right(name, 5)::int * 5 + 100000 + m) from generate_series(1, 3) m)

@@ -8,11 +8,11 @@ last_batch=$(((49501 + per_batch - 1) / per_batch + 499))
 circle_batch=$((last_batch + 1))
 
 . "$(dirname "$0")/support/server.sh"
-start_server "$PORT"
+open_embassy 0
 . "$(dirname "$0")/support/full_quotas.sh"
 
 refusal() { call "$@" | jq -r .error; }
-expect "$(refusal "$owner" PUT "/bundles/$ministry/extra" '{"bytes":1,"refers_to":[]}')" \
+expect "$(refusal "$owner" PUT "/bundles/$ministry/extra" "$one_byte")" \
   "There can be 50000 bundles at most."
 expect "$(refusal "$admin" PUT /services/extra '{"needs":["a/b"]}')" \
   "There can be 500 services at most."
@@ -20,7 +20,6 @@ expect "$(refusal "$admin" PUT /services/s1 '{"needs":["a/b","a/c"]}')" \
   "There can be 250000 references at most."
 expect "$(status "$admin" PUT /ranking "$(jq -cn '{services: [range(1; 501) | "s\(.)"]}')")" 204
 
-expect "$(status "$admin" PUT /capacity '{"bytes":1000000000000000}')" 204
 expect "$(call "$admin" GET /plan | jq -c '[.selected_bytes == .capacity_bytes, (.bundles | length)]')" "[true,50000]"
 order="{\"target_bytes\":$((per_batch * 20000000000))}"
 expect "$(call "$admin" POST /batches "$order" | jq '.batches | length')" $last_batch
@@ -33,8 +32,7 @@ expect "$(call "$admin" GET /batches | jq '.items | length')" 1000
 correct() {
   path=/bundles/$(bundle "$1")
   shift
-  refusal "$owner" PUT "$path" \
-    "$(for n; do bundle "$n"; echo; done | jq -cRn '{bytes: 20000000000, refers_to: [inputs]}')"
+  refusal "$owner" PUT "$path" "$(described "$@")"
 }
 expect "$(correct 1 50000 50001)" "It would lead to a bundle that isn't registered: $(bundle 50001)."
 expect "$(correct 1 50000 | cut -d : -f 2)" " 1, 2, 3, 4, 5, 6, 7, 8, 9, 10."

@@ -2,17 +2,12 @@
 # Three bundles are deposited 24 times, and then 49,000 more are issued at once.
 set -e
 . "$(dirname "$0")/support/server.sh"
-start_server "$PORT"
-
-admin=$ADMIN_TOKEN
-health=$(add_account health ministry)
-embassy=$(add_account embassy custodian)
-expect "$(status "$admin" PUT /capacity '{"bytes":1000000}')" 204
+open_embassy 1000000
 
 add_bundles 1 3
 for month in $(seq 24); do
   for n in $([ "$month" = 1 ] || seq 3); do
-    expect "$(status "$health" POST "/bundles/health/$n/editions" '{"bytes":1,"refers_to":[]}')" 201
+    expect "$(status "$health" POST "/bundles/health/$n/editions" "$one_byte")" 201
   done
   expect "$(call "$admin" POST /batches '{"target_bytes":1000}' | jq -c .batches)" "[$month]"
   expect "$(status "$embassy" POST "/batches/$month/confirm")" 204

@@ -2,12 +2,8 @@
 # Two copies of the server share a database, while many callers register and send at once.
 set -e
 . "$(dirname "$0")/support/server.sh"
-start_server "$PORT"
+open_embassy 125
 start_server $((PORT + 1))
-
-admin=$ADMIN_TOKEN
-health=$(add_account health ministry)
-embassy=$(add_account embassy custodian)
 
 # at_once COMMAND runs it for callers 1 to 16, half of them on each copy.
 at_once() {
@@ -32,7 +28,6 @@ send() { call "$admin" POST /batches '{"target_bytes":3}' | jq '.batches[]'; }
 confirm() { status "$embassy" POST "/batches/$((($1 - 1) % 12 + 1))/confirm"; }
 
 expect "$(at_once register | sort -u)" 204
-expect "$(status "$admin" PUT /capacity '{"bytes":125}')" 204
 expect "$(at_once send | sort -n)" "$(seq 12)"
 expect "$(call "$admin" GET /batches | jq -c '[.items[].bytes] | unique')" "[10]"
 expect "$(at_once confirm | sort -u)" 204

@@ -3,12 +3,8 @@
 set -e
 . "$(dirname "$0")/../../test/support/server.sh"
 . "$(dirname "$0")/../../test/support/history.sh"
-start_server "$PORT"
+open_embassy 1000000
 
-admin=$ADMIN_TOKEN
-health=$(add_account health ministry)
-embassy=$(add_account embassy custodian)
-expect "$(status "$admin" PUT /capacity '{"bytes":1000000}')" 204
 add_bundles 1 24000
 add_history 24000 "$1" "$2" confirmed
 sql "vacuum analyze"
@@ -35,12 +31,12 @@ for n in $(seq 0 2 20); do
   one=$((first + n)) two=$((first + n + 1))
   measure confirm "$embassy" POST "/batches/$one/confirm"
   measure confirm "$embassy" POST "/batches/$two/confirm"
-  measure publish "$health" POST "/bundles/$(name_in $one)/editions" '{"bytes":1,"refers_to":[]}'
+  measure publish "$health" POST "/bundles/$(name_in $one)/editions" "$one_byte"
   measure erase "$embassy" POST "/batches/$one/erase" "{\"name\":\"$(name_in $one)\"}"
   measure give_up "$embassy" POST "/batches/$two/erase" "{\"name\":\"$(name_in $two)\",\"even_if_current\":true}"
   measure remove "$embassy" POST "/batches/$two/remove"
   measure capacity "$admin" PUT /capacity "{\"bytes\":$((1000000 + n))}"
-  measure register "$health" PUT "/bundles/health/extra-$n" '{"bytes":1,"refers_to":[]}'
+  measure register "$health" PUT "/bundles/health/extra-$n" "$one_byte"
 done
 
 for file in *.times; do

@@ -3,14 +3,12 @@
 set -e
 . "$(dirname "$0")/../../test/support/server.sh"
 . "$(dirname "$0")/../../test/support/history.sh"
-start_server "$PORT"
+open_embassy 1000000
 
-add_account health ministry > /dev/null
-expect "$(status "$ADMIN_TOKEN" PUT /capacity '{"bytes":1000000}')" 204
 add_bundles 1 "$2"
 add_history "$2" "$3" "$4" removed
 add_bundles 1001 50000
 sql "vacuum analyze"
 
-expect "$(status "$ADMIN_TOKEN" POST /batches "{\"target_bytes\":$1}")" 200
+expect "$(status "$admin" POST /batches "{\"target_bytes\":$1}")" 200
 echo issue "$(cut -d ' ' -f 2 last | tr -d s)"

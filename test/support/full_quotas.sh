@@ -1,9 +1,15 @@
-# Fills every quota of a running server, with the longest names.
-admin=$ADMIN_TOKEN
+# Fills every quota of an open embassy, with the longest names, and gives it the largest capacity.
 ministry=$(printf 'm%039d' 0)
 owner=$(add_account "$ministry" ministry)
-embassy=$(add_account embassy custodian)
+set_capacity 1000000000000000
+
+# bundle N prints its name.
 bundle() { printf '%s/%040d' "$ministry" "$1"; }
+
+# described N… prints the body for a bundle of the size below that refers to those.
+described() {
+  for n; do bundle "$n"; echo; done | jq -cRn '{bytes: 20000000000, refers_to: [inputs]}'
+}
 
 # 50,000 bundles in a chain, each referring to the five before it, and 500 services that each need
 # nearly all of them. With 485 references taken from the first few, that's 250,000 in all.

@@ -1,5 +1,7 @@
-# Shared by the scripts in test/. It stops the servers that it started when the script ends.
+# Shared by the scripts in test/ and slow/. It stops the servers that it started when the script ends.
 export ADMIN_TOKEN=a-token-for-the-test-scripts
+admin=$ADMIN_TOKEN
+one_byte='{"bytes":1,"refers_to":[]}'
 servers=
 trap 'kill $servers; wait' EXIT
 
@@ -23,7 +25,7 @@ status() { call "$@" > /dev/null; cut -d ' ' -f 1 last; }
 
 # add_account NAME ROLE prints its token.
 add_account() {
-  call "$ADMIN_TOKEN" POST /accounts "{\"name\":\"$1\",\"role\":\"$2\"}" | jq -r .token
+  call "$admin" POST /accounts "{\"name\":\"$1\",\"role\":\"$2\"}" | jq -r .token
 }
 
 # sql STATEMENTS runs them in one transaction.
@@ -32,6 +34,18 @@ sql() { psql -q -v ON_ERROR_STOP=1 "$DATABASE_URL" -c "$1"; }
 # expect ACTUAL WANTED
 expect() {
   [ "$1" = "$2" ] || { echo "expected $2, but got $1"; tail -n 20 server.log; exit 1; }
+}
+
+# set_capacity BYTES
+set_capacity() { expect "$(status "$admin" PUT /capacity "{\"bytes\":$1}")" 204; }
+
+# open_embassy CAPACITY starts a server, and leaves a ministry's token in $health and a custodian's
+# in $embassy.
+open_embassy() {
+  start_server "$PORT"
+  health=$(add_account health ministry)
+  embassy=$(add_account embassy custodian)
+  set_capacity "$1"
 }
 
 # add_bundles FIRST LAST registers health/FIRST and so on, of one byte each, and a service for each
