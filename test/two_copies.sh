@@ -2,20 +2,12 @@
 # Two copies of the server share a database, while many callers register and send at once.
 set -e
 . "$(dirname "$0")/support/server.sh"
+. "$(dirname "$0")/support/callers.sh"
 open_embassy 125
 start_server $((PORT + 1))
 
-# at_once COMMAND runs it for callers 1 to 16, half of them on each copy.
-at_once() {
-  callers=
-  for caller in $(seq 16); do
-    mkdir -p "$caller"
-    (cd "$caller"; URL=http://127.0.0.1:$((PORT + caller % 2)); "$1" "$caller" 2> calls > replies) &
-    callers="$callers $!"
-  done
-  wait $callers
-  cat ./*/replies
-}
+# at_once FUNCTION prints what 16 callers get, half of them from each copy.
+at_once() { start_callers 16 "$1"; wait_for_callers; replies "$1"; }
 
 # Each caller's ten bundles form a circle, and its service needs one of them.
 register() {
