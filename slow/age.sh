@@ -17,11 +17,16 @@ compare() {
 
 for target in 1000 1; do
   echo "Three years of 24,000 bundles, with a target of $target"
-  compare "$(timed month.sh 0 $target)" "$(timed month.sh 36 $target)"
+  compare "$(timed month.sh months=0 target=$target)" "$(timed month.sh months=36 target=$target)"
 
-  new=$(timed rollout.sh $target 3 0 3)
-  for pilot in "3 24 3" "1 1000 1" "3 365 3" "1000 1 1000"; do
+  new=$(timed rollout.sh target=$target bundles=3 months=0 per_batch=3)
+  for pilot in \
+    "bundles=3 months=24 per_batch=3" \
+    "bundles=1 months=1000 per_batch=1" \
+    "bundles=3 months=365 per_batch=3" \
+    "bundles=1000 months=1 per_batch=1000"
+  do
     echo "49,000 bundles with a target of $target, after the pilot $pilot"
-    compare "$new" "$(timed rollout.sh $target $pilot)"
+    compare "$new" "$(timed rollout.sh target=$target $pilot)"
   done
 done

@@ -14,6 +14,9 @@ fi
 
 tables="bundle, service, embassy, batch, cargo, old_copy, erasure"
 
+# The set-up's counts are published at once, so that they aren't taken for a request's.
+after_sql="select pg_stat_force_next_flush()"
+
 # Each write's counts are published as it commits, and Postgres analyzes nothing by itself.
 sql "create function flush() returns trigger language plpgsql
   as 'begin perform pg_stat_force_next_flush(); return null; end'"
@@ -23,9 +26,6 @@ for table in $(echo "$tables" | tr -d ,); do
     alter table $table set (autovacuum_enabled = false)"
 done
 
-# The set-up's counts are published at once too, so that they aren't taken for a request's.
-sql() { psql -q -v ON_ERROR_STOP=1 "$DATABASE_URL" -c "$1" -c "select pg_stat_force_next_flush()" > /dev/null; }
-
 # tally LABEL prints the work so far on each table.
 tally() {
   value "
@@ -33,11 +33,11 @@ tally() {
     from pg_statio_user_tables where relname = any(string_to_array('$tables', ', ')) order by 2"
 }
 
-# measure LABEL TOKEN METHOD PATH [BODY]
-measure() {
+# count_pages LABEL TOKEN METHOD PATH [BODY] makes that request, and then a tally.
+count_pages() {
   label=$1
   shift
-  expect "$(status "$@" | cut -c 1)" 2 >&2
+  succeed "$@"
   tally "$label"
 }
 
@@ -46,22 +46,22 @@ batch_of() { call "$admin" GET "/bundles/health/$1" | jq .batch_id; }
 # small_writes N M ends the batches of those two bundles.
 small_writes() {
   first=$(batch_of "$1") second=$(batch_of "$2")
-  measure confirm "$embassy" POST "/batches/$first/confirm"
-  measure publish "$health" POST "/bundles/health/$1/editions" "$one_byte"
-  measure erase "$embassy" POST "/batches/$first/erase" "{\"name\":\"health/$1\"}"
-  measure remove "$embassy" POST "/batches/$first/remove"
-  measure confirm "$embassy" POST "/batches/$second/confirm"
-  measure give_up "$embassy" POST "/batches/$second/erase" "{\"name\":\"health/$2\",\"even_if_current\":true}"
-  measure reissue "$admin" POST /batches '{"target_bytes":1000}'
-  measure cancel "$admin" POST "/batches/$(batch_of "$2")/cancel"
-  measure capacity "$admin" PUT /capacity "{\"bytes\":$((1000000 + $1))}"
-  measure register "$health" PUT /bundles/health/extra "$one_byte"
-  measure correct "$health" PUT /bundles/health/extra '{"bytes":2,"refers_to":["health/1"]}'
-  measure delete "$health" DELETE /bundles/health/extra
+  count_pages confirm "$embassy" POST "/batches/$first/confirm"
+  count_pages publish "$health" POST "/bundles/health/$1/editions" "$one_byte"
+  count_pages erase "$embassy" POST "/batches/$first/erase" "{\"name\":\"health/$1\"}"
+  count_pages remove "$embassy" POST "/batches/$first/remove"
+  count_pages confirm "$embassy" POST "/batches/$second/confirm"
+  count_pages give_up "$embassy" POST "/batches/$second/erase" "{\"name\":\"health/$2\",\"even_if_current\":true}"
+  count_pages reissue "$admin" POST /batches '{"target_bytes":1000}'
+  count_pages cancel "$admin" POST "/batches/$(batch_of "$2")/cancel"
+  count_pages capacity "$admin" PUT /capacity "{\"bytes\":$((1000000 + $1))}"
+  count_pages register "$health" PUT /bundles/health/extra "$one_byte"
+  count_pages correct "$health" PUT /bundles/health/extra '{"bytes":2,"refers_to":["health/1"]}'
+  count_pages delete "$health" DELETE /bundles/health/extra
 }
 
-# writes_after BUNDLES MONTHS PER_BATCH STATUS takes a history, as add_history does. It prints each
-# request's work on each table.
+# writes_after SETTING… takes a history, as add_history does. It prints each request's work on each
+# table.
 writes_after() {
   unchecked "truncate bundle, service, batch, cargo, old_copy, erasure"
   add_bundles 1 10000
@@ -70,10 +70,10 @@ writes_after() {
   {
     # These are planned from what Postgres saw of the history alone.
     tally set_up
-    measure issue_large "$admin" POST /batches '{"target_bytes":1000}'
+    count_pages issue_large "$admin" POST /batches '{"target_bytes":1000}'
     add_bundles 10001 11000
     tally set_up
-    measure issue_many "$admin" POST /batches '{"target_bytes":1}'
+    count_pages issue_many "$admin" POST /batches '{"target_bytes":1}'
     small_writes 10001 10002
 
     sql "vacuum analyze $tables"
@@ -85,7 +85,7 @@ writes_after() {
 
 # compare HISTORY… prints each count that one of those has more than doubled.
 compare() {
-  writes_after 0 0 1 removed > new
+  writes_after bundles=0 months=0 per_batch=1 status=removed > new
   for history; do
     writes_after $history > old
     paste new old | awk -v history="$history" \
@@ -93,11 +93,14 @@ compare() {
   done
 }
 
-compare "3 24 3 removed" "1 1000 1 canceled" "1000 36 1 confirmed" > slower
+compare \
+  "bundles=3 months=24 per_batch=3 status=removed" \
+  "bundles=1 months=1000 per_batch=1 status=canceled" \
+  "bundles=1000 months=36 per_batch=1 status=confirmed" > slower
 
 # Many hosts tell Postgres that their disks are fast, and it then makes other plans.
 DATABASE_URL="$DATABASE_URL&options=-c%20random_page_cost%3D1.1" start_server $((PORT + 1))
 URL=http://127.0.0.1:$((PORT + 1))
-compare "30000 1 30000 removed" >> slower
+compare "bundles=30000 months=1 per_batch=30000 status=removed" >> slower
 
 expect "$(cat slower)" ""

@@ -23,13 +23,19 @@ call() {
 # status TOKEN METHOD PATH [BODY]
 status() { call "$@" > /dev/null; cut -d ' ' -f 1 last; }
 
+# succeed TOKEN METHOD PATH [BODY] expects a 2xx status, and leaves the reply in the file reply.
+succeed() { call "$@" > reply; expect "$(cut -c 1 last)" 2 >&2; }
+
+# Prints how long the last call took.
+seconds_taken() { cut -d ' ' -f 2 last | tr -d s; }
+
 # add_account NAME ROLE prints its token.
 add_account() {
   call "$admin" POST /accounts "{\"name\":\"$1\",\"role\":\"$2\"}" | jq -r .token
 }
 
-# sql STATEMENTS runs them in one transaction.
-sql() { psql -q -v ON_ERROR_STOP=1 "$DATABASE_URL" -c "$1"; }
+# sql STATEMENTS runs them in one transaction. If $after_sql is set, that runs next on their connection.
+sql() { psql -q -v ON_ERROR_STOP=1 "$DATABASE_URL" -c "$1" ${after_sql:+-c "$after_sql"} > /dev/null; }
 
 # expect ACTUAL WANTED
 expect() {
