@@ -274,5 +274,5 @@ The tests compare the server with a plain model of two ministries and three serv
 database writes that break its rules, hold the lock against each route that writes and replace its
 token meanwhile, race callers, and crash the server while it issues batches, publishes or erases.
 Scripts run the built program at its limits, with a crowd of reports, as two copies, and after several
-histories. Two are run by hand: slow/most_batches.sh issues 50,000 batches, and slow/age.sh times writes
+histories. Two are run by hand: slow/most_batches.sh issues 50,000 batches, and slow/time_taken_by_writes.sh times writes
 after a pilot and after three years.

@@ -1,6 +1,6 @@
 #!/bin/sh
 # Renews the largest circle that the quotas allow, with the longest names. One connection does that
-# after a few small editions, as in growth.sh.
+# after a few small editions, as in issue_on_a_used_connection.sh.
 set -e
 . "$(dirname "$0")/support/server.sh"
 export SQL_POOL=1

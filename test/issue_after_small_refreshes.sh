@@ -1,5 +1,6 @@
 #!/bin/sh
-# Three bundles are deposited 24 times, and then 49,000 more are issued at once.
+# Three bundles are deposited 24 times, and then 49,000 more are issued at once. If Postgres planned
+# that from its statistics on the small batches, it would run out of time.
 set -e
 . "$(dirname "$0")/support/server.sh"
 open_embassy 1000000

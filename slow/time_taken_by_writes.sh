@@ -4,7 +4,7 @@
 set -e
 . "$(dirname "$0")/support/alone.sh"
 
-timed() { alone "$top/slow/support/$@" 2> "$top/tmp/age.log"; }
+timed() { alone "$top/slow/support/$@" 2> "$top/tmp/time_taken.log"; }
 
 # compare NEW OLD
 compare() {
@@ -17,9 +17,9 @@ compare() {
 
 for target in 1000 1; do
   echo "Three years of 24,000 bundles, with a target of $target"
-  compare "$(timed month.sh months=0 target=$target)" "$(timed month.sh months=36 target=$target)"
+  compare "$(timed time_a_month.sh months=0 target=$target)" "$(timed time_a_month.sh months=36 target=$target)"
 
-  new=$(timed rollout.sh target=$target bundles=3 months=0 per_batch=3)
+  new=$(timed time_a_rollout.sh target=$target bundles=3 months=0 per_batch=3)
   for pilot in \
     "bundles=3 months=24 per_batch=3" \
     "bundles=1 months=1000 per_batch=1" \
@@ -27,6 +27,6 @@ for target in 1000 1; do
     "bundles=1000 months=1 per_batch=1000"
   do
     echo "49,000 bundles with a target of $target, after the pilot $pilot"
-    compare "$new" "$(timed rollout.sh target=$target $pilot)"
+    compare "$new" "$(timed time_a_rollout.sh target=$target $pilot)"
   done
 done

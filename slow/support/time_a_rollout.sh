@@ -1,5 +1,5 @@
 #!/bin/sh
-# rollout.sh target=N bundles=N months=N per_batch=N times the issue of 49,000 more bundles after
+# time_a_rollout.sh target=N bundles=N months=N per_batch=N times the issue of 49,000 more bundles after
 # that pilot.
 set -e
 export "$@"

@@ -1,5 +1,6 @@
 #!/bin/sh
-# month.sh months=N target=N times a month's writes on 24,000 bundles, after that many earlier months.
+# time_a_month.sh months=N target=N times a month's writes on 24,000 bundles, after that many
+# earlier months.
 set -e
 export "$@"
 . "$(dirname "$0")/../../test/support/server.sh"
