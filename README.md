@@ -1,23 +1,34 @@
 # A Self-Sufficient Data Embassy
 
-An HTTP service on Postgres that chooses which government records to keep abroad. Ministries register
-bundles of records, their sizes and what they refer to. A coordinator ranks public services. The
-service fills the embassy's space with whole services in that order, issues transfer batches, and
-shows which services could be restored from the batches that a custodian has confirmed. It tracks
-the records, and never holds them.
+A nation keeps copies of its essential records abroad, in case a cyclone destroys its systems at home.
+Space at that *data embassy* is limited, and a record is no use without those that it refers to. This
+HTTP service chooses what to send, and shows which public services could be restored from what has
+arrived. It keeps track of the records in Postgres, and never holds the records themselves.
 
-## Running it
+Three kinds of people use it:
+- A **ministry** registers its *bundles* of records, with their sizes and the bundles that they refer to.
+- A **coordinator** says which bundles each public service needs, ranks the services and sets the
+  embassy's capacity. The *plan* fills that space with whole services, highest first, and the coordinator
+  issues it as transfer *batches*.
+- A **custodian** at the embassy confirms each batch that arrives, and says when a copy is gone.
 
-Build it with `stet build`, and give it a Postgres database (14 or later), whose tables it creates.
-It listens on 127.0.0.1:8080, unless HOST or PORT is set. Several copies can share a database. Stop
-any from before editions when you upgrade, since their plans and reports leave out old copies.
+A service is *recoverable* once all that it needs, at any depth, is confirmed. Bundles that refer to each
+other in a *circle* always travel in the same batch.
 
+## Making a first deposit
+
+You need Stet, Postgres 14 or later, curl 7.82 or later, jq and openssl. These commands build the
+server, start it on a new scratch database, and wait until it answers. Leave DATABASE_URL unset for that.
+
+    stet build
     export ADMIN_TOKEN=$(openssl rand -hex 16)   # the first coordinator's token
-    DATABASE_URL=postgres://localhost/embassy tmp/main &
+    DATA=$(mktemp -d) kit/bin/with-database tmp/main &
+    curl -fs --retry 60 --retry-delay 1 --retry-all-errors 127.0.0.1:8080/healthz
 
-To try it on a development database, start it with `kit/bin/with-database tmp/main &` instead. Then:
+In the same shell, add a ministry and a custodian. The ministry registers three bundles, of which births
+and deaths are a circle. The coordinator says that the registry needs births, and makes room for it.
 
-    call() { curl -s -X "$2" "127.0.0.1:8080$3" -H "Authorization: Bearer $1" ${4:+--json "$4"}; }
+    call() { curl -s -X "$2" "127.0.0.1:8080$3" -H "Authorization: Bearer $1" ${4:+--json} ${4:+"$4"}; echo; }
     health=$(call $ADMIN_TOKEN POST /accounts '{"name":"health","role":"ministry"}' | jq -r .token)
     embassy=$(call $ADMIN_TOKEN POST /accounts '{"name":"embassy","role":"custodian"}' | jq -r .token)
 
@@ -27,6 +38,8 @@ To try it on a development database, start it with `kit/bin/with-database tmp/ma
     call $ADMIN_TOKEN PUT /services/registry '{"needs":["health/births"]}'
     call $ADMIN_TOKEN PUT /capacity '{"bytes":100}'
 
+Then issue the plan in batches of about 25 bytes, and confirm each as it arrives.
+
     call $ADMIN_TOKEN GET /plan                            # selects the registry, in 70 bytes
     call $ADMIN_TOKEN POST /batches '{"target_bytes":25}'  # 1 is people, and 2 is births and deaths
     call $embassy POST /batches/2/confirm
@@ -34,9 +47,56 @@ To try it on a development database, start it with `kit/bin/with-database tmp/ma
     call $embassy POST /batches/1/confirm
     call $ADMIN_TOKEN GET /recovery                        # recoverable
 
+The last reply is `{"services":[{"service":"registry","is_recoverable":true,"is_current":true,"confirmed":3,"lacking":0}]}`.
+The two later examples, [a monthly refresh](#a-monthly-refresh) and
+[making room](#making-room-for-a-higher-service), go on from here. To stop the server, run `kill $!`.
+
+## Two warnings
+
+**An erasure is recorded even if a service needs that copy.** Before you erase an old copy, check that
+`GET /old-copies` says that it `is_spare`. Before you give up a current one, see which services have it
+in their `restore_from`. Record the erasure before you destroy the copy, since one member of a circle
+can't be given up by itself. See [Erasing](#erasing).
+
+**A refused correction doesn't show in any report.** If a ministry tries to add a forgotten reference
+and gets 409, a service may still be called recoverable, though the ministry knows that it isn't. So tell
+a coordinator, and send the correction again once the cause is mended. See
+[Forgotten references](#forgotten-references).
+
+## What is proved, and what is only tested
+
+The decisions are proved, for any rows that a request has read:
+- A service is called recoverable exactly when each bundle that it needs has a confirmed copy that can
+  be used with other confirmed copies alone.
+- The plan takes whole services in order of rank, and passes over none that is complete and fits. It
+  counts each bundle once, and stays within the capacity.
+- A correction or an erasure that would leave a circle partly sent is refused.
+
+Two things are checked as the program runs. Each time that batches are issued, a proved check makes sure
+that every circle travels whole, and that nothing travels ahead of what it refers to. At each commit, the
+database makes sure that what's sent fits the capacity and matches the batches' manifests.
+
+A proof can't see what SQL does, so reading and saving the rows is only tested. So are signing in, which
+role each route asks for, ranking, the size of batches, the quotas, the wording of refusals and speed.
+[The guarantees in detail](#the-guarantees-in-detail) says exactly where each proof stops.
+
+# Reference
+
+A bundle is *sent* while it's in transit or abroad, and is otherwise *at home*. It *leads to* all that it
+refers to, at any depth. NOTES.md lists the rules that must always hold, and some smaller ones.
+
+## Running it on your own database
+
+Set ADMIN_TOKEN, and run `DATABASE_URL=postgres://localhost/embassy tmp/main`. The server creates its own
+tables. It listens on 127.0.0.1:8080, unless HOST or PORT is set.
+
+Several copies of the server can share a database. When you upgrade, stop any that were built before
+there were editions, since their plans and reports leave out old copies.
+
 ## A monthly refresh
 
-A new edition travels while the old deposit still protects you. Going on from above:
+A new edition of a bundle travels while the old deposit still protects you. This goes on from the first
+deposit.
 
     call $health POST /bundles/health/people/editions '{"bytes":45,"refers_to":[]}'  # edition 2
     call $ADMIN_TOKEN GET /recovery/registry               # recoverable from people 1, but not current
@@ -47,31 +107,10 @@ A new edition travels while the old deposit still protects you. Going on from ab
     call $embassy GET /old-copies                          # people 1 is spare
     call $embassy POST /batches/1/erase '{"name":"health/people"}'  # frees its 40 bytes
 
-**Publishing.** The new, *current* edition is at home. If the last one was sent, it stays in its batch
-as an *old copy*, until it's erased or that batch ends. Every other sent bundle that now shares a circle
-with it is `renewed`, whoever owns it: it gets a new edition with the same size and references. If the
-references lead to an unregistered bundle, the reply is 409 `unregistered`.
-
-**Recovery.** A copy is *usable* if it's confirmed, and each bundle that it refers to has a usable copy
-that serves it. Copies in a circle may serve each other. A current copy serves any copy, and an old one
-only those whose batches were issued before it became old. A service `is_recoverable` when each of its
-needs has a usable copy. Its `restore_from` has the `name`, `edition` and `batch_id` of the newest usable
-copy of each, and likewise of all that those refer to. It `is_current` when the current edition of
-everything that it needs, at any depth, is confirmed. Selection, circles, places, counts and what's
-stranded go by current editions.
-
-**Erasing.** An old copy `is_spare` when a later edition of its bundle is usable. **Check that before
-you erase it,** since an erasure is recorded either way. It gets 404 if the manifest lacks that name,
-409 `wrong_status` unless the batch is confirmed, and 409 `not_old` for a current edition, unless you
-give that up as below. A bundle can't be deleted while it has an old copy, or one refers to it.
-
-**Old copies can't be corrected.** `PUT` only changes the current edition. If an old copy lacks a
-forgotten reference, a service may still be called recoverable from it until it's erased.
-
 ## Making room for a higher service
 
 A new ranking pushes nothing out, but the custodian can give up one deposit and keep the rest of its
-batch. Going on from above:
+batch. This goes on from the monthly refresh, and first fills the embassy.
 
     call $ADMIN_TOKEN PUT /capacity '{"bytes":200}'
     tourism=$(call $ADMIN_TOKEN POST /accounts '{"name":"tourism","role":"ministry"}' | jq -r .token)
@@ -84,6 +123,8 @@ batch. Going on from above:
     call $embassy POST /batches/4/confirm
     call $embassy POST /batches/5/confirm
 
+Then a hospital is ranked above the visitors, and the photos are given up for it.
+
     call $health PUT /bundles/health/charts '{"bytes":50,"refers_to":[]}'
     call $ADMIN_TOKEN PUT /services/hospital '{"needs":["health/charts"]}'
     call $ADMIN_TOKEN PUT /ranking '{"services":["registry","clinic","hospital","visitors"]}'
@@ -92,18 +133,87 @@ batch. Going on from above:
     call $ADMIN_TOKEN GET /recovery                        # the clinic is still current, but not visitors
     call $ADMIN_TOKEN POST /batches '{"target_bytes":200}' # 6 is charts
 
-The space is free at once. The bundle is at home again, at the same edition, and leaves no old copy.
-Its batch only changes in that the line shows `is_erased`. A repeat succeeds and changes nothing, even
-once the bundle is in another batch. For an old copy, the field makes no difference.
+## Editions
 
-**It's erased even if a service needs it,** so first see whose `restore_from` has it. Set the ranking
-before you next issue batches, since it travels again if the plan still selects it.
+When a ministry publishes a bundle, its new, *current* edition starts at home. If the last one was sent,
+it stays in its batch as an *old copy*, until it's erased or that batch ends. Selection, circles, places,
+counts and what's stranded all go by current editions.
 
-**A circle can't be given up in part.** A current edition that's in a circle with another bundle gets
-409 `split_circle`, and nothing changes. So record an erasure before you destroy the copy. To give up
-the circle, remove its batch, which is also how to report that one of its members is already lost. To
-keep the rest of that batch, have its ministry publish a member again with the same references, and
-then erase the circle's old copies.
+Every other sent bundle that now shares a circle with it is `renewed`, whoever owns it. That means that
+it gets a new edition with the same size and references. If the new references lead to an unregistered
+bundle, the reply is 409 `unregistered`.
+
+A bundle can't be deleted while it has an old copy, or while an old copy refers to it.
+
+## Recovery
+
+A copy is *usable* if it's confirmed, and each bundle that it refers to has a usable copy that *serves*
+it. A current copy serves any copy. An old one serves only those whose batches were issued before it
+became old. Copies in a circle may serve each other.
+
+A service `is_recoverable` when each of its needs has a usable copy. Its `restore_from` gives the `name`,
+`edition` and `batch_id` of the newest usable copy of each need, and of all that those refer to. It
+`is_current` when the current edition of everything that it needs, at any depth, is confirmed.
+
+## Erasing
+
+An erasure says that one copy in a confirmed batch is gone, and frees its space at once. The batch only
+changes in that the copy's line shows `is_erased`. A repeat succeeds and changes nothing, even once the
+bundle is in another batch.
+
+**It's recorded even if a service needs the copy.** An old copy is safe to erase when it `is_spare`, which
+means that a later edition of its bundle is usable.
+
+To give up a current edition, send `"even_if_current":true`, which makes no difference to an old copy.
+The bundle is then at home again, at the same edition, and leaves no old copy. It travels again if the
+plan still selects it, so set the ranking before you next issue batches.
+
+| An erasure gets | When |
+|-|-|
+| 404 | The batch's manifest lacks that name |
+| 409 `wrong_status` | The batch isn't confirmed |
+| 409 `not_old` | It's a current edition, and `even_if_current` isn't true |
+| 409 `split_circle` | It's a current edition that's in a circle with another bundle |
+
+To give up a circle, remove its batch. That's also how to report that one of its members is already
+lost. To keep the rest of that batch, have the ministry publish one member again with the same
+references, and then erase the circle's old copies.
+
+## Forgotten references
+
+A `PUT` can add references to a bundle that's sent, or that a sent one leads to. Every plan and report
+follows them at once, and batches and manifests stay as they are. Such a bundle can't be deleted. A `PUT`
+of it gets 409 and changes nothing if one of these applies, with the first as its `code`:
+
+| Code | When | The message names |
+|-|-|-|
+| `in_use` | A reference is dropped, or a sent bundle's size changes | |
+| `unregistered` | An added reference leads to a bundle that isn't registered | The first such bundle by name |
+| `split_circle` | A circle would be neither wholly at home nor wholly in one batch | Its lowest ten batches, to cancel or remove |
+
+**A refused correction doesn't show in any report,** so tell a coordinator about it.
+
+**Old copies can't be corrected,** since a `PUT` only changes the current edition. If an old copy lacks a
+forgotten reference, a service may still be called recoverable from it until it's erased.
+
+To undo a mistaken reference on a deposit, publish a new edition without it, send that edition, and
+erase the old copy once the new one is confirmed.
+
+## Stranded deposits and repairs
+
+A sent bundle is *stranded* if it leads to one at home, which is then *missing*. That can follow a
+forgotten reference, a new edition, an erasure or a lost batch.
+
+`GET /stranded` gives both lists whole, sorted by name. Each item has its `name`, `bytes` and
+`is_planned`. A missing bundle is planned if today's plan selects it, and a stranded one if the plan
+selects every bundle at home that it leads to. A stranded item also has its `batch_id`, and says whether
+it still `is_usable`, thanks to old copies.
+
+The plan repairs nothing by itself. So rank a service that needs the deposit, or have it erased.
+
+A new edition with no room holds up even a small repair of its service, because the plan takes a
+service whole or not at all. To get round that, add a service that needs only the missing bundle, and
+rank it above those that would take the space.
 
 ## Routes
 
@@ -111,8 +221,8 @@ then erase the circle's old copies.
 |-|-|-|
 | Coordinator | `POST /accounts` `{name, role}` | Adds a `ministry`, `custodian` or `coordinator`, and shows its token once |
 | | `POST /accounts/:name/token` | Replaces its token |
-| | `GET /accounts` | Each account's `name` and `role`, and the coordinator that its current token was `issued_by`. That's `"ADMIN_TOKEN"` for the first coordinator, who isn't listed, and null for a token from before that was recorded |
-| | `PUT /services/:name` `{needs}`, `DELETE /services/:name` | Says which bundles a service needs. A new one is ranked last |
+| | `GET /accounts` | Lists each account's `name` and `role`, and the coordinator that its current token was `issued_by`. That's `"ADMIN_TOKEN"` for the first coordinator, who isn't listed, and null for a token from before that was recorded |
+| | `PUT /services/:name` `{needs}`, `DELETE /services/:name` | Says which bundles a service needs, or deletes it. A new one is ranked last |
 | | `PUT /ranking` `{services}` | Orders all the services, highest first |
 | | `PUT /capacity` `{bytes}` | Sets the embassy's space, which starts at 0 |
 | | `POST /batches` `{target_bytes}` | Puts each selected bundle that's still at home in a batch, and lists the new batches' numbers in order of travel |
@@ -121,69 +231,67 @@ then erase the circle's old copies.
 | | `POST /bundles/:ministry/:name/editions` `{bytes, refers_to}` | Publishes its next `edition`, and lists the others that were `renewed` |
 | Custodian | `POST /batches/:id/confirm` | Says that a batch has arrived whole |
 | | `POST /batches/:id/remove` | Says that a confirmed batch was erased or lost |
-| | `POST /batches/:id/erase` `{name, even_if_current}` | Says that one copy in it is gone. That has to be an old one, unless the optional `even_if_current` is true |
-| Any account | `GET /plan` | The selected bundles, and whether each service is `selected`, has `no_room` or is `incomplete`. It fits if its `added_bytes` are within its `free_bytes`. `selected_bytes` includes the old copies' `old_bytes` |
-| | `GET /recovery` | Whether each service is recoverable and current, and how many of its bundles are `confirmed` or `lacking` |
-| | `GET /recovery/:service` | Each bundle that it needs, and whether that's `unregistered`, `at_home`, `in_transit` or `confirmed`, and the copies to `restore_from` |
-| | `GET /stranded` | The sent bundles that are `stranded`, since they lead to one at home, and those at home that they're `missing` |
-| | `GET /old-copies` | All the old `copies`, with each one's `name`, `edition`, `bytes`, `batch_id` and `is_spare` |
-| | `GET /bundles?ministry=`, `GET /bundles/:ministry/:name`, `GET /services` | What's registered |
-| | `GET /batches?status=`, `GET /batches/:id` | The batches, and one's manifest, whose lines show their `edition` and `is_erased` |
-| Anyone, with no token | `GET /healthz` | 200 `ok` while the database answers within 2 s, and otherwise 503. It doesn't wait for writes |
+| | `POST /batches/:id/erase` `{name, even_if_current}` | Says that one copy in it is gone. `even_if_current` is optional |
+| Any account | `GET /plan` | Lists the selected bundles, and whether each service is `selected`, has `no_room` or is `incomplete`. It fits if its `added_bytes` are within its `free_bytes`. `selected_bytes` includes the old copies' `old_bytes` |
+| | `GET /recovery` | Says whether each service is recoverable and current, and how many of its bundles are `confirmed` or `lacking` |
+| | `GET /recovery/:service` | Lists each bundle that it needs, as `unregistered`, `at_home`, `in_transit` or `confirmed`, and the copies to `restore_from` |
+| | `GET /stranded` | Lists the `stranded` bundles and the `missing` ones |
+| | `GET /old-copies` | Lists all the old `copies`, with each one's `name`, `edition`, `bytes`, `batch_id` and `is_spare` |
+| | `GET /bundles?ministry=`, `GET /bundles/:ministry/:name`, `GET /services` | Shows what's registered |
+| | `GET /batches?status=`, `GET /batches/:id` | Lists the batches, or shows one's manifest, whose lines have their `edition` and `is_erased` |
+| Anyone, with no token | `GET /healthz` | Gives 200 `ok` while the database answers within 2 s, and otherwise 503. It doesn't wait for writes |
 
-Confirming, canceling, removing and replacing a token take no body, or `{}`. Any other gets 400 and
-changes nothing, so naming one bundle never acts on its whole batch. That comes after a 401 or a 403,
-and before a 404, a 409 or a repeat's 204.
+**Bodies.** Confirming, canceling, removing and replacing a token take no body, or `{}`. Any other gets
+400 and changes nothing, so a body that names one bundle never acts on its whole batch. That 400 comes
+after a 401 or a 403, and before a 404, a 409 or a repeat's 204.
 
-The lists of accounts, bundles and batches come in pages: pass a reply's `next` as `?after=`. Send an
-`Idempotency-Key` header with `POST /batches` or a new edition to have a retry get the first reply. A
-reply of over 1 MiB, which takes over 12,000 renewed bundles, isn't kept. Its retry gets 409
-`already_done`, and publishes nothing.
+**A `DELETE` ignores a body, and every write ignores a query string.** So
+`POST /batches/2/remove?name=health/births` removes the whole of batch 2.
 
-A name is 1 to 40 lower-case letters, digits or hyphens. A bundle may be 100 TB, and the capacity
-1 PB. There can be 50,000 bundles, 500 services and 250,000 references and needs in all, with 1,000
-in one list. Old copies and their references count too. At those limits a plan takes 2 s and about
-100 MB, and issuing takes 8 s, or 15 to 25 s if each bundle gets a batch of its own. Other writes wait
-for that. The other reports take about as long as a plan, and up to 200 MB. A correction, an erasure or
-a new edition takes under a second, but renewing a circle of 25,000 takes 4 s or more.
+**Pages.** The lists of accounts, bundles and batches come in pages. Pass a reply's `next` as `?after=`
+to get the following page. A page has up to 100 accounts, 100 bundles or 1,000 batches, and `?limit=`
+asks for fewer. A larger limit gets 400.
 
-Those times go by what's registered and sent now, so emptied batches needn't be removed. After three
-years of refreshing 24,000 bundles, each in its own batch, confirming, removing or erasing an old copy
-takes 4 ms, setting the capacity 8 ms and giving up a deposit 0.1 s. A write to a batch also checks that
-batch's whole manifest, including its erased lines.
+**Retries.** Send an `Idempotency-Key` header with `POST /batches` or a new edition, and a retry gets the
+first reply. A key lasts a day, and after that the same request is carried out again. A reply of over
+1 MiB, which takes over 12,000 renewed bundles, isn't kept. Its retry gets 409 `already_done`, and
+publishes nothing.
 
-Each copy of the server works out four plans or other reports at once, and at most two for one
-account. Another waits up to 20 s for its turn, and then gets 429.
+## Limits
 
-`GET /healthz` also gets 503 while a copy is shutting down, or has had a core held for over a second.
-Issuing holds one for 0.8 s at the limits, so a slow or overloaded machine may show that briefly.
+A name is 1 to 40 lower-case letters, digits or hyphens. A bundle may be 100 TB, and the capacity 1 PB.
 
-## Forgotten references and stranded deposits
+There can be 50,000 bundles, 500 services, and 250,000 references and needs in all, with 1,000 in one
+list. Old copies and their references count too. The ministries share these quotas. If one of them uses
+a quota up, a coordinator can only delete its bundles by issuing its token and acting as that ministry.
 
-`PUT` can add references to a bundle that's sent, or that a sent one leads to. Every plan and report
-follows them at once, and batches and manifests stay as they are. For such a bundle, it gets 409 and
-changes nothing if one of these applies, with the first as its `code`:
+Each copy of the server works out four plans or other reports at once, and at most two for one account.
+Another waits up to 20 s for its turn, and then gets 429.
 
-| Code | When | The message names |
-|-|-|-|
-| `in_use` | A reference is dropped, or a sent bundle's size changes | |
-| `unregistered` | An added reference leads, at any depth, to a bundle that isn't registered | The first such bundle by name |
-| `split_circle` | A circle would be neither wholly at home nor wholly in one batch | Its lowest ten batches, to cancel or remove |
+## Speed
 
-**A refused correction doesn't show in any report.** A service may still be called recoverable, though
-the ministry knows that it isn't. So tell a coordinator, and send it again once the cause is mended.
+Writes take turns, so a long one holds up the others. These are the times at the full quotas:
 
-In `GET /stranded`, both lists are whole and sorted by name. Each item has its `name`, `bytes` and
-`is_planned`, and a stranded one its `batch_id` and whether it still `is_usable`, thanks to old copies.
-A missing bundle is planned if today's plan selects it, and a stranded one if the plan selects every
-bundle at home that it leads to. The plan repairs nothing by itself, so rank a service that needs the
-deposit, or have it erased.
+| Request | Takes |
+|-|-|
+| A plan | 2 s, and about 100 MB |
+| Another report | About as long, and up to 200 MB |
+| Issuing | 8 s, or 15 to 25 s if each bundle gets a batch of its own |
+| A correction, an erasure or a new edition | Under a second, but 4 s or more to renew a circle of 25,000 |
 
-## What's proved, checked and tested
+Times go by what's registered and sent now, so emptied batches needn't be removed. After three years of
+refreshing 24,000 bundles, each in its own batch, it takes 4 ms to confirm, remove or erase an old copy,
+8 ms to set the capacity and 0.1 s to give up a deposit. A write to a batch also checks that batch's whole
+manifest, including its erased lines.
 
-A proof can't see what SQL does. So these start at the rows that a request has read, and stop at the
-reply that it builds or the rows that it's about to save. They cover the calls that don't panic. In
-them, a bundle means its current edition, and it's *sent* while that's in transit or abroad.
+`GET /healthz` also gets 503 while a copy of the server is shutting down, or has had a core held for over
+a second. Issuing holds one for 0.8 s at the quotas, so a slow or overloaded machine may show that briefly.
+
+## The guarantees in detail
+
+The proofs start at the rows that a request has read, and stop at the reply that it builds or the rows
+that it's about to save. They cover the calls that don't panic. In them, a bundle means its current
+edition.
 
 **Proved of plans and reports:**
 - The plan lists just the sent bundles and all that the selected services need at any depth, each once
@@ -242,7 +350,7 @@ edition serves every batch that an earlier one does.
 - All that it refers to, at any depth, has been sent, or is in the same batch or an earlier one.
 - Its whole circle is in its batch, given that no circle was partly sent before.
 
-**Checked by the database** at each commit:
+**Checked by the database** at each commit (src/database.stet):
 - The copies in transit or abroad, old and current, fit the capacity. They're added up whenever a batch
   is issued or the capacity is set, since the checks below let no other write add to them.
 - Each batch is the size of its manifest.
@@ -270,9 +378,12 @@ edition serves every batch that an earlier one does.
 - That the health check follows the database within 10 s.
 - The quotas, who issued a token, and that the list of accounts shows no token or hash.
 
-The tests compare the server with a plain model of two ministries and three services, send the
-database writes that break its rules, hold the lock against each route that writes and replace its
-token meanwhile, race callers, and crash the server while it issues batches, publishes or erases.
-Scripts run the built program at its limits, with a crowd of reports, as two copies, and after several
-histories. Two are run by hand: slow/most_batches.sh issues 50,000 batches, and slow/time_taken_by_writes.sh times writes
-after a pilot and after three years.
+The tests in src/scenes/ compare the server with a plain model of two ministries and three services.
+They also send the database writes that break its rules, hold the lock against each route that writes and
+replace its token meanwhile, race callers, and crash the server while it issues, publishes or erases. The
+scripts in test/ run the built program at its limits, with a crowd of reports, as two copies, and after
+several histories. `stet prove --thorough` checks the proofs, and `stet test --thorough --scripts` runs
+all of those tests.
+
+Two more scripts are run by hand, after `stet build`. slow/most_batches.sh issues 50,000 batches, and
+slow/time_taken_by_writes.sh times writes after a pilot and after three years.
