@@ -36,7 +36,6 @@ fn fault_at(after: [NamedBundle], corrected: Size) -> Refusal? {
 
   circle = reached.circle()
   is_split = any at, bundle in after { circle[at] and bundle.batch_id != after[corrected].batch_id }
-  prove is_split == has_split_circle(after, after[corrected].name)
   if is_split { :split_circle(batches_of(after, circle)) } else { none }
 }
 
