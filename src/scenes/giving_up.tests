@@ -1,4 +1,5 @@
 // Erasing a bundle's current edition, to make room for a higher service.
+import sim { FaultKind }
 import server/scenarios { wait }
 import ../main { with_server }
 import ./races { race }
@@ -167,11 +168,19 @@ test "a bundle that's given up twice while it's published leaves no old copy, an
   })
 }
 
-test "after a crash or a lost reply, a deposit is wholly given up or not at all, and a retry succeeds" {
-  set_time_limit(120s)
+// `simulate` has only so long for each test, so two of them share the kinds of fault.
+const network_faults: List<FaultKind> = [
+  :lost_request,
+  :lost_reply,
+  :late_request,
+  :silence,
+  :cut_short,
+]
+
+fn give_up_despite(kinds: [FaultKind]) {
   with_server(() => {
     (_, embassy) = deposit_registry()
-    _ = simulate(() => give_up(embassy, 1, "people"))
+    _ = simulate(only: kinds, () => give_up(embassy, 1, "people"))
     is_erased = column(embassy.get("/batches/1"), "bundles", "is_erased") == "true"
     expect recovery_list("is_recoverable") == "{not is_erased}"
 
@@ -179,4 +188,14 @@ test "after a crash or a lost reply, a deposit is wholly given up or not at all,
     expect standing_of("health/people") == "1 40 at_home"
     expect set_capacity(29).status() == 409 and set_capacity(30).status() == 204
   })
+}
+
+test "after a lost request or reply, a deposit is wholly given up or not at all, and a retry succeeds" {
+  set_time_limit(120s)
+  give_up_despite(network_faults)
+}
+
+test "after a crash or another fault, a deposit is wholly given up or not at all, and a retry succeeds" {
+  set_time_limit(120s)
+  give_up_despite(FaultKind.all.filter(kind => not network_faults.has(kind)))
 }
